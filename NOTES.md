@@ -1,0 +1,24 @@
+# Notes
+
+## Open questions
+SPEC.md is a short brief, so these were decided here. The owner may want them otherwise.
+
+- **What is a clap's pitch?** It's the middle of a short, broad pulse, which still has strength an
+  octave higher. That octave needs 10 cells to a wavelength, so the pitch itself needs 20.
+- **What is an echo's strength measured against?** The first arrival at the same seat, in decibels.
+  Its separation is counted from there too. An echo that only equals a limit isn't listed.
+- **Which absorption is meant?** The share of energy that a surface takes from sound that hits it
+  head on, at every pitch. Published tables average over all angles, which for stone is about twice
+  as much.
+- **Should the sound spread as it does in three dimensions?** It doesn't. A side profile is a slice,
+  so sound falls 3 dB and not 6 as the distance doubles, and the bowl's curve focuses nothing.
+
+## Rules that must always hold
+1. A pitch that's too high for the grid is refused, and I'm told the highest one that will work.
+2. Every listener receives exactly one sample per tick, however I divide up the run.
+3. An echo is listed only if it exceeds the strength and the separation that I chose, and no
+   distinct echo that does is left out.
+4. The wall is the only difference between the two things that I compare.
+5. Sound arrives when it should and as loud as it should, straight, reflected or around an edge.
+6. The sky gives no echo, and stone never adds sound, however long I listen.
+7. Each sample counts once in the balance, as early or as late.
