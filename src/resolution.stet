@@ -1,0 +1,31 @@
+// What the size of a grid's cells decides: how short a tick is, and how high a pitch it can carry.
+
+// In dry air at 20 °C.
+pub const sound_mm_per_second = 343_000
+
+// A grid slows the waves that are only a few cells long. A clap still has strength an octave above
+// its pitch, and this leaves that octave the usual 10 cells.
+const cells_per_wavelength = 20
+
+// Larger cells couldn't carry even 1 Hz.
+pub const max_cell_mm = sound_mm_per_second / cells_per_wavelength
+
+pub type CellSize = Int where 1 <= it <= max_cell_mm
+pub type Pitch = Int where 1 <= it <= max_cell_mm
+
+// Returns the highest pitch, in hertz, that cells of this size can carry.
+pub fn highest_pitch(cell_mm: CellSize) -> Pitch {
+  // Its wavelength covers 20 cells, and that of the next pitch up doesn't.
+  claim result * 20 * cell_mm <= 343_000 < (result + 1) * 20 * cell_mm
+
+  sound_mm_per_second / (cells_per_wavelength * cell_mm)
+}
+
+// Returns the lowest whole rate at which sound crosses at most 0.7 of a cell in a tick.
+pub fn ticks_per_second(cell_mm: CellSize) -> Int {
+  // Waves on a square grid grow without end if they cross more than 1/√2 of a cell in a tick.
+  claim 2 * 343_000 * 343_000 < (result * cell_mm) * (result * cell_mm)
+  claim 1 <= result <= 490_000
+
+  (sound_mm_per_second * 10).ceil_div(7 * cell_mm)
+}
