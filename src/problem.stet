@@ -2,13 +2,37 @@
 
 import ./resolution
 
-// Why a call was refused. A refused call changes nothing.
-pub type Problem = bad_cell_size
+// The size of a grid, in cells.
+pub data GridSize { columns: Int, rows: Int }
+
+// Why a call was refused. A refused call changes nothing. Corners and seats are counted from 0.
+pub type Problem =
+  | bad_cell_size
+  // The scene needs this grid, which has more than `max_cells`.
+  | too_many_cells(GridSize)
+  | profile_has_no_width
+  // This corner is to the left of the one before it.
+  | profile_turns_back(Size)
+  // This corner's absorption isn't from 0 to 1.
+  | bad_absorption(Size)
+  | bad_wall_absorption
+  | wall_off_profile
+  | source_off_profile
+  | seat_off_profile(Size)
 
 pub Problem is Shown {
   fn text(self) -> Text {
     match self {
       :bad_cell_size => "a cell must be from 1 to {resolution.max_cell_mm} mm wide"
+      :too_many_cells(size) =>
+        "the scene needs {size.columns} by {size.rows} cells, which is more than max_cells"
+      :profile_has_no_width => "the profile needs corners at two or more values of x"
+      :profile_turns_back(corner) => "corner {corner} is to the left of the one before it"
+      :bad_absorption(corner) => "the absorption at corner {corner} isn't from 0 to 1"
+      :bad_wall_absorption => "the wall's absorption isn't from 0 to 1"
+      :wall_off_profile => "the wall is past the end of the profile"
+      :source_off_profile => "the source is past the end of the profile"
+      :seat_off_profile(seat) => "seat {seat} is past the end of the profile"
     }
   }
 }

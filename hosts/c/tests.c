@@ -14,7 +14,7 @@
   } while (0)
 
 static bool is_explained_as(const clap_Problem *problem, const char *expected) {
-  clap_Text text = clap_explain(*problem);
+  clap_Text text = clap_explain(problem);
   bool is_same = text.size == strlen(expected) && memcmp(text.data, expected, text.size) == 0;
   clap_drop_Text(&text);
   return is_same;

@@ -1,0 +1,76 @@
+// What the caller says about a theater. Lengths are in millimeters, from any origin, and y is up.
+
+import ./problem { Problem }
+
+// A place in the side view.
+pub data Point { x_mm: i32, y_mm: i32 }
+
+// A corner of the side profile.
+pub data Corner {
+  x_mm: i32,
+  y_mm: i32,
+  // The share of energy, from 0 to 1, that the surface from here to the next corner takes from
+  // sound that hits it head on.
+  absorption: F64,
+}
+
+// The proposed stage wall, which stands on the profile.
+pub data Wall {
+  left_x_mm: i32,
+  right_x_mm: i32,
+  // The level of its top, which isn't its height above the ground.
+  top_y_mm: i32,
+  // From 0 to 1, as for a corner.
+  absorption: F64,
+}
+
+// A theater in side view. The wall, the source and the seats lie between the profile's two ends.
+pub data Scene {
+  // From left to right, with stone beneath. Two corners with the same x make a riser. Past each
+  // end the ground runs on level, with the absorption of the corner at that end.
+  profile: [Corner],
+  wall: Wall,
+  // Where the clap is made.
+  source: Point,
+  // Where each listener's ears are.
+  seats: [Point],
+}
+
+// Fails if the scene makes no sense on any grid.
+pub fn Scene.validate(self) fails Problem {
+  for index, corner in @profile {
+    if not is_absorption(corner.absorption) { fail :bad_absorption(index) }
+    if index > 0 and corner.x_mm < @profile[index - 1].x_mm { fail :profile_turns_back(index) }
+  }
+
+  if @profile.is_empty() or @left_mm() == @right_mm() { fail :profile_has_no_width }
+  if not is_absorption(@wall.absorption) { fail :bad_wall_absorption }
+  if not (@spans(@wall.left_x_mm) and @spans(@wall.right_x_mm)) { fail :wall_off_profile }
+  if not @spans(@source.x_mm) { fail :source_off_profile }
+  if @seats.find_where(seat => not @spans(seat.x_mm)) is some(index) {
+    fail :seat_off_profile(index)
+  }
+}
+
+fn is_absorption(share: F64) -> Bool { 0.0 <= share <= 1.0 }
+
+fn Scene.spans(self, x_mm: i32) -> Bool { @left_mm() <= x_mm <= @right_mm() }
+
+pub fn Scene.left_mm(self) -> i32 { @profile[0].x_mm }
+
+pub fn Scene.right_mm(self) -> i32 { @profile[@profile.size - 1].x_mm }
+
+// Returns the level of the lowest ground.
+pub fn Scene.bottom_mm(self) -> i32 {
+  var bottom = @profile[0].y_mm
+  for corner in @profile { bottom = min(bottom, corner.y_mm) }
+  bottom
+}
+
+// Returns the level of the highest thing in the scene.
+pub fn Scene.top_mm(self) -> i32 {
+  var top = max(@wall.top_y_mm, @source.y_mm)
+  for corner in @profile { top = max(top, corner.y_mm) }
+  for seat in @seats { top = max(top, seat.y_mm) }
+  top
+}
