@@ -17,6 +17,10 @@ pub type Problem =
   | bad_absorption(Size)
   | bad_wall_absorption
   | wall_off_profile
+  // The wall's right side isn't at least a cell to the right of its left side.
+  | wall_too_thin
+  // The wall adds no cell to the stone that's already there.
+  | wall_buried
   | source_off_profile
   | seat_off_profile(Size)
 
@@ -31,6 +35,8 @@ pub Problem is Shown {
       :bad_absorption(corner) => "the absorption at corner {corner} isn't from 0 to 1"
       :bad_wall_absorption => "the wall's absorption isn't from 0 to 1"
       :wall_off_profile => "the wall is past the end of the profile"
+      :wall_too_thin => "the wall is thinner than a cell"
+      :wall_buried => "the wall's top isn't above the ground"
       :source_off_profile => "the source is past the end of the profile"
       :seat_off_profile(seat) => "seat {seat} is past the end of the profile"
     }
