@@ -29,3 +29,8 @@ pub fn ticks_per_second(cell_mm: CellSize) -> Int {
 
   (sound_mm_per_second * 10).ceil_div(7 * cell_mm)
 }
+
+// Returns the Courant number, which is the share of a cell that sound crosses in a tick.
+pub fn courant(cell_mm: CellSize) -> F64 {
+  F64(sound_mm_per_second) / F64(ticks_per_second(cell_mm) * cell_mm)
+}

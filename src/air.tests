@@ -1,0 +1,192 @@
+// Compares the grid with exact solutions of the wave equation. The cells are 100 mm, so there are
+// 4,900 ticks in a second, and the pitch is the highest that they allow.
+
+import math { pi }
+import ./resolution { CellSize }
+import ./samples { at, corner }
+import ./scene { Corner, Point, Scene, Wall }
+
+const pitch = 171
+const rate = 4900.0
+
+// Returns what each seat receives over a bare profile.
+fn listen(
+  profile: [Corner],
+  source: Point,
+  seats: [Point],
+  ticks: Size,
+  cell_mm: CellSize = 100,
+) -> List<List<F32>> {
+  wall = Wall { left_x_mm: 0, right_x_mm: 0, top_y_mm: 4000, absorption: 0.0 }
+  grid = Grid.new(Scene { profile, wall, source, seats }, cell_mm, 1_000_000)
+  cells = ([source] + seats).map(point => grid.cell_at(point) else panic("on the grid"))
+  var air =
+    Air.new(grid, Terrain.new(profile, grid), Pulse.new(pitch, cell_mm), cells[0], cells[1..])
+  air.advance(ticks)
+  air.listeners.map(listener => listener.samples)
+}
+
+// Returns the exact pressure in open air, by summing the source's past over the Green's function of
+// the wave equation in two dimensions.
+fn exact_at(meters: F64, ticks: Size) -> List<F64> {
+  frequency = F64(pitch) / 1.118034
+  scale = 0.01 * frequency.sqrt() / (2.0 * F64.sqrt(343.0) * 0.4978)
+  delays = List.filled_by(400, i => meters / 343.0 * ((F64(i) + 0.5) * 0.01).cosh())
+  List.filled_by(
+    ticks,
+    tick => scale * delays.sum(delay => {
+      phase = pi * ((F64(tick + 1) / rate - delay) * frequency - 1.5)
+      if phase.abs() > 5.0 {
+        0.0
+      } else {
+        (4.0 * phase.powi(3) - 6.0 * phase) * (-phase * phase).exp()
+      }
+    }),
+  )
+}
+
+fn distance(a: Point, b: Point) -> F64 { F64(a.x_mm - b.x_mm).hypot(F64(a.y_mm - b.y_mm)) / 1000.0 }
+
+fn exact(source: Point, seat: Point, ticks: Size) -> List<F64> {
+  exact_at(distance(source, seat), ticks)
+}
+
+// Returns the exact pressure in the shadow of a rigid step, by Macdonald's integral for a wedge.
+// The step's edge is at the origin, with its tread to the right and its riser below.
+fn exact_in_shadow(source: Point, seat: Point, ticks: Size) -> List<F64> {
+  (near, far) = (distance(source, at(0, 0)), distance(seat, at(0, 0)))
+  (a, b) = (bearing(source), bearing(seat))
+  order = 2.0 / 3.0
+  angles = [pi + a + b, pi + a - b, pi - a + b, pi - a - b].map(angle => order * angle)
+  var total = List.filled(ticks, 0.0)
+  for i in 0..80 {
+    detour = (F64(i) + 0.5) * 0.05
+    weight = angles.sum(angle => angle.sin() / ((order * detour).cosh() - angle.cos()))
+    meters = (near * near + far * far + 2.0 * near * far * detour.cosh()).sqrt()
+    for tick, pressure in exact_at(meters, ticks) {
+      total[tick] -= pressure * weight * 0.05 * order / (2.0 * pi)
+    }
+  }
+
+  total
+}
+
+fn bearing(point: Point) -> F64 { F64(point.y_mm).atan2(F64(point.x_mm)).floor_mod(2.0 * pi) }
+
+// Returns the exact pressure beside a reflecting plane, which acts as a second source.
+fn exact_with_image(
+  source: Point,
+  image: Point,
+  share: F64,
+  seat: Point,
+  ticks: Size,
+) -> List<F64> {
+  (direct, reflected) = (exact(source, seat, ticks), exact(image, seat, ticks))
+  List.filled_by(ticks, tick => direct[tick] + share * reflected[tick])
+}
+
+fn peak(samples: [F64]) -> F64 { samples.map(sample => sample.abs()).max() else 0.0 }
+
+fn widened(samples: [F32]) -> List<F64> { samples.map(sample => F64(sample)) }
+
+// Returns the samples from 20 mm cells that fall at the same times as those from 100 mm cells.
+fn every_fifth(samples: [F32]) -> List<F32> {
+  List.filled_by(samples.size / 5, tick => samples[5 * tick + 4])
+}
+
+// Returns the worst difference, as a share of the expected peak.
+fn error(samples: [F32], expected: [F64]) -> F64 {
+  peak(List.filled_by(expected.size, tick => F64(samples[tick]) - expected[tick])) / peak(expected)
+}
+
+test "a clap spreads as the wave equation says, and is about 1 at a meter" {
+  source = at(2050, 5050)
+  seats = [at(3050, 5050), at(2050, 6050), at(3550, 6550)]
+  heard = listen([corner(0, 0), corner(4000, 0)], source, seats, 110)
+  for index, seat in seats { expect error(heard[index], exact(source, seat, 110)) < 0.03 }
+
+  expect peak(widened(heard[0])).is_near(1.0, 0.05)
+}
+
+// The grid slows the highest pitches a little, most of all along its axes. That's the error that
+// the other tests allow for, which is about 1% for each meter.
+test "cells a fifth as wide leave about a twenty-fifth of the error" {
+  profile = [corner(0, 0), corner(3100, 0)]
+  (source, seat) = (at(50, 3050), at(3050, 3050))
+  expected = exact(source, seat, 110)
+  coarse = listen(profile, source, [seat], 110)[0]
+  fine = listen(profile, source, [seat], 550, cell_mm: 20)[0]
+  expect error(every_fifth(fine), expected) < error(coarse, expected) / 20.0
+}
+
+test "the ground reflects what it doesn't absorb" {
+  (absorption, share) = each((0.0, 1.0), (0.75, 0.5), (1.0, 0.0))
+  (source, seat) = (at(3050, 2550), at(3050, 1050))
+  heard = listen([corner(0, 0, absorption), corner(6000, 0, absorption)], source, [seat], 125)
+  expect error(heard[0], exact_with_image(source, at(3050, -2550), share, seat, 125)) < 0.05
+}
+
+test "a cliff on either side reflects what it doesn't absorb" {
+  (absorption, share) = each((0.0, 1.0), (0.75, 0.5), (1.0, 0.0))
+  side: i32 = each(-1, 1)
+  (low, high) = (i32(-6000), i32(6000))
+  profile = if side > 0 {
+    [corner(-4000, low), corner(0, low, absorption), corner(0, high)]
+  } else {
+    [corner(0, high, absorption), corner(0, low), corner(4000, low)]
+  }
+
+  (source, seat) = (at(side * -2550, 50), at(side * -1050, 50))
+  heard = listen(profile, source, [seat], 125)
+  expect error(heard[0], exact_with_image(source, at(side * 2550, 50), share, seat, 125)) < 0.05
+}
+
+test "sound bends around a step, to a seat that can't see the source" {
+  profile = [corner(-1000, -5000), corner(0, -5000), corner(0, 0), corner(2000, 0)]
+  (source, seat) = (at(-550, -1550), at(1550, 350))
+  expected = exact_in_shadow(source, seat, 130)
+  expect peak(expected) > 0.1
+
+  // The pressure isn't smooth at a sharp edge, so the error is larger here, and falls only as the
+  // 4/3 power of a cell's size.
+  fine = listen(profile, source, [seat], 650, cell_mm: 20)[0]
+  expect error(listen(profile, source, [seat], 130)[0], expected) < 0.08
+  expect error(every_fifth(fine), expected) < 0.01
+}
+
+test "a source and a listener can change places" {
+  profile = [corner(0, 0, 0.1), corner(1500, 0, 0.9), corner(1500, 700, 0.4), corner(3000, 1600)]
+  (here, there) = (at(350, 250), at(2750, 1950))
+  back = listen(profile, there, [here], 150)
+  expect error(listen(profile, here, [there], 150)[0], widened(back[0])) < 1e-4
+}
+
+test "the sky gives no echo" {
+  // There's time to reach the back of each border and return, but not to reach the roomy grid's.
+  source = at(1050, 2050)
+  seats = [at(50, 3950), at(1050, 3950), at(1950, 50)]
+  absorption = each(0.0, 0.5)
+  heard = listen([corner(0, 0, absorption), corner(2000, 0, absorption)], source, seats, 260)
+  wide = [corner(-9000, 0, absorption), corner(11_000, 0, absorption)]
+  roomy = listen(wide, source, seats + [at(0, 13_000)], 260)
+  for index, samples in heard { expect error(samples, widened(roomy[index])) < 1e-4 }
+}
+
+test "sound that grazes the sky is heard as it would be under a much higher one" {
+  profile = [corner(0, 0), corner(24_000, 0)]
+  (source, seat) = (at(50, 3950), at(23_950, 3950))
+  roomy = listen(profile, source, [seat, at(50, 15_000)], 450)
+  expect error(listen(profile, source, [seat], 450)[0], widened(roomy[0])) < 1e-4
+}
+
+test "sound dies away and stays away, whatever the stone" {
+  absorption = each(0.0, 0.02, 1.0)
+  profile = [
+    corner(0, 0, absorption),
+    corner(500, 0),
+    corner(500, 500, absorption),
+    corner(900, 700, absorption),
+  ]
+  heard = widened(listen(profile, at(250, 250), [at(450, 50)], 5000)[0])
+  expect peak(heard) > 1.0 and peak(heard[4000..]) < 1e-6
+}

@@ -1,0 +1,116 @@
+// Steps one column of air by one tick. Pressure is kept at the middle of each cell, and the flow
+// through each face is kept half a tick earlier (Yee's staggered grid). A flow's unit is the
+// pressure that it moves in a tick.
+
+import ./floats { flushed }
+import ./grid { Grid, border_cells }
+import ./resolution
+import ./sky { Border }
+import ./terrain { Stack }
+
+pub type Column {
+  // The lowest row of air. The pressure below it stays 0.
+  pub readonly floor: Size,
+  pub pressure: List<F32>,
+  // The flow through each cell's right face.
+  pub readonly rightward: List<F32>,
+  // The flow through each cell's lower face, and then through the grid's top, which stays 0.
+  upward: List<F32>,
+  // How much a difference in pressure adds to a flow between two cells of air.
+  gain: F32,
+  tread: Surface,
+  riser: List<Surface>,
+  top: Border,
+  side: Border?,
+}
+
+// A face between air and stone. Its flow is that of the half cell of air in front of it, which the
+// stone resists. That can only take energy away, whatever the admittance.
+type Surface { keep: F32, gain: F32 }
+
+fn Surface.new(admittance: F64, courant: F64) -> Surface {
+  Surface {
+    keep: F32((admittance - courant) / (admittance + courant)),
+    gain: F32(2.0 * courant * courant * admittance / (admittance + courant)),
+  }
+}
+
+fn Surface.next_flow(self, flow: F32, push: F32) -> F32 { flushed(@keep * flow + @gain * push) }
+
+// Returns the grid's column number `x`, with still air in it.
+pub fn Column.new(grid: Grid, x: Size, stack: Stack, cycles_per_tick: F64) -> Column {
+  courant = resolution.courant(grid.cell_mm)
+  Column {
+    floor: stack.floor,
+    pressure: List.filled(grid.rows, F32(0)),
+    rightward: List.filled(grid.rows, F32(0)),
+    upward: List.filled(grid.rows + 1, F32(0)),
+    gain: F32(courant * courant),
+    tread: Surface.new(stack.tread, courant),
+    riser: stack.riser.map(admittance => Surface.new(admittance, courant)),
+    top: Border.top(courant, cycles_per_tick),
+    side: Border.side(grid, x, stack.floor, courant, cycles_per_tick),
+  }
+}
+
+// Moves on by a tick. `left` has to have taken this tick already, and `right` not yet.
+pub fn Column.step(edit self, left: Column, right: Column) {
+  @step_rightward(right)
+  @step_upward()
+  @step_pressure(left)
+}
+
+fn Column.step_rightward(edit self, right: Column) {
+  foot = min(@floor, right.floor)
+  for height, surface in @riser {
+    row = foot + height
+    @rightward[row] = surface.next_flow(@rightward[row], @pressure[row] - right.pressure[row])
+  }
+
+  open = max(@floor, right.floor)
+  accelerate(edit @rightward[open..], @pressure[open..], right.pressure[open..], @gain)
+  if edit @side is some(side) {
+    side.faces.correct(edit @rightward[open..], @pressure[open..], right.pressure[open..], @gain)
+  }
+}
+
+fn Column.step_upward(edit self) {
+  (floor, rows) = (@floor, @pressure.size)
+  @upward[floor] = @tread.next_flow(@upward[floor], -@pressure[floor])
+  accelerate(
+    edit @upward[floor + 1..rows],
+    @pressure[floor..rows - 1],
+    @pressure[floor + 1..],
+    @gain,
+  )
+
+  sky = rows - border_cells
+  @top.faces.correct(edit @upward[sky..rows], @pressure[sky - 1..rows - 1], @pressure[sky..], @gain)
+}
+
+fn Column.step_pressure(edit self, left: Column) {
+  (floor, rows) = (@floor, @pressure.size)
+  sky = rows - border_cells
+  @top.cells.correct(edit @pressure[sky..], @upward[sky..rows], @upward[sky + 1..], 1.0)
+  if edit @side is some(side) {
+    side.cells.correct(edit @pressure[floor..], left.rightward[floor..], @rightward[floor..], 1.0)
+  }
+
+  compress(edit @pressure[floor..], left.rightward[floor..], @rightward[floor..], @upward[floor..])
+}
+
+// Speeds up each flow by the fall in pressure across its face.
+simd fn accelerate(edit flows: [F32], behind: [F32], ahead: [F32], gain: F32) {
+  require behind.size == flows.size, ahead.size == flows.size
+
+  for i in 0..flows.size { flows[i] += gain * (behind[i] - ahead[i]) }
+}
+
+// Adds what flows into each cell, and takes away what flows out.
+simd fn compress(edit pressure: [F32], left: [F32], right: [F32], upward: [F32]) {
+  require left.size == pressure.size, right.size == pressure.size, upward.size == pressure.size + 1
+
+  for i in 0..pressure.size {
+    pressure[i] = flushed(pressure[i] + ((left[i] - right[i]) + (upward[i] - upward[i + 1])))
+  }
+}

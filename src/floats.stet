@@ -1,0 +1,5 @@
+// Rounds to 0 what's far too faint to matter. Otherwise the air ahead of each wave would fill with
+// subnormal numbers, on which a processor is many times slower.
+pub inline fn flushed(value: F32) -> F32 {
+  if value.abs() < 1e-20 { 0.0 } else { value }
+}

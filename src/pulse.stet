@@ -1,0 +1,38 @@
+// The clap itself, which is a Ricker wavelet: one push between two smaller pulls. It adds no air in
+// all, so it leaves no pressure behind.
+
+import math { pi }
+import ./resolution { CellSize, Pitch }
+
+pub type Pulse {
+  pub readonly cycles_per_tick: F64,
+  // What's added to the source's cell at the wavelet's peak.
+  height: F64,
+}
+
+// The wavelet begins and ends this far from its peak, where it's down to 1e-8.
+const half_length_in_cycles = 1.5
+
+// Far from a wavelet of height 1, the peak pressure is this × √(frequency / distance) / speed^1.5.
+const far_field_peak = 0.4978
+
+// Returns a clap that's strongest at `pitch`, and whose peak pressure at 1 m is about 1 on any
+// grid.
+pub fn Pulse.new(pitch: Pitch, cell_mm: CellSize) -> Pulse {
+  // Spreading in two dimensions favors a wavelet's higher frequencies, so it has to start lower.
+  frequency = F64(pitch) / F64.sqrt(1.25)
+  rate = F64(resolution.ticks_per_second(cell_mm))
+  speed = F64(resolution.sound_mm_per_second) / 1000.0
+  cell = F64(cell_mm) / 1000.0
+  strength = speed.pow(1.5) / (far_field_peak * frequency.sqrt())
+  Pulse { cycles_per_tick: frequency / rate, height: strength / (rate * cell * cell) }
+}
+
+// Returns the pressure to add to the source's cell during a tick.
+pub fn Pulse.at(self, tick: Int) -> F32 {
+  cycles = (F64(tick) + 0.5) * @cycles_per_tick - half_length_in_cycles
+  if cycles > half_length_in_cycles { return 0.0 }
+
+  square = (pi * cycles).powi(2)
+  F32(@height * (1.0 - 2.0 * square) * (-square).exp())
+}

@@ -1,0 +1,89 @@
+// The open sky, as a perfectly matched layer along the grid's top and sides (Roden and Gedney's
+// convolutional form). In it, each difference across a cell is reduced by a fading memory of its
+// own past. A wave then dies away as it goes in, and isn't reflected where the layer begins.
+
+import math { tau }
+import ./floats { flushed }
+import ./grid { Grid, border_cells }
+
+// The part of a column that's in the border, for the differences along one axis.
+pub data Border { cells: Absorber, faces: Absorber }
+
+// Returns the border for a column's top rows, and the faces beneath them.
+pub fn Border.top(courant: F64, cycles_per_tick: F64) -> Border {
+  Border {
+    cells: Absorber.new(
+      List.filled_by(border_cells, i => Damping.new(F64(i) + 0.5, courant, cycles_per_tick))
+    ),
+    faces: Absorber.new(
+      List.filled_by(border_cells, i => Damping.new(F64(i), courant, cycles_per_tick))
+    ),
+  }
+}
+
+// Returns the border for all of a column's air and the faces to its right, if it's at one side of
+// the grid. The ground is level there.
+pub fn Border.side(
+  grid: Grid,
+  x: Size,
+  floor: Size,
+  courant: F64,
+  cycles_per_tick: F64,
+) -> Border? {
+  cell_depth = side_depth(grid, F64(x) + 0.5)
+  if cell_depth < 0.0 { return none }
+
+  face_depth = side_depth(grid, F64(x + 1))
+  height = grid.rows - floor
+  Border {
+    cells: Absorber.new(List.filled(height, Damping.new(cell_depth, courant, cycles_per_tick))),
+    faces: Absorber.new(List.filled(height, Damping.new(face_depth, courant, cycles_per_tick))),
+  }
+}
+
+// Returns how far into a side's border a place is, given in cells from the grid's left edge.
+fn side_depth(grid: Grid, x: F64) -> F64 { F64(border_cells) - min(x, F64(grid.columns) - x) }
+
+// How the memory at one depth changes in a tick.
+type Damping { keep: F32, gain: F32 }
+
+// Returns the damping at `depth` cells into the border, which isn't negative.
+fn Damping.new(depth: F64, courant: F64, cycles_per_tick: F64) -> Damping {
+  // This is the usual strength for a cubic ramp. A stronger one would itself reflect.
+  loss = 3.2 * courant * (depth / F64(border_cells)).powi(3)
+
+  // With no leak, the border could hold a steady pressure for ever, and let rounding build it up.
+  // It only weakens the border for sound that's far below the clap's pitch.
+  leak = tau * cycles_per_tick / 20.0
+  keep = (-loss - leak).exp()
+  Damping { keep: F32(keep), gain: F32((keep - 1.0) * loss / (loss + leak)) }
+}
+
+// A run of cells or faces in the border, from the lowest up.
+pub type Absorber { keep: List<F32>, gain: List<F32>, memory: List<F32> }
+
+fn Absorber.new(dampings: [Damping]) -> Absorber {
+  Absorber {
+    keep: dampings.map(damping => damping.keep),
+    gain: dampings.map(damping => damping.gain),
+    memory: List.filled(dampings.size, F32(0)),
+  }
+}
+
+// Adds the border's correction to values that are also gaining `scale * (behind - ahead)` in this
+// tick.
+pub simd fn Absorber.correct(
+  edit self,
+  edit values: [F32],
+  behind: [F32],
+  ahead: [F32],
+  scale: F32,
+) {
+  require behind.size == values.size, ahead.size == values.size
+  require @keep.size == values.size, @gain.size == values.size, @memory.size == values.size
+
+  for i in 0..values.size {
+    @memory[i] = flushed(@keep[i] * @memory[i] + @gain[i] * (behind[i] - ahead[i]))
+    values[i] += scale * @memory[i]
+  }
+}
