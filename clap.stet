@@ -1,12 +1,121 @@
 // Sends a clap across an ancient theater's side profile, with and without a stage wall. This file
 // has what a C program calls.
 
+import ./src/air { Air }
+import ./src/grid { Cell, Grid }
 import ./src/problem { Problem }
+import ./src/pulse { Pulse }
 import ./src/resolution { CellSize }
+import ./src/scene { Point, Scene }
+import ./src/terrain { Terrain }
+
+// How finely to work.
+pub data Settings {
+  // The width of a cell. Halving it doubles the highest pitch, and takes eight times as long.
+  cell_mm: Int,
+  // The pitch at which the clap is strongest. It covers about an octave on each side.
+  pitch_hz: Int,
+  // The most cells that the grid may have, so that a slip in a length can't fill the memory. Each
+  // takes about 26 bytes.
+  max_cells: Int,
+}
+
+// One of the two theaters that a study compares.
+pub type Staging = without_wall | with_wall
+
+// One clap in two theaters, which differ only in the wall and are always at the same tick.
+pub type Study { grid: Grid, without_wall: Air, with_wall: Air }
+  claim @with_wall.ticks == @without_wall.ticks
+  claim @with_wall.listeners.size == @without_wall.listeners.size
 
 // Returns the highest pitch, in hertz, that a grid with cells of this size can carry.
 export fn highest_pitch(cell_mm: Int) -> Int fails Problem {
   resolution.highest_pitch(CellSize.of(cell_mm) else fail Problem.bad_cell_size)
+}
+
+// Sets up a study, just before the clap. It keeps nothing that the scene points to.
+export fn Study.new(scene: Scene, settings: Settings) -> Study fails Problem {
+  spec cell = settings.cell_mm
+
+  // A pitch is refused as too high exactly when its wavelength covers fewer than 20 cells.
+  claim (fails :pitch_too_high(_))
+    == (1 <= cell <= 17_150 and settings.pitch_hz * 20 * cell > 343_000)
+
+  // The pitch that's offered instead is the highest that wouldn't be.
+  claim if fails :pitch_too_high(highest) {
+    highest >= 1 and highest * 20 * cell <= 343_000 < (highest + 1) * 20 * cell
+  }
+
+  claim if succeeds {
+    result.ticks() == 0 and result.seat_count() == scene.seats.size
+  }
+
+  cell_mm = CellSize.of(settings.cell_mm) else fail :bad_cell_size
+  highest_hz = resolution.highest_pitch(cell_mm)
+  if settings.pitch_hz > highest_hz { fail :pitch_too_high(highest_hz) }
+  if settings.pitch_hz < 1 { fail :pitch_not_positive }
+  scene.validate()
+
+  grid = Grid.new(scene, cell_mm, settings.max_cells)
+  bare = Terrain.new(scene.profile, grid)
+  walled = bare.with_wall(scene.wall, grid)
+
+  // What's in the air with the wall is in the air without it.
+  source = air_cell(grid, walled, scene.source) else fail :source_in_stone
+  var seats = List<Cell>()
+  for index, seat in scene.seats {
+    seats.push(air_cell(grid, walled, seat) else fail :seat_in_stone(index))
+  }
+
+  pulse = Pulse.new(settings.pitch_hz, cell_mm)
+  Study {
+    grid,
+    without_wall: Air.new(grid, bare, pulse, source, seats),
+    with_wall: Air.new(grid, walled, pulse, source, seats),
+  }
+}
+
+fn air_cell(grid: Grid, terrain: Terrain, point: Point) -> Cell? {
+  cell = try grid.cell_at(point)
+  if terrain.is_stone(cell) { none } else { cell }
+}
+
+// Returns the samples' rate, which is the same for every study with this size of cell.
+export fn Study.ticks_per_second(self) -> Int { resolution.ticks_per_second(@grid.cell_mm) }
+
+// Returns how many ticks have passed.
+export fn Study.ticks(self) -> Size { @with_wall.ticks }
+
+// Returns how many seats the scene had.
+export fn Study.seat_count(self) -> Size { @with_wall.listeners.size }
+
+// Moves both theaters on, and returns how many ticks have now passed. The samples are the same
+// however a run is divided into calls.
+export fn Study.advance(edit self, ticks: Int) -> Int fails Problem {
+  claim fails == (ticks < 0)
+  claim @ticks() == old @ticks() + max(ticks, 0) and @seat_count() == old @seat_count()
+
+  if ticks < 0 { fail :negative_ticks }
+  @without_wall.advance(ticks)
+  @with_wall.advance(ticks)
+  @ticks()
+}
+
+// Returns the pressure at a seat after each tick so far. A clap's peak is about 1 at a meter, in
+// open air. The samples belong to the study, and last until it's next advanced or is dropped.
+export fn Study.samples(self, seat: Int, staging: Staging) -> [F32] fails Problem {
+  // Every listener has exactly one sample for each tick.
+  claim if 0 <= seat < @seat_count() { succeeds and result.size == @ticks() } else { fails }
+
+  if not 0 <= seat < @seat_count() { fail :no_such_seat }
+  @air(staging).listeners[seat].samples
+}
+
+fn Study.air(self, staging: Staging) -> read Air {
+  match staging {
+    :without_wall => @without_wall
+    :with_wall => @with_wall
+  }
 }
 
 // Says in English why a call was refused.

@@ -8,6 +8,9 @@ pub data GridSize { columns: Int, rows: Int }
 // Why a call was refused. A refused call changes nothing. Corners and seats are counted from 0.
 pub type Problem =
   | bad_cell_size
+  // The pitch is too high for the grid. This is the highest that it can carry, in hertz.
+  | pitch_too_high(Int)
+  | pitch_not_positive
   // The scene needs this grid, which has more than `max_cells`.
   | too_many_cells(GridSize)
   | profile_has_no_width
@@ -23,11 +26,20 @@ pub type Problem =
   | wall_buried
   | source_off_profile
   | seat_off_profile(Size)
+  // The source's cell is in the ground or the wall.
+  | source_in_stone
+  // This seat's cell is in the ground or the wall.
+  | seat_in_stone(Size)
+  | negative_ticks
+  | no_such_seat
 
 pub Problem is Shown {
   fn text(self) -> Text {
     match self {
       :bad_cell_size => "a cell must be from 1 to {resolution.max_cell_mm} mm wide"
+      :pitch_too_high(highest) =>
+        "the pitch is too high for the grid, which carries up to {highest} Hz"
+      :pitch_not_positive => "the pitch must be at least 1 Hz"
       :too_many_cells(size) =>
         "the scene needs {size.columns} by {size.rows} cells, which is more than max_cells"
       :profile_has_no_width => "the profile needs corners at two or more values of x"
@@ -39,6 +51,10 @@ pub Problem is Shown {
       :wall_buried => "the wall's top isn't above the ground"
       :source_off_profile => "the source is past the end of the profile"
       :seat_off_profile(seat) => "seat {seat} is past the end of the profile"
+      :source_in_stone => "the source is inside the ground or the wall"
+      :seat_in_stone(seat) => "seat {seat} is inside the ground or the wall"
+      :negative_ticks => "a study can't go back in time"
+      :no_such_seat => "there's no seat with that number"
     }
   }
 }

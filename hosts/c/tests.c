@@ -29,7 +29,69 @@ static void test_highest_pitch(void) {
   EXPECT(is_explained_as(&pitch.failed, "a cell must be from 1 to 17150 mm wide"));
 }
 
+// Level, rigid ground with a wall whose face is at x = 0. The source is 5 m from it.
+static const clap_Corner ground[] = {{.x_mm = -1000}, {.x_mm = 12000}};
+static const clap_Point seats[] = {{.x_mm = 9025, .y_mm = 25}, {.x_mm = 11025, .y_mm = 25}};
+static const clap_Scene yard = {
+  .profile = {ground, 2},
+  .wall = {.left_x_mm = -500, .right_x_mm = 0, .top_y_mm = 6000},
+  .source = {.x_mm = 5025, .y_mm = 25},
+  .seats = {seats, 2},
+};
+static const clap_Settings settings = {.cell_mm = 50, .pitch_hz = 343, .max_cells = 1000000};
+
+static clap_Study begin(const clap_Scene *scene) {
+  clap_StudyOrProblem made = clap_Study_new(scene, &settings);
+  EXPECT(made.kind == clap_StudyOrProblem_ok);
+  return made.ok;
+}
+
+static void advance(clap_Study *study, int64_t ticks) {
+  EXPECT(clap_Study_advance(study, ticks).kind == clap_IntOrProblem_ok);
+}
+
+static clap_F32Slice samples_at(const clap_Study *study, int64_t seat, clap_Staging staging) {
+  clap_F32SliceOrProblem samples = clap_Study_samples(study, seat, staging);
+  EXPECT(samples.kind == clap_F32SliceOrProblem_ok);
+  return samples.ok;
+}
+
+static void test_refusals(void) {
+  clap_Settings shrill = settings;
+  shrill.pitch_hz = 344;
+  clap_StudyOrProblem made = clap_Study_new(&yard, &shrill);
+  EXPECT(made.kind == clap_StudyOrProblem_failed);
+  EXPECT(made.failed.kind == clap_Problem_pitch_too_high && made.failed.pitch_too_high == 343);
+  EXPECT(is_explained_as(&made.failed,
+                         "the pitch is too high for the grid, which carries up to 343 Hz"));
+
+  made = clap_Study_new(&(clap_Scene){0}, &settings);
+  EXPECT(made.kind == clap_StudyOrProblem_failed);
+  EXPECT(made.failed.kind == clap_Problem_profile_has_no_width);
+}
+
+static void test_one_sample_per_tick(void) {
+  clap_Study whole = begin(&yard), stepped = begin(&yard);
+  advance(&whole, 600);
+  for (size_t tick = 1; tick <= 600; tick++) {
+    advance(&stepped, 1);
+    EXPECT(samples_at(&stepped, 1, clap_Staging_with_wall).size == tick);
+  }
+
+  for (clap_Staging staging = 0; staging < 2; staging++) {
+    clap_F32Slice a = samples_at(&whole, 1, staging), b = samples_at(&stepped, 1, staging);
+    EXPECT(a.size == 600 && memcmp(a.data, b.data, 600 * sizeof(float)) == 0);
+  }
+
+  EXPECT(clap_Study_samples(&whole, 2, clap_Staging_with_wall).kind ==
+         clap_F32SliceOrProblem_failed);
+  clap_drop_Study(&whole);
+  clap_drop_Study(&stepped);
+}
+
 int main(void) {
   test_highest_pitch();
+  test_refusals();
+  test_one_sample_per_tick();
   puts("The C tests passed.");
 }
