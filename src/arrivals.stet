@@ -1,0 +1,93 @@
+// Finds the first arrival and the distinct echoes in one seat's samples.
+
+// The moment at which a sound peaks at a seat.
+pub data Arrival {
+  // Its place in the seat's samples.
+  tick: Size,
+  // The size of that sample.
+  peak: F64,
+}
+
+// A distinct arrival after the first.
+pub data Echo {
+  // The place of its peak in the seat's samples.
+  tick: Size,
+  // How long it comes after the first arrival.
+  delay_ms: F64,
+  // Its peak against the first arrival's, which is negative if it's weaker.
+  strength_db: F64,
+}
+
+// This is 100 dB below the clap at a meter, and well above what rounding leaves in the air.
+const silence = 1e-5
+
+// A clap swings up and down a few times. So that it counts once, an arrival is the largest sample
+// within `reach` ticks on each side, and the earlier wins a tie. All of that time after it must
+// have been recorded, so that listening for longer never takes an arrival back.
+spec fn is_distinct(samples: [F32], tick: Int, reach: Int) -> Bool {
+  0 <= tick < samples.size - reach
+    and F64(samples[tick].abs()) > 1e-5
+    and (every other in max(0, tick - reach)..tick { samples[other].abs() < samples[tick].abs() })
+    and (every other in tick + 1..tick + reach + 1 { samples[other].abs() <= samples[tick].abs() })
+}
+
+// Returns the distinct arrivals, in order of time.
+pub fn distinct_arrivals(samples: [F32], reach: Size) -> List<Arrival> {
+  claim every arrival in result {
+    is_distinct(samples, arrival.tick, reach) and arrival.peak == F64(samples[arrival.tick].abs())
+  }
+
+  claim every tick in 0..samples.size {
+    if is_distinct(samples, tick, reach) {
+      any arrival in result { arrival.tick == tick }
+    }
+  }
+
+  claim every i in 1..result.size { result[i - 1].tick < result[i].tick }
+
+  var arrivals = List<Arrival>()
+  for tick in 0..samples.size - reach {
+    if stands_out(samples, tick, reach) {
+      arrivals.push(Arrival { tick, peak: F64(samples[tick].abs()) })
+    }
+  }
+
+  arrivals
+}
+
+// It looks outward on both sides at once, since most samples lose to a neighbor.
+fn stands_out(samples: [F32], tick: Size, reach: Size) -> Bool {
+  require tick < samples.size - reach
+  claim result == is_distinct(samples, tick, reach)
+
+  size = samples[tick].abs()
+  if not F64(size) > silence { return false }
+
+  for gap in 1..reach + 1 {
+    if gap <= tick and not samples[tick - gap].abs() < size { return false }
+    if not samples[tick + gap].abs() <= size { return false }
+  }
+
+  true
+}
+
+// Returns the arrivals after the first that exceed both limits, in the same order.
+pub fn echoes(
+  arrivals: [Arrival],
+  ticks_per_second: Int,
+  strength_db: F64,
+  separation_ms: F64,
+) -> List<Echo> {
+  claim every echo in result {
+    echo.strength_db > strength_db and echo.delay_ms > separation_ms
+  }
+
+  first = arrivals.first() else return []
+  arrivals[1..]
+    .map(arrival => Echo {
+      tick: arrival.tick,
+      delay_ms: F64(arrival.tick - first.tick) * 1000.0 / F64(ticks_per_second),
+      strength_db: 20.0 * (arrival.peak / first.peak).log10(),
+    })
+    .filter(echo => echo.strength_db > strength_db and echo.delay_ms > separation_ms)
+}
