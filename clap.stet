@@ -3,6 +3,7 @@
 
 import ./src/air { Air }
 import ./src/grid { Cell, Grid }
+import ./src/hearing { Comparison, Criteria, Hearing, lists_the_right_echoes }
 import ./src/problem { Problem }
 import ./src/pulse { Pulse }
 import ./src/resolution { CellSize }
@@ -24,7 +25,7 @@ pub data Settings {
 pub type Staging = without_wall | with_wall
 
 // One clap in two theaters, which differ only in the wall and are always at the same tick.
-pub type Study { grid: Grid, without_wall: Air, with_wall: Air }
+pub type Study { grid: Grid, pulse: Pulse, without_wall: Air, with_wall: Air }
   claim @with_wall.ticks == @without_wall.ticks
   claim @with_wall.listeners.size == @without_wall.listeners.size
 
@@ -70,6 +71,7 @@ export fn Study.new(scene: Scene, settings: Settings) -> Study fails Problem {
   pulse = Pulse.new(settings.pitch_hz, cell_mm)
   Study {
     grid,
+    pulse,
     without_wall: Air.new(grid, bare, pulse, source, seats),
     with_wall: Air.new(grid, walled, pulse, source, seats),
   }
@@ -82,6 +84,9 @@ fn air_cell(grid: Grid, terrain: Terrain, point: Point) -> Cell? {
 
 // Returns the samples' rate, which is the same for every study with this size of cell.
 export fn Study.ticks_per_second(self) -> Int { resolution.ticks_per_second(@grid.cell_mm) }
+
+// Returns the tick at which the clap peaks at its source. Count a sound's time of travel from here.
+export fn Study.clap_tick(self) -> Int { @pulse.peak_tick() }
 
 // Returns how many ticks have passed.
 export fn Study.ticks(self) -> Size { @with_wall.ticks }
@@ -109,6 +114,38 @@ export fn Study.samples(self, seat: Int, staging: Staging) -> [F32] fails Proble
 
   if not 0 <= seat < @seat_count() { fail :no_such_seat }
   @air(staging).listeners[seat].samples
+}
+
+// Returns what a seat has heard so far, with and without the wall. It can be asked at any time, and
+// again with other criteria.
+export fn Study.compare(self, seat: Int, criteria: Criteria) -> Comparison fails Problem {
+  claim succeeds == (0 <= seat < @seat_count() and criteria.is_valid())
+
+  claim if succeeds {
+    (rate, reach) = (@ticks_per_second(), @pulse.period_ticks)
+    lists_the_right_echoes(
+      result.without_wall,
+      @samples(seat, :without_wall),
+      rate,
+      reach,
+      criteria,
+    )
+      and lists_the_right_echoes(
+        result.with_wall,
+        @samples(seat, :with_wall),
+        rate,
+        reach,
+        criteria,
+      )
+  }
+
+  if not criteria.is_valid() { fail :bad_criteria }
+
+  (rate, reach) = (@ticks_per_second(), @pulse.period_ticks)
+  Comparison.new(
+    Hearing.new(@samples(seat, :without_wall), rate, reach, criteria),
+    Hearing.new(@samples(seat, :with_wall), rate, reach, criteria),
+  )
 }
 
 fn Study.air(self, staging: Staging) -> read Air {

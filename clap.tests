@@ -1,4 +1,4 @@
-import ./src/samples { at, small_theater }
+import ./src/samples { at, corner, small_theater }
 import ./src/scene { Wall }
 
 // There are 4,900 ticks in a second, so sound goes 70 mm in each.
@@ -75,4 +75,72 @@ test "the theater without the wall doesn't depend on the wall" {
   for tick, sample in first.samples(1, :without_wall) {
     expect (sample - second.samples(1, :without_wall)[tick]).abs() < 1e-5
   }
+}
+
+const speech = Criteria { echo_strength_db: -30.0, echo_separation_ms: 10.0, early_ms: 20.0 }
+
+// Level ground, with a wall 5 m behind the source and a seat 4 m in front of it. So the wall's echo
+// goes 14.1 m, and is 29.4 ms later, and in two dimensions 5.5 dB weaker.
+fn yard(wall_absorption: F64) -> Study {
+  scene = Scene {
+    profile: [corner(-1000, 0), corner(10_000, 0)],
+    wall: Wall { left_x_mm: -500, right_x_mm: 0, top_y_mm: 12_000, absorption: wall_absorption },
+    source: at(5050, 50),
+    seats: [at(9050, 50)],
+  }
+
+  run(scene, 320)
+}
+
+test "the first arrival comes when the distance says" {
+  study = yard(0.0)
+  first = study.compare(0, speech).without_wall.first_arrival else panic("it has arrived")
+
+  // The peak that arrives is within a quarter of a period of the one that left.
+  expect (F64(first.tick - study.clap_tick()) - 4000.0 / 70.0).abs() < 7.0
+}
+
+test "a wall adds one echo, as late and as weak as its path says" {
+  (absorption, loss_db) = each((0.0, 0.0), (0.75, 6.0))
+  comparison = yard(absorption).compare(0, speech)
+  expect comparison.without_wall.echoes == []
+  [echo] = comparison.with_wall.echoes else panic("there's one echo")
+  expect echo.delay_ms.is_near(29.4, 0.5)
+  expect echo.strength_db.is_near(-5.5 - loss_db, 0.7)
+
+  // The echo is all of the late sound, and the direct sound is all of the early.
+  balance = comparison.with_wall.balance else panic("the early time is over")
+  expect balance.clarity_db.is_near(5.5 + loss_db, 0.2)
+  expect comparison.change is some(change)
+    and change.loudness_db > 0.2
+    and change.clarity_db < -20.0
+}
+
+test "an echo that's too weak or too soon isn't listed" {
+  criteria = each(
+    Criteria { ..speech, echo_strength_db: -4.0 },
+    Criteria { ..speech, echo_separation_ms: 31.0 },
+  )
+  expect yard(0.0).compare(0, criteria).with_wall.echoes == []
+}
+
+test "a seat that the clap hasn't reached has heard nothing" {
+  comparison = run(small_theater(), each(0, 50)).compare(1, speech)
+  expect comparison.with_wall == Hearing { first_arrival: none, echoes: [], balance: none }
+}
+
+test "criteria that make no sense are refused" {
+  study = run(small_theater(), 0)
+  not_finite = each(F64.nan(), F64.infinity())
+  for criteria in [
+    Criteria { ..speech, echo_strength_db: not_finite },
+    Criteria { ..speech, echo_separation_ms: not_finite },
+    Criteria { ..speech, echo_separation_ms: -0.1 },
+    Criteria { ..speech, early_ms: not_finite },
+    Criteria { ..speech, early_ms: 0.0 },
+  ] {
+    expect study.compare(0, criteria) fails :bad_criteria
+  }
+
+  expect study.compare(2, speech) fails :no_such_seat
 }

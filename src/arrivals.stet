@@ -24,7 +24,7 @@ const silence = 1e-5
 // A clap swings up and down a few times. So that it counts once, an arrival is the largest sample
 // within `reach` ticks on each side, and the earlier wins a tie. All of that time after it must
 // have been recorded, so that listening for longer never takes an arrival back.
-spec fn is_distinct(samples: [F32], tick: Int, reach: Int) -> Bool {
+pub spec fn is_distinct(samples: [F32], tick: Int, reach: Int) -> Bool {
   0 <= tick < samples.size - reach
     and F64(samples[tick].abs()) > 1e-5
     and (every other in max(0, tick - reach)..tick { samples[other].abs() < samples[tick].abs() })
@@ -71,6 +71,12 @@ fn stands_out(samples: [F32], tick: Size, reach: Size) -> Bool {
   true
 }
 
+pub spec fn ms_between(first: Int, later: Int, ticks_per_second: Int) -> F64 {
+  F64(later - first) * 1000.0 / F64(ticks_per_second)
+}
+
+pub spec fn db_between(first: F64, later: F64) -> F64 { 20.0 * (later / first).log10() }
+
 // Returns the arrivals after the first that exceed both limits, in the same order.
 pub fn echoes(
   arrivals: [Arrival],
@@ -80,6 +86,21 @@ pub fn echoes(
 ) -> List<Echo> {
   claim every echo in result {
     echo.strength_db > strength_db and echo.delay_ms > separation_ms
+  }
+
+  claim every echo in result {
+    any i in 1..arrivals.size {
+      echo.tick == arrivals[i].tick
+        and echo.delay_ms == ms_between(arrivals[0].tick, arrivals[i].tick, ticks_per_second)
+        and echo.strength_db == db_between(arrivals[0].peak, arrivals[i].peak)
+    }
+  }
+
+  claim every i in 1..arrivals.size {
+    if db_between(arrivals[0].peak, arrivals[i].peak) > strength_db
+        and ms_between(arrivals[0].tick, arrivals[i].tick, ticks_per_second) > separation_ms {
+      any echo in result { echo.tick == arrivals[i].tick }
+    }
   }
 
   first = arrivals.first() else return []

@@ -32,6 +32,9 @@ pub type Problem =
   | seat_in_stone(Size)
   | negative_ticks
   | no_such_seat
+  // One of the criteria isn't a finite number, the separation is negative, or the early time isn't
+  // above 0.
+  | bad_criteria
 
 pub Problem is Shown {
   fn text(self) -> Text {
@@ -55,6 +58,8 @@ pub Problem is Shown {
       :seat_in_stone(seat) => "seat {seat} is inside the ground or the wall"
       :negative_ticks => "a study can't go back in time"
       :no_such_seat => "there's no seat with that number"
+      :bad_criteria =>
+        "the criteria must be finite, with echo_separation_ms at least 0 and early_ms above 0"
     }
   }
 }

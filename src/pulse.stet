@@ -6,6 +6,8 @@ import ./resolution { CellSize, Pitch }
 
 pub type Pulse {
   pub readonly cycles_per_tick: F64,
+  // One period of the pitch, rounded up.
+  pub readonly period_ticks: Size,
   // What's added to the source's cell at the wavelet's peak.
   height: F64,
 }
@@ -25,7 +27,11 @@ pub fn Pulse.new(pitch: Pitch, cell_mm: CellSize) -> Pulse {
   speed = F64(resolution.sound_mm_per_second) / 1000.0
   cell = F64(cell_mm) / 1000.0
   strength = speed.pow(1.5) / (far_field_peak * frequency.sqrt())
-  Pulse { cycles_per_tick: frequency / rate, height: strength / (rate * cell * cell) }
+  Pulse {
+    cycles_per_tick: frequency / rate,
+    period_ticks: resolution.ticks_per_second(cell_mm).ceil_div(pitch),
+    height: strength / (rate * cell * cell),
+  }
 }
 
 // Returns the pressure to add to the source's cell during a tick.
@@ -35,4 +41,9 @@ pub fn Pulse.at(self, tick: Int) -> F32 {
 
   square = (pi * cycles).powi(2)
   F32(@height * (1.0 - 2.0 * square) * (-square).exp())
+}
+
+pub fn Pulse.peak_tick(self) -> Int {
+  (half_length_in_cycles / @cycles_per_tick).floor().to_int()
+    else panic("the pitch is at least 1 Hz")
 }

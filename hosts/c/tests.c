@@ -1,4 +1,5 @@
 // Tests the built library through its C header.
+#include <math.h>
 #include <stdio.h>
 #include <stdlib.h>
 #include <string.h>
@@ -89,9 +90,28 @@ static void test_one_sample_per_tick(void) {
   clap_drop_Study(&stepped);
 }
 
+static void test_echo(void) {
+  clap_Study study = begin(&yard);
+  advance(&study, clap_Study_ticks_per_second(&study) / 10);
+
+  clap_Criteria criteria = {.echo_strength_db = -10, .echo_separation_ms = 10, .early_ms = 20};
+  clap_ComparisonOrProblem compared = clap_Study_compare(&study, 0, &criteria);
+  EXPECT(compared.kind == clap_ComparisonOrProblem_ok);
+  clap_drop_Study(&study);  // The comparison outlives it.
+
+  // By way of the wall, the sound goes 10.05 m further.
+  clap_Hearing *walled = &compared.ok.with_wall;
+  EXPECT(compared.ok.without_wall.echoes.size == 0 && walled->echoes.size == 1);
+  EXPECT(fabs(walled->echoes.data[0].delay_ms - 10.05 / 0.343) < 0.5);
+  EXPECT(walled->balance.is_some && fabs(walled->balance.value.clarity_db - 5.5) < 0.5);
+  EXPECT(compared.ok.change.is_some && compared.ok.change.value.loudness_db > 0);
+  clap_drop_Comparison(&compared.ok);
+}
+
 int main(void) {
   test_highest_pitch();
   test_refusals();
   test_one_sample_per_tick();
+  test_echo();
   puts("The C tests passed.");
 }

@@ -1,0 +1,112 @@
+// What one seat hears, and what the wall changes about that.
+
+import ./arrivals { Arrival, Echo, db_between, is_distinct, ms_between }
+import ./balance { Balance }
+
+// What to count as an echo, and as early sound.
+pub data Criteria {
+  // An echo has to be stronger than this, against the first arrival. At -20, its peak has to be
+  // more than a tenth as high.
+  echo_strength_db: F64,
+  // An echo has to come more than this long after the first arrival.
+  echo_separation_ms: F64,
+  // Sound is late from this long after the first arrival. It's usually 50 for speech, and 80 for
+  // music.
+  early_ms: F64,
+}
+
+pub fn Criteria.is_valid(self) -> Bool {
+  @echo_strength_db.is_finite()
+    and @echo_separation_ms.is_finite()
+    and @early_ms.is_finite()
+    and @echo_separation_ms >= 0.0
+    and @early_ms > 0.0
+}
+
+// What one seat has heard in one theater.
+pub data Hearing {
+  // This is none if no sound has reached the seat yet.
+  first_arrival: Arrival?,
+  // In order of time.
+  echoes: List<Echo>,
+  // This is none until the early time is over. Only the late sound so far is in it.
+  balance: Balance?,
+}
+
+// Says that the first arrival is the earliest distinct peak in the samples, and that the echoes are
+// exactly the later ones that exceed both limits, each with its true delay and strength.
+pub spec fn lists_the_right_echoes(
+  hearing: Hearing,
+  samples: [F32],
+  rate: Int,
+  reach: Int,
+  criteria: Criteria,
+) -> Bool {
+  first = hearing.first_arrival
+    else return hearing.echoes.is_empty()
+      and every tick in 0..samples.size { not is_distinct(samples, tick, reach) }
+
+  is_distinct(samples, first.tick, reach)
+    and first.peak == F64(samples[first.tick].abs())
+    and (every tick in 0..first.tick { not is_distinct(samples, tick, reach) })
+    and (every echo in hearing.echoes {
+      is_distinct(samples, echo.tick, reach)
+        and echo.delay_ms == ms_between(first.tick, echo.tick, rate)
+        and echo.strength_db == db_between(first.peak, F64(samples[echo.tick].abs()))
+        and echo.delay_ms > criteria.echo_separation_ms
+        and echo.strength_db > criteria.echo_strength_db
+    })
+    and (every tick in first.tick + 1..samples.size {
+      if is_distinct(samples, tick, reach)
+          and ms_between(first.tick, tick, rate) > criteria.echo_separation_ms
+          and db_between(first.peak, F64(samples[tick].abs())) > criteria.echo_strength_db {
+        any echo in hearing.echoes { echo.tick == tick }
+      }
+    })
+}
+
+// `rate` is in ticks per second, and `reach` is how many ticks apart two sounds must be to be told
+// apart.
+pub fn Hearing.new(samples: [F32], rate: Int, reach: Size, criteria: Criteria) -> Hearing {
+  claim lists_the_right_echoes(result, samples, rate, reach, criteria)
+
+  distinct = arrivals.distinct_arrivals(samples, reach)
+  first = distinct.first() else return Hearing { first_arrival: none, echoes: [], balance: none }
+  Hearing {
+    first_arrival: first,
+    echoes: arrivals.echoes(distinct, rate, criteria.echo_strength_db, criteria.echo_separation_ms),
+    balance: balance.balance(samples, first.tick, rate, criteria.early_ms),
+  }
+}
+
+// What one seat has heard in each theater.
+pub data Comparison {
+  without_wall: Hearing,
+  with_wall: Hearing,
+  // This is none unless both have a balance.
+  change: Change?,
+}
+
+// What the wall adds. Each is negative if the wall takes away.
+pub data Change {
+  // To the energy of all the sound, early and late.
+  loudness_db: F64,
+  clarity_db: F64,
+}
+
+pub fn Comparison.new(take without_wall: Hearing, take with_wall: Hearing) -> Comparison {
+  change = change_between(without_wall, with_wall)
+  Comparison { without_wall, with_wall, change }
+}
+
+fn change_between(without_wall: Hearing, with_wall: Hearing) -> Change? {
+  (before, after) = (try without_wall.balance, try with_wall.balance)
+  ratio = (after.early_energy + after.late_energy) / (before.early_energy + before.late_energy)
+
+  // If neither has any late sound, both clarities are infinite, and their difference would be NaN.
+  is_as_clear = after.clarity_db == before.clarity_db
+  Change {
+    loudness_db: 10.0 * ratio.log10(),
+    clarity_db: if is_as_clear { 0.0 } else { after.clarity_db - before.clarity_db },
+  }
+}
