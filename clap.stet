@@ -24,6 +24,14 @@ pub data Settings {
 // One of the two theaters that a study compares.
 pub type Staging = without_wall | with_wall
 
+// What's at a point in the side view.
+pub type Spot =
+  // Air, with this pressure.
+  | air(F32)
+  | stone
+  // The point is past the edge of the grid, which covers the whole scene and a little more.
+  | outside
+
 // One clap in two theaters, which differ only in the wall and are always at the same tick.
 pub type Study { grid: Grid, pulse: Pulse, without_wall: Air, with_wall: Air }
   claim @with_wall.ticks == @without_wall.ticks
@@ -146,6 +154,13 @@ export fn Study.compare(self, seat: Int, criteria: Criteria) -> Comparison fails
     Hearing.new(@samples(seat, :without_wall), rate, reach, criteria),
     Hearing.new(@samples(seat, :with_wall), rate, reach, criteria),
   )
+}
+
+// Returns what's at a point now, so that the caller can draw the wave.
+export fn Study.spot(self, point: Point, staging: Staging) -> Spot {
+  if @grid.is_beneath(point) { return :stone }
+  cell = @grid.cell_at(point) else return :outside
+  :air(@air(staging).pressure_in(cell) else return :stone)
 }
 
 fn Study.air(self, staging: Staging) -> read Air {

@@ -144,3 +144,12 @@ test "criteria that make no sense are refused" {
 
   expect study.compare(2, speech) fails :no_such_seat
 }
+
+test "a picture shows the stone, and the pressure that a listener hears" {
+  study = run(small_theater(), 85)
+  expect study.spot(at(4550, 1250), :with_wall) == :air(study.samples(0, :with_wall)[84])
+  expect study.spot(at(300, 2000), :with_wall) == :stone
+  expect study.spot(at(300, 2000), :without_wall) is :air(_)
+  expect study.spot(each(at(4500, 499), at(4500, -9000)), :without_wall) == :stone
+  expect study.spot(each(at(3000, 9000), at(i32.max_value(), 2000)), :without_wall) == :outside
+}

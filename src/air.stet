@@ -47,3 +47,9 @@ pub fn Air.advance(edit self, ticks: Size) {
     @ticks += 1
   }
 }
+
+// Returns none if the cell is stone.
+pub fn Air.pressure_in(self, cell: Cell) -> F32? {
+  if cell.row < @columns[cell.column].floor { return none }
+  @columns[cell.column].pressure[cell.row]
+}

@@ -50,6 +50,8 @@ pub fn Grid.cell_at(self, point: Point) -> Cell? {
   if is_inside { Cell { column, row } } else { none }
 }
 
+pub fn Grid.is_beneath(self, point: Point) -> Bool { Int(point.y_mm).floor_div(@cell_mm) < @bottom }
+
 // Returns the x of a column's middle.
 pub fn Grid.x_mm(self, column: Int) -> F64 { (F64(@left + column) + 0.5) * F64(@cell_mm) }
 

@@ -1,0 +1,206 @@
+// Asks what a stage wall would change in a theater of 24 rows. It prints what three seats hear, and
+// writes their sound and a picture of the wave to the current folder.
+//
+// Usage: theater [CELL_MM [PITCH_HZ]]
+#include <math.h>
+#include <stdio.h>
+#include <stdlib.h>
+
+#include "clap.h"
+
+enum { ROWS = 24, ROW_DEPTH_MM = 800, ROW_RISE_MM = 400, FIRST_ROW_X_MM = 20000 };
+enum { CORNERS = 2 * ROWS + 2, SEATS = 3, EAR_HEIGHT_MM = 800 };
+enum { PICTURE_AT_MS = 72, LISTEN_MS = 400 };
+
+static const double PACKED_EARTH = 0.1, LIMESTONE = 0.02;
+static const int seat_rows[SEATS] = {1, 12, 23};
+static const char *const staging_names[] = {
+  [clap_Staging_without_wall] = "without",
+  [clap_Staging_with_wall] = "with",
+};
+
+static _Noreturn void refuse(const clap_Problem *problem) {
+  clap_Text text = clap_explain(problem);
+  fprintf(stderr, "theater: %.*s\n", (int)text.size, text.data);
+  clap_drop_Text(&text);
+  exit(1);
+}
+
+// ---- The theater ----
+
+static clap_Study begin(const clap_Settings *settings) {
+  clap_Corner profile[CORNERS] = {{.x_mm = 0, .y_mm = 0, .absorption = PACKED_EARTH}};
+  for (int row = 0; row <= ROWS; row++) {
+    clap_Corner foot = {
+      .x_mm = FIRST_ROW_X_MM + row * ROW_DEPTH_MM,
+      .y_mm = row * ROW_RISE_MM,
+      .absorption = LIMESTONE,
+    };
+    profile[2 * row + 1] = foot;
+    foot.y_mm += ROW_RISE_MM;
+    if (row < ROWS) profile[2 * row + 2] = foot;
+  }
+
+  clap_Point seats[SEATS];
+  for (int seat = 0; seat < SEATS; seat++) {
+    clap_Corner edge = profile[2 * seat_rows[seat]];
+    seats[seat] = (clap_Point){.x_mm = edge.x_mm + 300, .y_mm = edge.y_mm + EAR_HEIGHT_MM};
+  }
+
+  clap_Scene scene = {
+    .profile = {profile, CORNERS},
+    .wall = {.left_x_mm = 1000, .right_x_mm = 2000, .top_y_mm = 8000, .absorption = LIMESTONE},
+    .source = {.x_mm = 12000, .y_mm = 1600},
+    .seats = {seats, SEATS},
+  };
+  clap_StudyOrProblem made = clap_Study_new(&scene, settings);
+  if (made.kind == clap_StudyOrProblem_failed) refuse(&made.failed);
+  return made.ok;
+}
+
+static void advance_to(clap_Study *study, int64_t ms) {
+  int64_t tick = clap_Study_ticks_per_second(study) * ms / 1000;
+  clap_IntOrProblem advanced = clap_Study_advance(study, tick - clap_Study_ticks(study));
+  if (advanced.kind == clap_IntOrProblem_failed) refuse(&advanced.failed);
+}
+
+// ---- The report ----
+
+static void print_hearing(const clap_Study *study, const char *name, const clap_Hearing *hearing) {
+  printf("  %s the wall: ", name);
+  if (!hearing->first_arrival.is_some) {
+    puts("nothing heard");
+    return;
+  }
+
+  int64_t travel = hearing->first_arrival.value.tick - clap_Study_clap_tick(study);
+  printf("first arrival at %.0f ms", 1000.0 * travel / clap_Study_ticks_per_second(study));
+  if (hearing->balance.is_some) printf(", clarity %.1f dB", hearing->balance.value.clarity_db);
+  putchar('\n');
+  for (size_t i = 0; i < hearing->echoes.size; i++) {
+    clap_Echo echo = hearing->echoes.data[i];
+    printf("    echo %.0f ms later, at %.1f dB\n", echo.delay_ms, echo.strength_db);
+  }
+}
+
+static void print_seat(const clap_Study *study, int seat) {
+  clap_Criteria speech = {.echo_strength_db = -12, .echo_separation_ms = 30, .early_ms = 50};
+  clap_ComparisonOrProblem compared = clap_Study_compare(study, seat, &speech);
+  if (compared.kind == clap_ComparisonOrProblem_failed) refuse(&compared.failed);
+
+  printf("Row %d\n", seat_rows[seat]);
+  print_hearing(study, "without", &compared.ok.without_wall);
+  print_hearing(study, "with", &compared.ok.with_wall);
+  if (compared.ok.change.is_some) {
+    clap_Change change = compared.ok.change.value;
+    printf("  the wall changes loudness by %+.1f dB and clarity by %+.1f dB\n", change.loudness_db,
+           change.clarity_db);
+  }
+  clap_drop_Comparison(&compared.ok);
+}
+
+// ---- Sound and picture ----
+
+static _Noreturn void fail_on(const char *path) {
+  perror(path);
+  exit(1);
+}
+
+static FILE *create(const char *path) {
+  FILE *file = fopen(path, "wb");
+  if (!file) fail_on(path);
+  return file;
+}
+
+static void finish(FILE *file, const char *path) {
+  if (ferror(file) || fclose(file) != 0) fail_on(path);
+}
+
+static void put_little_endian(FILE *file, uint32_t number, int bytes) {
+  for (int i = 0; i < bytes; i++) fputc(number >> 8 * i & 255, file);
+}
+
+// Every file has the same gain, so that their loudness can be compared by ear.
+static void save_sound(const clap_Study *study, int seat, clap_Staging staging) {
+  clap_F32SliceOrProblem samples = clap_Study_samples(study, seat, staging);
+  if (samples.kind == clap_F32SliceOrProblem_failed) refuse(&samples.failed);
+
+  char path[64];
+  snprintf(path, sizeof path, "row-%d-%s-wall.wav", seat_rows[seat], staging_names[staging]);
+  FILE *file = create(path);
+  uint32_t rate = clap_Study_ticks_per_second(study), size = 2 * samples.ok.size;
+  fputs("RIFF", file);
+  put_little_endian(file, 36 + size, 4);
+  fputs("WAVEfmt ", file);
+  put_little_endian(file, 16, 4);  // The size of this part of the header
+  put_little_endian(file, 1, 2);   // Plain samples
+  put_little_endian(file, 1, 2);   // One channel
+  put_little_endian(file, rate, 4);
+  put_little_endian(file, 2 * rate, 4);  // Bytes in a second
+  put_little_endian(file, 2, 2);         // Bytes in a sample
+  put_little_endian(file, 16, 2);        // Bits in a sample
+  fputs("data", file);
+  put_little_endian(file, size, 4);
+  for (size_t tick = 0; tick < samples.ok.size; tick++) {
+    put_little_endian(file, lrintf(32767 * fmaxf(-1, fminf(1, samples.ok.data[tick]))), 2);
+  }
+  finish(file, path);
+}
+
+// High pressure is red and low pressure is blue.
+static void put_pixel(FILE *file, clap_Spot spot) {
+  static const float stone[3] = {120, 108, 92}, still[3] = {250, 248, 242};
+  static const float high[3] = {200, 40, 20}, low[3] = {20, 70, 170};
+  float pressure = spot.kind == clap_Spot_air ? spot.air : 0;
+  float share = tanhf(12 * fabsf(pressure));
+  for (int color = 0; color < 3; color++) {
+    float air = still[color] + share * ((pressure > 0 ? high : low)[color] - still[color]);
+    fputc(spot.kind == clap_Spot_stone ? stone[color] : air, file);
+  }
+}
+
+// Draws the theater without the wall, above the one with it.
+static void save_picture(const clap_Study *study, const char *path) {
+  enum { PIXEL_MM = 33, WIDTH = 1200, HEIGHT = 420, TOP_MM = 13000 };
+  FILE *file = create(path);
+  fprintf(file, "P6\n%d %d\n255\n", WIDTH, 2 * HEIGHT);
+  for (clap_Staging staging = 0; staging < 2; staging++) {
+    for (int y = 0; y < HEIGHT; y++) {
+      for (int x = 0; x < WIDTH; x++) {
+        clap_Point point = {.x_mm = x * PIXEL_MM, .y_mm = TOP_MM - y * PIXEL_MM};
+        put_pixel(file, clap_Study_spot(study, &point, staging));
+      }
+    }
+  }
+  finish(file, path);
+}
+
+static int64_t number_from(const char *word) {
+  char *end;
+  int64_t number = strtoll(word, &end, 10);
+  if (end != word && *end == '\0') return number;
+  fputs("Usage: theater [CELL_MM [PITCH_HZ]]\n", stderr);
+  exit(2);
+}
+
+int main(int count, char **words) {
+  clap_Settings settings = {.cell_mm = 25, .max_cells = 100000000};
+  if (count > 1) settings.cell_mm = number_from(words[1]);
+
+  clap_IntOrProblem highest = clap_highest_pitch(settings.cell_mm);
+  if (highest.kind == clap_IntOrProblem_failed) refuse(&highest.failed);
+  settings.pitch_hz = count > 2 ? number_from(words[2]) : highest.ok;
+
+  clap_Study study = begin(&settings);
+  advance_to(&study, PICTURE_AT_MS);
+  save_picture(&study, "wave.ppm");
+  advance_to(&study, LISTEN_MS);
+
+  printf("A clap at %d Hz, on cells of %d mm\n", (int)settings.pitch_hz, (int)settings.cell_mm);
+  for (int seat = 0; seat < SEATS; seat++) {
+    print_seat(&study, seat);
+    save_sound(&study, seat, clap_Staging_without_wall);
+    save_sound(&study, seat, clap_Staging_with_wall);
+  }
+  clap_drop_Study(&study);
+}
