@@ -1,6 +1,7 @@
 // Sends a clap across an ancient theater's side profile, with and without a stage wall. This file
 // has what a C program calls.
 
+import parallel
 import ./src/air { Air }
 import ./src/grid { Cell, Grid }
 import ./src/hearing { Comparison, Criteria, Hearing, lists_the_right_echoes }
@@ -103,14 +104,14 @@ export fn Study.ticks(self) -> Size { @with_wall.ticks }
 export fn Study.seat_count(self) -> Size { @with_wall.listeners.size }
 
 // Moves both theaters on, and returns how many ticks have now passed. The samples are the same
-// however a run is divided into calls.
+// however a run is divided into calls, though calls of 16 ticks or more are fastest. It uses a
+// second thread, which has ended when it returns.
 export fn Study.advance(edit self, ticks: Int) -> Int fails Problem {
   claim fails == (ticks < 0)
   claim @ticks() == old @ticks() + max(ticks, 0) and @seat_count() == old @seat_count()
 
   if ticks < 0 { fail :negative_ticks }
-  @without_wall.advance(ticks)
-  @with_wall.advance(ticks)
+  _ = parallel.both_complete(() => @without_wall.advance(ticks), () => @with_wall.advance(ticks))
   @ticks()
 }
 

@@ -17,9 +17,11 @@ pub type Air {
 }
   // Every listener has exactly one sample for each tick.
   claim every listener in @listeners { listener.samples.size == @ticks }
+  claim every listener in @listeners { listener.cell.column < @columns.size }
 
 // Returns still air, just before the clap. The source and the seats are cells of air.
 pub fn Air.new(grid: Grid, terrain: Terrain, pulse: Pulse, source: Cell, seats: [Cell]) -> Air {
+  require seats.all(seat => seat.column < grid.columns)
   claim result.ticks == 0 and result.listeners.size == seats.size
 
   Air {
@@ -34,18 +36,47 @@ pub fn Air.new(grid: Grid, terrain: Terrain, pulse: Pulse, source: Cell, seats: 
   }
 }
 
+// The columns that a sweep is working on should fit in a core's cache.
+const max_sweep_ticks = 16
+
 pub fn Air.advance(edit self, ticks: Size) {
   claim @ticks == old @ticks + ticks and @listeners.size == old @listeners.size
 
-  for _ in 0..ticks {
-    for x in 1..@columns.size - 1 { @columns[x].step(@columns[x - 1], @columns[x + 1]) }
-    @columns[@source.column].pressure[@source.row] += @pulse.at(@ticks)
-    for edit listener in @listeners {
-      listener.samples.push(@columns[listener.cell.column].pressure[listener.cell.row])
+  var remaining = ticks
+  while remaining > 0 {
+    depth = min(remaining, max_sweep_ticks)
+    @sweep(depth)
+    remaining -= depth
+  }
+}
+
+// Takes `depth` ticks in one pass from left to right, since a grid is too large for the cache. As
+// the front column takes its first tick, the one behind it takes its second, and so on. So each
+// column sees its neighbors just as it would if there were a pass for each tick.
+fn Air.sweep(edit self, depth: Size) {
+  claim @ticks == old @ticks + depth and @listeners.size == old @listeners.size
+
+  width = @columns.size
+  for front in 0..width + depth {
+    invariant every listener in @listeners {
+      listener.cell.column < width
+        and listener.samples.size == @ticks + (front - listener.cell.column).clamp(0, depth)
     }
 
-    @ticks += 1
+    for lag in 0..depth {
+      x = front - lag
+      if 0 < x < width - 1 { @columns[x].step(@columns[x - 1], @columns[x + 1]) }
+      if x == @source.column { @columns[x].pressure[@source.row] += @pulse.at(@ticks + lag) }
+    }
+
+    for edit listener in @listeners {
+      if 0 <= front - listener.cell.column < depth {
+        listener.samples.push(@columns[listener.cell.column].pressure[listener.cell.row])
+      }
+    }
   }
+
+  @ticks += depth
 }
 
 // Returns none if the cell is stone.

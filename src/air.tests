@@ -9,6 +9,13 @@ import ./scene { Corner, Point, Scene, Wall }
 const pitch = 171
 const rate = 4900.0
 
+fn still_air(profile: [Corner], source: Point, seats: [Point], cell_mm: CellSize) -> Air {
+  wall = Wall { left_x_mm: 0, right_x_mm: 0, top_y_mm: 4000, absorption: 0.0 }
+  grid = Grid.new(Scene { profile, wall, source, seats }, cell_mm, 1_000_000)
+  cells = ([source] + seats).map(point => grid.cell_at(point) else panic("on the grid"))
+  Air.new(grid, Terrain.new(profile, grid), Pulse.new(pitch, cell_mm), cells[0], cells[1..])
+}
+
 // Returns what each seat receives over a bare profile.
 fn listen(
   profile: [Corner],
@@ -17,11 +24,7 @@ fn listen(
   ticks: Size,
   cell_mm: CellSize = 100,
 ) -> List<List<F32>> {
-  wall = Wall { left_x_mm: 0, right_x_mm: 0, top_y_mm: 4000, absorption: 0.0 }
-  grid = Grid.new(Scene { profile, wall, source, seats }, cell_mm, 1_000_000)
-  cells = ([source] + seats).map(point => grid.cell_at(point) else panic("on the grid"))
-  var air =
-    Air.new(grid, Terrain.new(profile, grid), Pulse.new(pitch, cell_mm), cells[0], cells[1..])
+  var air = still_air(profile, source, seats, cell_mm)
   air.advance(ticks)
   air.listeners.map(listener => listener.samples)
 }
@@ -189,4 +192,28 @@ test "sound dies away and stays away, whatever the stone" {
   ]
   heard = widened(listen(profile, at(250, 250), [at(450, 50)], 5000)[0])
   expect peak(heard) > 1.0 and peak(heard[4000..]) < 1e-6
+}
+
+// The plain way to take a tick: every column, then the source, and then the listeners.
+fn Air.plain_tick(edit self) {
+  for x in 1..@columns.size - 1 { @columns[x].step(@columns[x - 1], @columns[x + 1]) }
+  @columns[@source.column].pressure[@source.row] += @pulse.at(@ticks)
+  for edit listener in @listeners {
+    listener.samples.push(@columns[listener.cell.column].pressure[listener.cell.row])
+  }
+
+  @ticks += 1
+}
+
+test "sweeping several ticks at once gives exactly what a pass for each tick would" {
+  profile = [corner(0, 0, 0.1), corner(900, 0, 0.9), corner(900, 700, 0.4), corner(2000, 300)]
+  seats = [at(1950, 950), at(350, 250), at(450, 250), at(250, 250), at(1950, 950), at(0, 0)]
+  var swept = still_air(profile, at(350, 250), seats, 100)
+  var plain = copy swept
+  for ticks in [0, 1, 15, 16, 17, 2, 32, 67] {
+    swept.advance(ticks)
+    for _ in 0..ticks { plain.plain_tick() }
+    expect swept.listeners == plain.listeners
+    expect swept.columns.map(one => one.pressure) == plain.columns.map(one => one.pressure)
+  }
 }
