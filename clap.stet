@@ -103,14 +103,18 @@ export fn Study.ticks(self) -> Size { @with_wall.ticks }
 // Returns how many seats the scene had.
 export fn Study.seat_count(self) -> Size { @with_wall.listeners.size }
 
+// No list of samples can be longer.
+const max_ticks = 1 << 56
+
 // Moves both theaters on, and returns how many ticks have now passed. The samples are the same
 // however a run is divided into calls, though calls of 16 ticks or more are fastest. It uses a
 // second thread, which has ended when it returns.
 export fn Study.advance(edit self, ticks: Int) -> Int fails Problem {
-  claim fails == (ticks < 0)
-  claim @ticks() == old @ticks() + max(ticks, 0) and @seat_count() == old @seat_count()
+  claim succeeds == (0 <= ticks and old @ticks() + ticks <= 1 << 56)
+  claim if succeeds { @ticks() == old @ticks() + ticks } else { identical(self, old self) }
+  claim @seat_count() == old @seat_count()
 
-  if ticks < 0 { fail :negative_ticks }
+  if not 0 <= ticks <= max_ticks - @ticks() { fail :bad_tick_count }
   _ = parallel.both_complete(() => @without_wall.advance(ticks), () => @with_wall.advance(ticks))
   @ticks()
 }

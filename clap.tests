@@ -54,7 +54,7 @@ test "every listener has one sample per tick, however the run is divided" (parts
 
 test "a call that's refused changes nothing" {
   var study = run(small_theater(), 5)
-  expect study.advance(-1) fails :negative_ticks
+  expect study.advance(each(-1, Int.max_value())) fails :bad_tick_count
   expect study.samples(each(-1, 2), :with_wall) fails :no_such_seat
   expect study.ticks() == 5
 }

@@ -30,7 +30,8 @@ pub type Problem =
   | source_in_stone
   // This seat's cell is in the ground or the wall.
   | seat_in_stone(Size)
-  | negative_ticks
+  // The number of ticks is negative, or more than any list could hold.
+  | bad_tick_count
   | no_such_seat
   // One of the criteria isn't a finite number, the separation is negative, or the early time isn't
   // above 0.
@@ -56,7 +57,7 @@ pub Problem is Shown {
       :seat_off_profile(seat) => "seat {seat} is past the end of the profile"
       :source_in_stone => "the source is inside the ground or the wall"
       :seat_in_stone(seat) => "seat {seat} is inside the ground or the wall"
-      :negative_ticks => "a study can't go back in time"
+      :bad_tick_count => "the number of ticks is negative or impossibly large"
       :no_such_seat => "there's no seat with that number"
       :bad_criteria =>
         "the criteria must be finite, with echo_separation_ms at least 0 and early_ms above 0"
