@@ -1,5 +1,6 @@
+import math { tau }
 import ./src/samples { at, corner, small_theater }
-import ./src/scene { Wall }
+import ./src/scene { Corner, Wall }
 
 // There are 4,900 ticks in a second, so sound goes 70 mm in each.
 const coarse = Settings { cell_mm: 100, pitch_hz: 171, max_cells: 1_000_000 }
@@ -152,4 +153,95 @@ test "a picture shows the stone, and the pressure that a listener hears" {
   expect study.spot(at(300, 2000), :without_wall) is :air(_)
   expect study.spot(each(at(4500, 499), at(4500, -9000)), :without_wall) == :stone
   expect study.spot(each(at(3000, 9000), at(i32.max_value(), 2000)), :without_wall) == :outside
+}
+
+// Returns how much of one frequency there is in samples from the coarse grid.
+fn strength_at(samples: [F32], hz: F64) -> F64 {
+  var real = 0.0, imaginary = 0.0
+  for tick, sample in samples {
+    phase = tau * hz * F64(tick) / 4900.0
+    real += F64(sample) * phase.cos()
+    imaginary += F64(sample) * phase.sin()
+  }
+
+  real.hypot(imaginary)
+}
+
+test "a clap is strongest at the pitch that was asked for, and is heard once" {
+  pitch_hz = each(30, 100, 171)
+  scene = Scene {
+    ..small_theater(),
+    profile: [corner(0, 0), corner(9000, 0)],
+    source: at(1050, 50),
+    seats: [at(8950, 50)],
+  }
+
+  var study = Study.new(scene, Settings { ..coarse, pitch_hz })
+  _ = study.advance(900)
+  samples = study.samples(0, :without_wall)
+  off_pitch = F64(pitch_hz) * each(0.95, 1.05)
+  expect strength_at(samples, F64(pitch_hz)) > strength_at(samples, off_pitch)
+
+  faintest = Criteria { echo_strength_db: -200.0, echo_separation_ms: 0.0, early_ms: 50.0 }
+  hearing = study.compare(0, faintest).without_wall
+  expect hearing.first_arrival is not none and hearing.echoes == []
+}
+
+// A piece of a jagged profile. Many are narrower than a cell, and some make deep slots.
+data Jag { run: u8, level: i8, percent: u8 }
+
+test "no profile makes sound grow" (jags: List<Jag>, pitch: u8) {
+  var profile: List<Corner> = [corner(-600, 0)], x_mm: i32 = 0
+  for jag in jags.first_items(10) {
+    x_mm += i32(jag.run)
+    profile.push(corner(x_mm, i32(jag.level) * 8, F64(jag.percent % 101) / 100.0))
+  }
+
+  profile.push(corner(x_mm, 0))
+  wall = Wall { left_x_mm: -600, right_x_mm: -500, top_y_mm: 1200, absorption: 0.0 }
+  scene = Scene { profile, wall, source: at(x_mm / 2, 1150), seats: [at(0, 1150), at(x_mm, 1150)] }
+  var study = Study.new(scene, Settings { ..coarse, pitch_hz: 171 - pitch % 100 })
+  _ = study.advance(800)
+  for seat in 0..2 {
+    for staging in Staging.all {
+      sizes = study.samples(seat, staging).map(sample => sample.abs())
+      loudest = sizes[..400].max() else panic("there are samples")
+      expect 0.1 < loudest < 20.0 and sizes[600..].all(size => size < loudest / 2.0)
+    }
+  }
+}
+
+test "any scene is either refused or can be run" (
+  corners: List<(i16, i16)>,
+  wall: (i16, i16, i16),
+  source: (i16, i16),
+  seat: (i16, i16),
+  cell: u8,
+) {
+  // Most wholly random scenes would be refused, so these are sorted and given room.
+  middle = corners.sorted_by(one => one.0).map(((x, y)) => corner(x, y))
+  scene = Scene {
+    profile: [corner(-40_000, -9000)] + middle + [corner(40_000, -9000)],
+    wall: Wall {
+      left_x_mm: wall.0,
+      right_x_mm: i32(wall.0) + i32(wall.1.abs()),
+      top_y_mm: wall.2,
+      absorption: 1.0,
+    },
+    source: at(source.0, i32(source.1) + 20_000),
+    seats: [at(seat.0, i32(seat.1) + 20_000)],
+  }
+
+  settings = Settings { ..coarse, cell_mm: 500 + Int(cell), pitch_hz: 20 }
+  var study = Study.new(scene, settings) catch problem {
+    expect problem is :wall_off_profile
+      | :wall_too_thin
+      | :wall_buried
+      | :source_in_stone
+      | :seat_in_stone(0)
+    return
+  }
+
+  expect study.advance(20) == 20
+  expect study.compare(0, speech) succeeds
 }

@@ -108,10 +108,32 @@ static void test_echo(void) {
   clap_drop_Comparison(&compared.ok);
 }
 
+// A fault in the sky's border could take far longer to grow than the other tests run.
+static void test_long_silence(void) {
+  clap_Corner step[] = {{0, 0, 0}, {400, 0, 1}, {400, 200, 0.02}, {600, 300, 0.02}};
+  clap_Point seat = {.x_mm = 550, .y_mm = 400};
+  clap_Scene scene = {
+    .profile = {step, 4},
+    .wall = {.left_x_mm = 0, .right_x_mm = 50, .top_y_mm = 400},
+    .source = {.x_mm = 200, .y_mm = 100},
+    .seats = {&seat, 1},
+  };
+  clap_Study study = begin(&scene);
+  advance(&study, 30 * clap_Study_ticks_per_second(&study));
+  for (clap_Staging staging = 0; staging < 2; staging++) {
+    clap_F32Slice samples = samples_at(&study, 0, staging);
+    for (size_t tick = samples.size / 30; tick < samples.size; tick++) {
+      EXPECT(fabsf(samples.data[tick]) < 1e-6f);
+    }
+  }
+  clap_drop_Study(&study);
+}
+
 int main(void) {
   test_highest_pitch();
   test_refusals();
   test_one_sample_per_tick();
   test_echo();
+  test_long_silence();
   puts("The C tests passed.");
 }
