@@ -22,3 +22,16 @@ SPEC.md is a short brief, so these were decided here. The owner may want them ot
 5. Sound arrives when it should and as loud as it should, straight, reflected or around an edge.
 6. The sky gives no echo, and stone never adds sound, however long I listen.
 7. Each sample counts once in the balance, as early or as late.
+
+## Other rules
+- Sound goes 343 m/s, and the air itself is still and absorbs nothing.
+- A profile can have upright risers, but no overhangs.
+- A cell is stone if its middle is below the surface, so a feature narrower than a cell may be lost.
+  A wall that's thinner than a cell, or adds no stone, is refused.
+- The source and each seat are moved to the middle of their cell. One whose cell is in the ground or
+  the wall is refused, for both theaters.
+- A distinct arrival is the largest sample within one period of the pitch on each side, and the
+  earlier wins a tie. It's reported once that period has been recorded, and is never taken back.
+- A peak that's 100 dB or more below the clap at a meter counts as silence.
+- Early sound is everything until `early_ms` after the first arrival's peak. A sample at exactly that
+  time is late.
