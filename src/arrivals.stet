@@ -77,6 +77,12 @@ pub spec fn ms_between(first: Int, later: Int, ticks_per_second: Int) -> F64 {
 
 pub spec fn db_between(first: F64, later: F64) -> F64 { 20.0 * (later / first).log10() }
 
+// Returns the time from one tick to another. Echoes and the balance both use it, so that they agree
+// to the last bit.
+pub fn delay_ms(first: Size, later: Size, ticks_per_second: Int) -> F64 {
+  F64(later - first) * 1000.0 / F64(ticks_per_second)
+}
+
 // Returns the arrivals after the first that exceed both limits, in the same order.
 pub fn echoes(
   arrivals: [Arrival],
@@ -107,7 +113,7 @@ pub fn echoes(
   arrivals[1..]
     .map(arrival => Echo {
       tick: arrival.tick,
-      delay_ms: F64(arrival.tick - first.tick) * 1000.0 / F64(ticks_per_second),
+      delay_ms: delay_ms(first.tick, arrival.tick, ticks_per_second),
       strength_db: 20.0 * (arrival.peak / first.peak).log10(),
     })
     .filter(echo => echo.strength_db > strength_db and echo.delay_ms > separation_ms)

@@ -8,6 +8,15 @@ test "sound is late from exactly `early_ms` after the first arrival" {
     == Balance { early_energy: 0.022, late_energy: 0.0, clarity_db: F64.infinity() }
 }
 
+// 499 ticks at 7,000 a second are 71.28571428571429 ms, which rounds to more than 499 ticks again.
+test "a sample is late if `early_ms` is the very delay that it's listed with" {
+  (rate, gap) = (each(7000, 16_334, 29), each(1, 7, 61, 499))
+  samples = [F32(1)] + List.filled(gap - 1, F32(0)) + [F32(1), F32(0)]
+  delay_ms = F64(gap) * 1000.0 / F64(rate)
+  expect balance(samples, 0, rate, delay_ms)?.clarity_db == 0.0
+  expect balance(samples, 0, rate, F64.from_bits(delay_ms.bits() + 1))?.late_energy == 0.0
+}
+
 test "there's no balance until some late sound has been recorded" {
   expect balance([1.0, 1.0, 1.0], 1, 1000, 1.0) is not none
   expect balance([1.0, 1.0, 1.0], 1, 1000, each(1.01, 1e300, F64.max_value())) is none
