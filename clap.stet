@@ -4,7 +4,7 @@
 import parallel
 import ./src/air { Air }
 import ./src/grid { Cell, Grid }
-import ./src/hearing { Comparison, Criteria, Hearing, lists_the_right_echoes }
+import ./src/hearing { Comparison, Criteria, Hearing, has_the_right_change, is_what_was_heard }
 import ./src/problem { Problem }
 import ./src/pulse { Pulse }
 import ./src/resolution { CellSize }
@@ -135,21 +135,11 @@ export fn Study.compare(self, seat: Int, criteria: Criteria) -> Comparison fails
   claim succeeds == (0 <= seat < @seat_count() and criteria.is_valid())
 
   claim if succeeds {
+    (bare, walled) = (@samples(seat, :without_wall), @samples(seat, :with_wall))
     (rate, reach) = (@ticks_per_second(), @pulse.period_ticks)
-    lists_the_right_echoes(
-      result.without_wall,
-      @samples(seat, :without_wall),
-      rate,
-      reach,
-      criteria,
-    )
-      and lists_the_right_echoes(
-        result.with_wall,
-        @samples(seat, :with_wall),
-        rate,
-        reach,
-        criteria,
-      )
+    is_what_was_heard(result.without_wall, bare, rate, reach, criteria)
+      and is_what_was_heard(result.with_wall, walled, rate, reach, criteria)
+      and has_the_right_change(result)
   }
 
   if not criteria.is_valid() { fail :bad_criteria }

@@ -1,7 +1,8 @@
 // What one seat hears, and what the wall changes about that.
 
 import ./arrivals { Arrival, Echo, db_between, is_distinct, ms_between }
-import ./balance { Balance }
+import ./balance { Balance, is_the_right_balance }
+import ./resolution { Rate }
 
 // What to count as an echo, and as early sound.
 pub data Criteria {
@@ -35,7 +36,7 @@ pub data Hearing {
 
 // Says that the first arrival is the earliest distinct peak in the samples, and that the echoes are
 // exactly the later ones that exceed both limits, each with its true delay and strength.
-pub spec fn lists_the_right_echoes(
+spec fn lists_the_right_echoes(
   hearing: Hearing,
   samples: [F32],
   rate: Int,
@@ -65,10 +66,28 @@ pub spec fn lists_the_right_echoes(
     })
 }
 
+// Says that the balance is counted from the first arrival, and that there's none without one.
+spec fn has_the_right_balance(hearing: Hearing, samples: [F32], rate: Int, early_ms: F64) -> Bool {
+  first = hearing.first_arrival else return hearing.balance is none
+  is_the_right_balance(hearing.balance, samples, first.tick, rate, early_ms)
+}
+
+pub spec fn is_what_was_heard(
+  hearing: Hearing,
+  samples: [F32],
+  rate: Int,
+  reach: Int,
+  criteria: Criteria,
+) -> Bool {
+  lists_the_right_echoes(hearing, samples, rate, reach, criteria)
+    and has_the_right_balance(hearing, samples, rate, criteria.early_ms)
+}
+
 // `rate` is in ticks per second, and `reach` is how many ticks apart two sounds must be to be told
 // apart.
-pub fn Hearing.new(samples: [F32], rate: Int, reach: Size, criteria: Criteria) -> Hearing {
-  claim lists_the_right_echoes(result, samples, rate, reach, criteria)
+pub fn Hearing.new(samples: [F32], rate: Rate, reach: Size, criteria: Criteria) -> Hearing {
+  proved require criteria.is_valid()
+  claim is_what_was_heard(result, samples, rate, reach, criteria)
 
   distinct = arrivals.distinct_arrivals(samples, reach)
   first = distinct.first() else return Hearing { first_arrival: none, echoes: [], balance: none }
@@ -94,7 +113,24 @@ pub data Change {
   clarity_db: F64,
 }
 
+// Says that the change is from the balance without the wall to the one with it.
+pub spec fn has_the_right_change(comparison: Comparison) -> Bool {
+  bare = comparison.without_wall.balance else return comparison.change is none
+  walled = comparison.with_wall.balance else return comparison.change is none
+  change = comparison.change else return false
+  gained = (walled.early_energy + walled.late_energy) / (bare.early_energy + bare.late_energy)
+  identical(change.loudness_db, 10.0 * gained.log10())
+    and if walled.clarity_db == bare.clarity_db {
+      change.clarity_db == 0.0
+    } else {
+      identical(change.clarity_db, walled.clarity_db - bare.clarity_db)
+    }
+}
+
 pub fn Comparison.new(take without_wall: Hearing, take with_wall: Hearing) -> Comparison {
+  claim identical(result.without_wall, without_wall) and identical(result.with_wall, with_wall)
+  claim has_the_right_change(result)
+
   change = change_between(without_wall, with_wall)
   Comparison { without_wall, with_wall, change }
 }

@@ -20,3 +20,19 @@ test "there's no change to report while either theater has no balance" {
   expect Comparison.new(heard, silent).change is none
   expect Comparison.new(silent, heard).change is none
 }
+
+test "the early time is counted from the first arrival's peak" {
+  // The peak is at tick 12, so the early time ends just before tick 14.
+  samples = List.filled(11, F32(0)) + [F32(1), 4.0, 2.0, 3.0, 0.0, 0.0]
+  balance = hear(samples).balance else panic("the early time is over")
+  expect (balance.early_energy, balance.late_energy) == (0.021, 0.009)
+}
+
+test "an echo is late if the early time is its own delay" {
+  samples = [F32(1)] + List.filled(498, F32(0)) + [F32(0.5), 0.0]
+  [echo] = Hearing.new(samples, 7000, 1, any_echo).echoes else panic("there's one echo")
+  expect echo.delay_ms == 71.28571428571429
+
+  hearing = Hearing.new(samples, 7000, 1, Criteria { ..any_echo, early_ms: echo.delay_ms })
+  expect hearing.balance?.late_energy == 0.25 / 7000.0
+}

@@ -13,6 +13,9 @@ pub const max_cell_mm = sound_mm_per_second / cells_per_wavelength
 pub type CellSize = Int where 1 <= it <= max_cell_mm
 pub type Pitch = Int where 1 <= it <= max_cell_mm
 
+// Ticks in a second. The smallest cells need the most.
+pub type Rate = Int where 1 <= it <= 490_000
+
 // Returns the highest pitch, in hertz, that cells of this size can carry.
 pub fn highest_pitch(cell_mm: CellSize) -> Pitch {
   // Its wavelength covers 20 cells, and that of the next pitch up doesn't.
@@ -22,10 +25,9 @@ pub fn highest_pitch(cell_mm: CellSize) -> Pitch {
 }
 
 // Returns the lowest whole rate at which sound crosses at most 0.7 of a cell in a tick.
-pub fn ticks_per_second(cell_mm: CellSize) -> Int {
+pub fn ticks_per_second(cell_mm: CellSize) -> Rate {
   // Waves on a square grid grow without end if they cross more than 1/√2 of a cell in a tick.
   claim 2 * 343_000 * 343_000 < (result * cell_mm) * (result * cell_mm)
-  claim 1 <= result <= 490_000
 
   (sound_mm_per_second * 10).ceil_div(7 * cell_mm)
 }
