@@ -109,6 +109,10 @@ pub fn echoes(
     }
   }
 
+  claim if every i in 1..arrivals.size { arrivals[i - 1].tick < arrivals[i].tick } {
+    every i in 1..result.size { result[i - 1].tick < result[i].tick }
+  }
+
   first = arrivals.first() else return []
   arrivals[1..]
     .map(arrival => Echo {

@@ -66,6 +66,15 @@ spec fn lists_the_right_echoes(
     })
 }
 
+// Says that the echoes are in order of time, and that each is out of reach of the sound before it.
+// So none is listed twice, and no clap's second swing is taken for an echo.
+spec fn lists_each_sound_once(hearing: Hearing, reach: Int) -> Bool {
+  first = hearing.first_arrival else return hearing.echoes.is_empty()
+  echoes = hearing.echoes
+  (every echo in echoes { first.tick + reach < echo.tick })
+    and every i in 1..echoes.size { echoes[i - 1].tick + reach < echoes[i].tick }
+}
+
 // Says that the balance is counted from the first arrival, and that there's none without one.
 spec fn has_the_right_balance(hearing: Hearing, samples: [F32], rate: Int, early_ms: F64) -> Bool {
   first = hearing.first_arrival else return hearing.balance is none
@@ -80,6 +89,7 @@ pub spec fn is_what_was_heard(
   criteria: Criteria,
 ) -> Bool {
   lists_the_right_echoes(hearing, samples, rate, reach, criteria)
+    and lists_each_sound_once(hearing, reach)
     and has_the_right_balance(hearing, samples, rate, criteria.early_ms)
 }
 
