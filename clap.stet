@@ -37,6 +37,10 @@ pub type Spot =
 pub type Study { grid: Grid, pulse: Pulse, without_wall: Air, with_wall: Air }
   claim @with_wall.ticks == @without_wall.ticks
   claim @with_wall.listeners.size == @without_wall.listeners.size
+  // Sounds are told apart by one period of the pitch, rounded up to whole ticks.
+  claim (@pulse.period_ticks - 1) * @pulse.pitch
+    < resolution.ticks_per_second(@grid.cell_mm)
+    <= @pulse.period_ticks * @pulse.pitch
 
 // Returns the highest pitch, in hertz, that a grid with cells of this size can carry.
 export fn highest_pitch(cell_mm: Int) -> Int fails Problem {
@@ -58,6 +62,10 @@ export fn Study.new(scene: Scene, settings: Settings) -> Study fails Problem {
 
   claim if succeeds {
     result.ticks() == 0 and result.seat_count() == scene.seats.size
+  }
+
+  claim if succeeds {
+    result.grid.cell_mm == cell and result.pulse.pitch == settings.pitch_hz
   }
 
   cell_mm = CellSize.of(settings.cell_mm) else fail :bad_cell_size
@@ -113,6 +121,7 @@ export fn Study.advance(edit self, ticks: Int) -> Int fails Problem {
   claim succeeds == (0 <= ticks and old @ticks() + ticks <= 1 << 56)
   claim if succeeds { @ticks() == old @ticks() + ticks } else { identical(self, old self) }
   claim @seat_count() == old @seat_count()
+  claim identical(@grid, old @grid) and identical(@pulse, old @pulse)
 
   if not 0 <= ticks <= max_ticks - @ticks() { fail :bad_tick_count }
   _ = parallel.both_complete(() => @without_wall.advance(ticks), () => @with_wall.advance(ticks))
@@ -136,9 +145,10 @@ export fn Study.compare(self, seat: Int, criteria: Criteria) -> Comparison fails
 
   claim if succeeds {
     (bare, walled) = (@samples(seat, :without_wall), @samples(seat, :with_wall))
-    (rate, reach) = (@ticks_per_second(), @pulse.period_ticks)
-    is_what_was_heard(result.without_wall, bare, rate, reach, criteria)
-      and is_what_was_heard(result.with_wall, walled, rate, reach, criteria)
+    rate = @ticks_per_second()
+    one_period = rate.ceil_div(@pulse.pitch)
+    is_what_was_heard(result.without_wall, bare, rate, one_period, criteria)
+      and is_what_was_heard(result.with_wall, walled, rate, one_period, criteria)
       and has_the_right_change(result)
   }
 

@@ -117,6 +117,54 @@ test "a wall adds one echo, as late and as weak as its path says" {
     and change.clarity_db < -20.0
 }
 
+// The wall's echo goes twice the source's distance further, and a period is 2,006 mm. At
+// 1,250 mm the echo is within a period of the direct sound's second swing, which is larger.
+test "an echo is listed if it's between one and two periods from a stronger sound" {
+  hidden = List<F64>()
+  (from_wall_mm, delays_ms) = each((750, hidden), (1250, hidden), (1650, [9.6]), (1850, [10.8]))
+  scene = Scene {
+    profile: [corner(-1000, 0), corner(5000, 0)],
+    wall: Wall { left_x_mm: -500, right_x_mm: 0, top_y_mm: 6000, absorption: 0.5 },
+    source: at(i32(from_wall_mm), 50),
+    seats: [at(4050, 50)],
+  }
+
+  criteria = Criteria { ..speech, echo_separation_ms: 0.0 }
+  echoes = run(scene, 220).compare(0, criteria).with_wall.echoes
+  expect echoes.size == delays_ms.size
+  for index, echo in echoes { expect echo.delay_ms.is_near(delays_ms[index], 0.3) }
+}
+
+// Returns the ticks of the peaks that nothing within one period outdoes, the slow and plain way.
+fn plain_peaks(samples: [F32], period: Int) -> List<Int> {
+  sizes = samples.map(sample => F64(sample).abs())
+  List.filled_by(max(sizes.size - period, 0), tick => tick).filter(tick => {
+    from = max(tick - period, 0)
+    sizes[tick] > 1e-5 and sizes[from..tick + period + 1].find_max_by(size => size) == tick - from
+  })
+}
+
+test "a seat's arrivals are the peaks that a plain search finds, at any pitch" {
+  // There are 4,900 ticks in a second. Sound rings between the wall and a high step.
+  (pitch_hz, period) = each((171, 29), (140, 35), (100, 49))
+  scene = Scene {
+    profile: [corner(-200, 0), corner(4000, 0), corner(4000, 3000), corner(4500, 3000)],
+    wall: Wall { left_x_mm: -200, right_x_mm: 0, top_y_mm: 4000, absorption: 0.0 },
+    source: at(1450, 650),
+    seats: [at(50, 50), at(2250, 1550), at(3350, 450)],
+  }
+
+  var study = Study.new(scene, Settings { ..coarse, pitch_hz })
+  _ = study.advance(600)
+  faintest = Criteria { ..speech, echo_strength_db: -200.0, echo_separation_ms: 0.0 }
+  for seat in 0..3 {
+    hearing = study.compare(seat, faintest).with_wall
+    first = hearing.first_arrival else panic("it has arrived")
+    ticks = [Int(first.tick)] + hearing.echoes.map(echo => Int(echo.tick))
+    expect ticks.size > 2 and ticks == plain_peaks(study.samples(seat, :with_wall), period)
+  }
+}
+
 test "an echo that's too weak or too soon isn't listed" {
   criteria = each(
     Criteria { ..speech, echo_strength_db: -4.0 },

@@ -5,6 +5,7 @@ import math { pi }
 import ./resolution { CellSize, Pitch }
 
 pub type Pulse {
+  pub readonly pitch: Pitch,
   pub readonly cycles_per_tick: F64,
   // One period of the pitch, rounded up.
   pub readonly period_ticks: Size,
@@ -21,6 +22,9 @@ const far_field_peak = 0.4978
 // Returns a clap that's strongest at `pitch`, and whose peak pressure at 1 m is about 1 on any
 // grid.
 pub fn Pulse.new(pitch: Pitch, cell_mm: CellSize) -> Pulse {
+  claim result.pitch == pitch
+  claim result.period_ticks == resolution.ticks_per_second(cell_mm).ceil_div(pitch)
+
   // Spreading in two dimensions favors a wavelet's higher frequencies, so it has to start lower.
   frequency = F64(pitch) / F64.sqrt(1.25)
   rate = F64(resolution.ticks_per_second(cell_mm))
@@ -28,6 +32,7 @@ pub fn Pulse.new(pitch: Pitch, cell_mm: CellSize) -> Pulse {
   cell = F64(cell_mm) / 1000.0
   strength = speed.pow(1.5) / (far_field_peak * frequency.sqrt())
   Pulse {
+    pitch,
     cycles_per_tick: frequency / rate,
     period_ticks: resolution.ticks_per_second(cell_mm).ceil_div(pitch),
     height: strength / (rate * cell * cell),
