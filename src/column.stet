@@ -6,7 +6,7 @@ import ./floats { flushed }
 import ./grid { Grid, border_cells }
 import ./resolution
 import ./sky { Border }
-import ./terrain { Stack }
+import ./terrain { Admittance, Stack }
 
 pub type Column {
   // The lowest row of air. The pressure below it stays 0.
@@ -23,12 +23,27 @@ pub type Column {
   top: Border,
   side: Border?,
 }
+  // The gain is the square of the share of a cell that sound crosses in a tick. Above a half, waves
+  // would grow without end.
+  claim 0.0 < @gain < 0.495
+  claim @tread.is_passive(@gain) and every face in @riser { face.is_passive(@gain) }
 
 // A face between air and stone. Its flow is that of the half cell of air in front of it, which the
 // stone resists. That can only take energy away, whatever the admittance.
 type Surface { keep: F32, gain: F32 }
 
-fn Surface.new(admittance: F64, courant: F64) -> Surface {
+// Says that a surface doesn't amplify its own flow, and that the push moves it as it would half a
+// cell of the air, to within rounding. A greater push would make waves grow, as in the air itself.
+spec fn Surface.is_passive(self, air_gain: F32) -> Bool {
+  -1.0 <= @keep <= 1.0
+    and @gain >= 0.0
+    and (F64(@gain) - F64(air_gain) * (1.0 + F64(@keep))).abs() <= 1e-6
+}
+
+fn Surface.new(admittance: Admittance, courant: F64) -> Surface {
+  proved require 0.67 <= courant <= 0.701
+  claim result.is_passive(F32(courant * courant))
+
   Surface {
     keep: F32((admittance - courant) / (admittance + courant)),
     gain: F32(2.0 * courant * courant * admittance / (admittance + courant)),
@@ -39,6 +54,10 @@ fn Surface.next_flow(self, flow: F32, push: F32) -> F32 { flushed(@keep * flow +
 
 // Returns the grid's column number `x`, with still air in it.
 pub fn Column.new(grid: Grid, x: Size, stack: Stack, cycles_per_tick: F64) -> Column {
+  // Waves go 343 m/s at the tick rate that the caller is told.
+  spec crossed = 343_000.0 / F64(resolution.ticks_per_second(grid.cell_mm) * grid.cell_mm)
+  claim (F64(result.gain) - crossed * crossed).abs() <= 1e-7
+
   courant = resolution.courant(grid.cell_mm)
   Column {
     floor: stack.floor,

@@ -34,5 +34,7 @@ pub fn ticks_per_second(cell_mm: CellSize) -> Rate {
 
 // Returns the Courant number, which is the share of a cell that sound crosses in a tick.
 pub fn courant(cell_mm: CellSize) -> F64 {
+  claim 0.67 <= result <= 0.701
+
   F64(sound_mm_per_second) / F64(ticks_per_second(cell_mm) * cell_mm)
 }

@@ -5,15 +5,17 @@ import ./grid { Cell, Grid }
 import ./problem { Problem }
 import ./scene { Corner, Wall }
 
-// The stone in one column. A surface is given by its admittance, which is how far it yields to the
-// air, from 0 if it's rigid to 1 if it yields as more air would.
+// How far a surface yields to the air, from 0 if it's rigid to 1 if it yields as more air would.
+pub type Admittance = F64 where 0.0 <= it <= 1.0
+
+// The stone in one column.
 pub data Stack {
   // The lowest row of air.
   floor: Size,
   // The admittance of the top.
-  tread: F64,
+  tread: Admittance,
   // The admittance of each bare face between this column and the next, from the lower floor up.
-  riser: List<F64>,
+  riser: List<Admittance>,
 }
 
 // The stone in each of a grid's columns.
@@ -61,7 +63,7 @@ fn segments_across(profile: [Corner], grid: Grid) -> List<Segment> {
 
 // Returns the faces between two columns. Each belongs to the first of the segments between them
 // that sound would hit, coming from the side that has the air.
-fn riser(between: [Segment], left_floor: Int, right_floor: Int, grid: Grid) -> List<F64> {
+fn riser(between: [Segment], left_floor: Int, right_floor: Int, grid: Grid) -> List<Admittance> {
   List.filled_by((right_floor - left_floor).abs(), height => {
     y = grid.y_mm(min(left_floor, right_floor) + height)
     hit = if left_floor < right_floor {
@@ -79,12 +81,12 @@ fn Segment.y_at(self, x: F64) -> F64 {
 }
 
 // The cells make a slope into a staircase with more surface, so each face has to yield less.
-fn Segment.admittance(self) -> F64 {
+fn Segment.admittance(self) -> Admittance {
   (run, rise) = (@right_x - @left_x, (@right_y - @left_y).abs())
   admittance_for(@absorption) * run.hypot(rise) / (run + rise)
 }
 
-fn admittance_for(absorption: F64) -> F64 {
+fn admittance_for(absorption: F64) -> Admittance {
   reflection = (1.0 - absorption).sqrt()
   (1.0 - reflection) / (1.0 + reflection)
 }
