@@ -7,6 +7,11 @@ import ./scene { Point, Scene }
 // The thickness of the border that absorbs sound at the top and the sides.
 pub const border_cells = 32
 
+// A length in half millimeters, in which the middle of every cell is a whole number.
+pub type HalfMm = Int where -(1 << 52) <= it <= 1 << 52
+
+pub fn half_mm(mm: i32) -> HalfMm { 2 * Int(mm) }
+
 pub data Cell { column: Size, row: Size }
 
 // Column 0 is at the left, and row 0, which is always stone, is at the bottom.
@@ -53,13 +58,12 @@ pub fn Grid.cell_at(self, point: Point) -> Cell? {
 pub fn Grid.is_beneath(self, point: Point) -> Bool { Int(point.y_mm).floor_div(@cell_mm) < @bottom }
 
 // Returns the x of a column's middle.
-pub fn Grid.x_mm(self, column: Int) -> F64 { (F64(@left + column) + 0.5) * F64(@cell_mm) }
+pub fn Grid.middle_x(self, column: Int) -> HalfMm { (2 * (@left + column) + 1) * @cell_mm }
 
 // Returns the y of a row's middle.
-pub fn Grid.y_mm(self, row: Int) -> F64 { (F64(@bottom + row) + 0.5) * F64(@cell_mm) }
+pub fn Grid.middle_y(self, row: Int) -> HalfMm { (2 * (@bottom + row) + 1) * @cell_mm }
 
 // Returns the lowest row whose middle isn't below this level.
-pub fn Grid.first_row_above(self, y_mm: F64) -> Int {
-  row = (y_mm / F64(@cell_mm) - 0.5).ceil().to_int() else panic("a level is within an i32")
-  row - @bottom
+pub fn Grid.first_row_above(self, y: HalfMm) -> Int {
+  (y - @cell_mm).ceil_div(2 * @cell_mm) - @bottom
 }

@@ -10,8 +10,8 @@ test "a point is in the cell whose middle is nearest" (x: u16, y: u16) {
   grid = Grid.new(scene, 70, 1_000_000)
   point = at(shift + i32(x % 6001), shift + i32(y % 3001))
   cell = grid.cell_at(point) else panic("the grid covers the scene")
-  expect (grid.x_mm(cell.column) - F64(point.x_mm)).abs() <= 35.0
-  expect (grid.y_mm(cell.row) - F64(point.y_mm)).abs() <= 35.0
+  expect (grid.middle_x(cell.column) - half_mm(point.x_mm)).abs() <= half_mm(35)
+  expect (grid.middle_y(cell.row) - half_mm(point.y_mm)).abs() <= half_mm(35)
 }
 
 test "the border and what lies past it have no cells to offer" {
@@ -23,7 +23,7 @@ test "the border and what lies past it have no cells to offer" {
 
 test "a level is rounded to the nearest edge between rows" {
   grid = Grid.new(small_theater(), 100, 1_000_000)
-  expect [0.0, 50.0, 51.0, 100.0].map(y_mm => grid.first_row_above(y_mm)) == [1, 1, 2, 2]
+  expect [i32(0), 50, 51, 100].map(y_mm => grid.first_row_above(half_mm(y_mm))) == [1, 1, 2, 2]
 }
 
 test "a grid with more cells than the caller allows is refused with its size" {

@@ -1,7 +1,7 @@
 // Turns a profile and a wall into stone cells. A cell is stone if its middle is below the surface,
 // so each column is one run of stone with one run of air above it.
 
-import ./grid { Cell, Grid }
+import ./grid { Cell, Grid, HalfMm, half_mm }
 import ./problem { Problem }
 import ./scene { Corner, Wall }
 
@@ -21,15 +21,15 @@ pub data Stack {
 // The stone in each of a grid's columns.
 pub data Terrain { stacks: List<Stack> }
 
-// A straight piece of the surface, in millimeters.
-type Segment { left_x: F64, left_y: F64, right_x: F64, right_y: F64, absorption: F64 }
+// A straight piece of the surface.
+type Segment { left_x: HalfMm, left_y: HalfMm, right_x: HalfMm, right_y: HalfMm, absorption: F64 }
 
 // Returns the terrain of a valid profile, with no wall.
 pub fn Terrain.new(profile: [Corner], grid: Grid) -> Terrain {
   segments = segments_across(profile, grid)
   var stacks = List<Stack>(), index = 0
   for column in 0..grid.columns {
-    x = grid.x_mm(column)
+    x = grid.middle_x(column)
     previous = index
     while segments[index].right_x <= x { index += 1 }
 
@@ -48,15 +48,15 @@ pub fn Terrain.new(profile: [Corner], grid: Grid) -> Terrain {
 // Returns the profile's segments, with level ground added out to each edge of the grid.
 fn segments_across(profile: [Corner], grid: Grid) -> List<Segment> {
   first = profile[0]
-  var left_x = grid.x_mm(-1), left_y = F64(first.y_mm), absorption = first.absorption
+  var left_x = grid.middle_x(-1), left_y = half_mm(first.y_mm), absorption = first.absorption
   var segments = List<Segment>()
   for corner in profile {
-    (right_x, right_y) = (F64(corner.x_mm), F64(corner.y_mm))
+    (right_x, right_y) = (half_mm(corner.x_mm), half_mm(corner.y_mm))
     segments.push(Segment { left_x, left_y, right_x, right_y, absorption })
     (left_x, left_y, absorption) = (right_x, right_y, corner.absorption)
   }
 
-  right_x = grid.x_mm(grid.columns)
+  right_x = grid.middle_x(grid.columns)
   segments.push(Segment { left_x, left_y, right_x, right_y: left_y, absorption })
   segments
 }
@@ -65,7 +65,7 @@ fn segments_across(profile: [Corner], grid: Grid) -> List<Segment> {
 // that sound would hit, coming from the side that has the air.
 fn riser(between: [Segment], left_floor: Int, right_floor: Int, grid: Grid) -> List<Admittance> {
   List.filled_by((right_floor - left_floor).abs(), height => {
-    y = grid.y_mm(min(left_floor, right_floor) + height)
+    y = grid.middle_y(min(left_floor, right_floor) + height)
     hit = if left_floor < right_floor {
       between.first_where(segment => segment.left_y <= y < segment.right_y)
     } else {
@@ -76,13 +76,15 @@ fn riser(between: [Segment], left_floor: Int, right_floor: Int, grid: Grid) -> L
   })
 }
 
-fn Segment.y_at(self, x: F64) -> F64 {
-  @left_y + (@right_y - @left_y) * (x - @left_x) / (@right_x - @left_x)
+// It's rounded up, so a cell's middle is below it just when it's below the true surface.
+fn Segment.y_at(self, x: HalfMm) -> HalfMm {
+  rise = (@right_y - @left_y).mul_div(x - @left_x, @right_x - @left_x, :ceiling)
+  @left_y + (rise else panic("x is within the segment"))
 }
 
 // The cells make a slope into a staircase with more surface, so each face has to yield less.
 fn Segment.admittance(self) -> Admittance {
-  (run, rise) = (@right_x - @left_x, (@right_y - @left_y).abs())
+  (run, rise) = (F64(@right_x - @left_x), F64((@right_y - @left_y).abs()))
   admittance_for(@absorption) * run.hypot(rise) / (run + rise)
 }
 
@@ -96,11 +98,12 @@ fn admittance_for(absorption: F64) -> Admittance {
 pub fn Terrain.with_wall(self, wall: Wall, grid: Grid) -> Terrain fails Problem {
   if Int(wall.right_x_mm) - wall.left_x_mm < grid.cell_mm { fail :wall_too_thin }
 
-  top = grid.first_row_above(F64(wall.top_y_mm))
+  top = grid.first_row_above(half_mm(wall.top_y_mm))
   admittance = admittance_for(wall.absorption)
   var stacks = copy @stacks, is_showing = false
   for column, edit stack in stacks {
-    if F64(wall.left_x_mm) <= grid.x_mm(column) < F64(wall.right_x_mm) and stack.floor < top {
+    if half_mm(wall.left_x_mm) <= grid.middle_x(column) < half_mm(wall.right_x_mm)
+        and stack.floor < top {
       (stack.floor, stack.tread) = (top, admittance)
       is_showing = true
     }

@@ -27,6 +27,15 @@ test "steps become stacks, and the ground runs on level past each end" {
   expect floors == [1, 1, 6, 6, 11, 11]
 }
 
+test "a cell whose middle is on a slope is air, and one whose middle is just below is stone" {
+  // The slope passes through the middle of the cell at 50, 50, or a 4,000th of a millimeter above.
+  (rise, floor) = each((i32(200_000), 1), (i32(200_001), 2))
+  profile = [corner(0, 0), corner(200_000, rise)]
+  grid = grid_for([corner(0, 0), corner(100, 100)], wall_at(0, 100, 500))
+  segment = segments_across(profile, grid)[1]
+  expect grid.first_row_above(segment.y_at(half_mm(50))) == floor
+}
+
 test "each tread and each part of a riser has its own absorption" {
   profile = [
     corner(0, 0, absorbs_for_ninth),
