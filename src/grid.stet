@@ -1,8 +1,10 @@
 // Lays square cells over a scene, with room for the sky above it and at each side.
 
+must not panic
+
 import ./problem { GridSize, Problem }
 import ./resolution { CellSize }
-import ./scene { Point, Scene }
+import ./scene { Corner, Point, Scene }
 
 // The thickness of the border that absorbs sound at the top and the sides.
 pub const border_cells = 32
@@ -12,22 +14,68 @@ pub type HalfMm = Int where -(1 << 52) <= it <= 1 << 52
 
 pub fn half_mm(mm: i32) -> HalfMm { 2 * Int(mm) }
 
+// A number of cells. A scene is at most 2^32 mm across, and a grid is a little larger.
+pub type Count = Int where 0 <= it <= 1 << 33
+type Offset = Int where -(1 << 33) <= it <= 1 << 33
+
 pub data Cell { column: Size, row: Size }
 
 // Column 0 is at the left, and row 0, which is always stone, is at the bottom.
 pub type Grid {
   pub readonly cell_mm: CellSize,
-  pub readonly columns: Size,
-  pub readonly rows: Size,
+  pub readonly columns: Count,
+  pub readonly rows: Count,
   // Where the grid begins, in cells from the scene's origin. So a cell's edges stay where they are
   // when a seat or the wall makes the grid larger.
-  left: Int,
-  bottom: Int,
+  left: Offset,
+  bottom: Offset,
+}
+  claim @columns > 2 * border_cells and @rows > border_cells + 1
+
+// Says that a cell is one that a source or a seat may have, since it isn't in the border.
+pub spec fn Grid.has(self, cell: Cell) -> Bool {
+  border_cells <= cell.column < @columns - border_cells and cell.row < @rows - border_cells
+}
+
+// Says that a point is in a cell, which includes its left and lower edges.
+pub spec fn Grid.holds(self, cell: Cell, point: Point) -> Bool {
+  (x, y) = ((@left + cell.column) * @cell_mm, (@bottom + cell.row) * @cell_mm)
+  @has(cell) and x <= point.x_mm < x + @cell_mm and y <= point.y_mm < y + @cell_mm
+}
+
+// Says that there's a row of air between this level and the border.
+pub spec fn Grid.is_over(self, y_mm: i32) -> Bool {
+  2 * y_mm <= @middle_y(@rows - border_cells - 1)
+}
+
+// Says that a profile is above row 0, and is a cell or more from the border.
+pub spec fn Grid.surrounds(self, profile: [Corner]) -> Bool {
+  profile.size > 0
+    and @middle_x(border_cells) < 2 * profile[0].x_mm
+    and 2 * profile[profile.size - 1].x_mm <= @middle_x(@columns - border_cells - 1)
+    and every corner in profile { @middle_y(0) < 2 * corner.y_mm and @is_over(corner.y_mm) }
 }
 
 // Covers a valid scene.
 pub fn Grid.new(scene: Scene, cell_mm: CellSize, max_cells: Int) -> Grid fails Problem {
-  claim if succeeds { result.cell_mm == cell_mm }
+  proved require scene.is_valid()
+  claim if succeeds {
+    result.cell_mm == cell_mm and result.columns * result.rows <= max_cells
+  }
+
+  claim if succeeds {
+    result.surrounds(scene.profile) and result.is_over(scene.wall.top_y_mm)
+  }
+
+  claim if fails {
+    fails :too_many_cells(size) and size.columns * size.rows > max_cells
+  }
+
+  // The source and each seat have a cell, unless they're far underground.
+  claim if succeeds {
+    (result.cell_at(scene.source) is not none or result.is_beneath(scene.source))
+      and every seat in scene.seats { result.cell_at(seat) is not none or result.is_beneath(seat) }
+  }
 
   left = Int(scene.left_mm()).floor_div(cell_mm)
   bottom = Int(scene.bottom_mm()).floor_div(cell_mm) - 1
@@ -37,9 +85,17 @@ pub fn Grid.new(scene: Scene, cell_mm: CellSize, max_cells: Int) -> Grid fails P
   side = clearance(height) + border_cells
   columns = width + 2 * side
   rows = height + clearance(width) + border_cells
-  if columns > max_cells / rows { fail :too_many_cells(GridSize { columns, rows }) }
+  if is_too_large(columns, rows, max_cells) { fail :too_many_cells(GridSize { columns, rows }) }
 
   Grid { cell_mm, columns, rows, left: left - side, bottom }
+}
+
+// It divides, since the product may not fit in an Int.
+fn is_too_large(columns: Count, rows: Count, max_cells: Int) -> Bool {
+  proved require columns > 0 and rows > 0
+  claim result == (columns * rows > max_cells)
+
+  columns > max_cells / rows
 }
 
 // Returns how many cells of open air to leave before a border that runs along `length` cells of the
@@ -49,6 +105,8 @@ fn clearance(length: Int) -> Int { length / 12 + 4 }
 
 // Returns the cell that holds a point, or none if the point is in the border or off the grid.
 pub fn Grid.cell_at(self, point: Point) -> Cell? {
+  claim if result is some(cell) { @holds(cell, point) }
+
   column = Int(point.x_mm).floor_div(@cell_mm) - @left
   row = Int(point.y_mm).floor_div(@cell_mm) - @bottom
   is_inside = border_cells <= column < @columns - border_cells and 0 <= row < @rows - border_cells
@@ -58,12 +116,14 @@ pub fn Grid.cell_at(self, point: Point) -> Cell? {
 pub fn Grid.is_beneath(self, point: Point) -> Bool { Int(point.y_mm).floor_div(@cell_mm) < @bottom }
 
 // Returns the x of a column's middle.
-pub fn Grid.middle_x(self, column: Int) -> HalfMm { (2 * (@left + column) + 1) * @cell_mm }
+pub fn Grid.middle_x(self, column: Offset) -> HalfMm { (2 * (@left + column) + 1) * @cell_mm }
 
 // Returns the y of a row's middle.
-pub fn Grid.middle_y(self, row: Int) -> HalfMm { (2 * (@bottom + row) + 1) * @cell_mm }
+pub fn Grid.middle_y(self, row: Offset) -> HalfMm { (2 * (@bottom + row) + 1) * @cell_mm }
 
 // Returns the lowest row whose middle isn't below this level.
 pub fn Grid.first_row_above(self, y: HalfMm) -> Int {
+  claim every row: Offset { (row < result) == (@middle_y(row) < y) }
+
   (y - @cell_mm).ceil_div(2 * @cell_mm) - @bottom
 }

@@ -1,5 +1,7 @@
 // What the caller says about a theater. Lengths are in millimeters, from any origin, and y is up.
 
+must not panic
+
 import ./problem { Problem }
 
 // A place in the side view.
@@ -36,8 +38,29 @@ pub data Scene {
   seats: [Point],
 }
 
+// Says that a profile has some width, never turns back, and has only absorptions from 0 to 1.
+pub spec fn is_profile(corners: [Corner]) -> Bool {
+  corners.size > 0
+    and corners[0].x_mm < corners[corners.size - 1].x_mm
+    and (every i in 1..corners.size { corners[i - 1].x_mm <= corners[i].x_mm })
+    and every corner in corners { 0.0 <= corner.absorption <= 1.0 }
+}
+
+pub spec fn Scene.is_valid(self) -> Bool {
+  if not is_profile(@profile) { return false }
+
+  (left, right) = (@profile[0].x_mm, @profile[@profile.size - 1].x_mm)
+  0.0 <= @wall.absorption <= 1.0
+    and left <= @wall.left_x_mm <= right
+    and left <= @wall.right_x_mm <= right
+    and left <= @source.x_mm <= right
+    and every seat in @seats { left <= seat.x_mm <= right }
+}
+
 // Fails if the scene makes no sense on any grid.
 pub fn Scene.validate(self) fails Problem {
+  claim succeeds == @is_valid()
+
   for index, corner in @profile {
     if not is_absorption(corner.absorption) { fail :bad_absorption(index) }
     if index > 0 and corner.x_mm < @profile[index - 1].x_mm { fail :profile_turns_back(index) }
@@ -54,14 +77,29 @@ pub fn Scene.validate(self) fails Problem {
 
 fn is_absorption(share: F64) -> Bool { 0.0 <= share <= 1.0 }
 
-fn Scene.spans(self, x_mm: i32) -> Bool { @left_mm() <= x_mm <= @right_mm() }
+fn Scene.spans(self, x_mm: i32) -> Bool {
+  proved require @profile.size > 0
 
-pub fn Scene.left_mm(self) -> i32 { @profile[0].x_mm }
+  @left_mm() <= x_mm <= @right_mm()
+}
 
-pub fn Scene.right_mm(self) -> i32 { @profile[@profile.size - 1].x_mm }
+pub fn Scene.left_mm(self) -> i32 {
+  proved require @profile.size > 0
+
+  @profile[0].x_mm
+}
+
+pub fn Scene.right_mm(self) -> i32 {
+  proved require @profile.size > 0
+
+  @profile[@profile.size - 1].x_mm
+}
 
 // Returns the level of the lowest ground.
 pub fn Scene.bottom_mm(self) -> i32 {
+  proved require @profile.size > 0
+  claim every corner in @profile { result <= corner.y_mm }
+
   var bottom = @profile[0].y_mm
   for corner in @profile { bottom = min(bottom, corner.y_mm) }
   bottom
@@ -69,6 +107,10 @@ pub fn Scene.bottom_mm(self) -> i32 {
 
 // Returns the level of the highest thing in the scene.
 pub fn Scene.top_mm(self) -> i32 {
+  claim result >= @wall.top_y_mm and result >= @source.y_mm
+  claim every corner in @profile { result >= corner.y_mm }
+  claim every seat in @seats { result >= seat.y_mm }
+
   var top = max(@wall.top_y_mm, @source.y_mm)
   for corner in @profile { top = max(top, corner.y_mm) }
   for seat in @seats { top = max(top, seat.y_mm) }
