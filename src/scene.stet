@@ -4,6 +4,9 @@ must not panic
 
 import ./problem { Problem }
 
+// A share of sound's energy.
+pub type Absorption = F64 where 0.0 <= it <= 1.0
+
 // A place in the side view.
 pub data Point { x_mm: i32, y_mm: i32 }
 

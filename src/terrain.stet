@@ -1,9 +1,11 @@
 // Turns a profile and a wall into stone cells. A cell is stone if its middle is below the surface,
 // so each column is one run of stone with one run of air above it.
 
-import ./grid { Cell, Grid, HalfMm, half_mm }
+part proofs/terrain
+
+import ./grid { Cell, Count, Grid, HalfMm, border_cells, half_mm }
 import ./problem { Problem }
-import ./scene { Corner, Wall }
+import ./scene { Absorption, Corner, Wall, is_profile }
 
 // How far a surface yields to the air, from 0 if it's rigid to 1 if it yields as more air would.
 pub type Admittance = F64 where 0.0 <= it <= 1.0
@@ -11,7 +13,7 @@ pub type Admittance = F64 where 0.0 <= it <= 1.0
 // The stone in one column.
 pub data Stack {
   // The lowest row of air.
-  floor: Size,
+  floor: Count,
   // The admittance of the top.
   tread: Admittance,
   // The admittance of each bare face between this column and the next, from the lower floor up.
@@ -21,20 +23,86 @@ pub data Stack {
 // The stone in each of a grid's columns.
 pub data Terrain { stacks: List<Stack> }
 
+// Says that a terrain has what stepping its air relies on: stone at the bottom and air below the
+// sky in each column, a face for each bare side of a cell, and level ground in the borders.
+pub spec fn Terrain.fits(self, grid: Grid) -> Bool {
+  @stacks.size == grid.columns
+    and (every stack in @stacks { 1 <= stack.floor < grid.rows - border_cells })
+    and every column in 0..grid.columns - 1 {
+      step = @stacks[column + 1].floor - @stacks[column].floor
+      @stacks[column].riser.size == step.abs()
+        and (border_cells <= column < grid.columns - border_cells - 1 or step == 0)
+    }
+}
+
+// Returns the level of a profile at `x`, in half millimeters and rounded up.
+pub spec fn surface_at(profile: [Corner], x: Int) -> Int {
+  last = profile.last() else return 0
+  next = profile.find_where(corner => 2 * corner.x_mm > x) else return 2 * last.y_mm
+  if next == 0 { return 2 * profile[0].y_mm }
+
+  (a, b) = (profile[next - 1], profile[next])
+  2 * a.y_mm + (2 * (b.y_mm - a.y_mm) * (x - 2 * a.x_mm)).ceil_div(2 * (b.x_mm - a.x_mm))
+}
+
+// Says that a column's cells are stone just where their middles are below the profile.
+pub spec fn is_ground(floor: Count, profile: [Corner], grid: Grid, column: Count) -> Bool {
+  grid.middle_y(floor - 1) < surface_at(profile, grid.middle_x(column)) <= grid.middle_y(floor)
+}
+
 // A straight piece of the surface.
-type Segment { left_x: HalfMm, left_y: HalfMm, right_x: HalfMm, right_y: HalfMm, absorption: F64 }
+type Segment {
+  left_x: HalfMm,
+  left_y: HalfMm,
+  right_x: HalfMm,
+  right_y: HalfMm,
+  absorption: Absorption,
+}
 
 // Returns the terrain of a valid profile, with no wall.
 pub fn Terrain.new(profile: [Corner], grid: Grid) -> Terrain {
+  proved require is_profile(profile) and grid.surrounds(profile)
+  claim result.fits(grid)
+  claim every column in 0..grid.columns {
+    is_ground(result.stacks[column].floor, profile, grid, column)
+  }
+
   segments = segments_across(profile, grid)
   var stacks = List<Stack>(), index = 0
   for column in 0..grid.columns {
+    invariant stacks.size == column and 0 <= index < segments.size
+    invariant if column == 0 {
+      index == 0
+    } else {
+      segments[index].spans(grid.middle_x(column - 1))
+        and stacks[column - 1].floor
+          == grid.first_row_above(segments[index].y_at(grid.middle_x(column - 1)))
+    }
+
+    invariant every done in 0..column {
+      1 <= stacks[done].floor < grid.rows - border_cells
+        and is_ground(stacks[done].floor, profile, grid, done)
+    }
+
+    invariant every done in 0..column - 1 {
+      stacks[done].riser.size == (stacks[done + 1].floor - stacks[done].floor).abs()
+    }
+
     x = grid.middle_x(column)
     previous = index
-    while segments[index].right_x <= x { index += 1 }
+    while segments[index].right_x <= x {
+      invariant previous <= index < segments.size and segments[index].left_x <= x
+
+      index += 1
+    }
+
+    proof follows_the_profile(segments, profile, grid, index, x)
 
     floor = grid.first_row_above(segments[index].y_at(x))
+    prove 1 <= floor < grid.rows - border_cells
+    prove is_ground(floor, profile, grid, column)
     if column > 0 {
+      proof crosses_each_level(segments[previous..index + 1], grid.middle_x(column - 1), x)
       edit left = stacks[column - 1]
       left.riser = riser(segments[previous..index + 1], left.floor, floor, grid)
     }
@@ -42,15 +110,24 @@ pub fn Terrain.new(profile: [Corner], grid: Grid) -> Terrain {
     stacks.push(Stack { floor, tread: segments[index].admittance(), riser: [] })
   }
 
+  proof is_level_in_the_borders(stacks, profile, grid)
   Terrain { stacks }
 }
 
 // Returns the profile's segments, with level ground added out to each edge of the grid.
 fn segments_across(profile: [Corner], grid: Grid) -> List<Segment> {
+  proved require is_profile(profile) and grid.surrounds(profile)
+  claim are_segments_of(result, profile, grid)
+
   first = profile[0]
   var left_x = grid.middle_x(-1), left_y = half_mm(first.y_mm), absorption = first.absorption
   var segments = List<Segment>()
-  for corner in profile {
+  for at, corner in profile {
+    invariant segments.size == at and 0.0 <= absorption <= 1.0
+    invariant left_x == if at == 0 { grid.middle_x(-1) } else { 2 * profile[at - 1].x_mm }
+    invariant left_y == 2 * profile[max(at - 1, 0)].y_mm
+    invariant every done in 0..at { is_segment_of(segments[done], done, profile, grid) }
+
     (right_x, right_y) = (half_mm(corner.x_mm), half_mm(corner.y_mm))
     segments.push(Segment { left_x, left_y, right_x, right_y, absorption })
     (left_x, left_y, absorption) = (right_x, right_y, corner.absorption)
@@ -63,7 +140,17 @@ fn segments_across(profile: [Corner], grid: Grid) -> List<Segment> {
 
 // Returns the faces between two columns. Each belongs to the first of the segments between them
 // that sound would hit, coming from the side that has the air.
-fn riser(between: [Segment], left_floor: Int, right_floor: Int, grid: Grid) -> List<Admittance> {
+fn riser(
+  between: [Segment],
+  left_floor: Count,
+  right_floor: Count,
+  grid: Grid,
+) -> List<Admittance> {
+  proved require every row in left_floor..right_floor { rises_past(between, grid.middle_y(row)) }
+  proved require every row in right_floor..left_floor { falls_past(between, grid.middle_y(row)) }
+  proved require every segment in between { segment.left_x <= segment.right_x }
+  claim result.size == (right_floor - left_floor).abs()
+
   List.filled_by((right_floor - left_floor).abs(), height => {
     y = grid.middle_y(min(left_floor, right_floor) + height)
     hit = if left_floor < right_floor {
@@ -72,24 +159,39 @@ fn riser(between: [Segment], left_floor: Int, right_floor: Int, grid: Grid) -> L
       between.last_where(segment => segment.right_y <= y < segment.left_y)
     }
 
-    (hit else panic("the surface passes between air and stone")).admittance()
+    prove hit is not none by {
+      prove if left_floor < right_floor { rises_past(between, y) } else { falls_past(between, y) }
+    }
+
+    (hit else never).admittance()
   })
 }
 
 // It's rounded up, so a cell's middle is below it just when it's below the true surface.
 fn Segment.y_at(self, x: HalfMm) -> HalfMm {
+  proved require @spans(x)
+  claim result == @level_at(x)
+  claim min(@left_y, @right_y) <= result <= max(@left_y, @right_y)
+
   rise = (@right_y - @left_y).mul_div(x - @left_x, @right_x - @left_x, :ceiling)
-  @left_y + (rise else panic("x is within the segment"))
+  @left_y + (rise else never)
 }
 
 // The cells make a slope into a staircase with more surface, so each face has to yield less.
 fn Segment.admittance(self) -> Admittance {
+  proved require @left_x < @right_x or @left_x == @right_x and @left_y != @right_y
+
   (run, rise) = (F64(@right_x - @left_x), F64((@right_y - @left_y).abs()))
-  admittance_for(@absorption) * run.hypot(rise) / (run + rise)
+  share = (run * run + rise * rise).sqrt() / (run + rise)
+
+  // A slope is never longer than its staircase, and rounding mustn't make it so.
+  admittance_for(@absorption) * min(share, 1.0)
 }
 
-fn admittance_for(absorption: F64) -> Admittance {
+fn admittance_for(absorption: Absorption) -> Admittance {
   reflection = (1.0 - absorption).sqrt()
+  prove 0.0 <= reflection <= 1.0
+  prove 0.0 <= 1.0 - reflection <= 1.0 <= 1.0 + reflection
   (1.0 - reflection) / (1.0 + reflection)
 }
 
