@@ -95,6 +95,8 @@ export fn Study.new(scene: Scene, settings: Settings) -> Study fails Problem {
 }
 
 fn air_cell(grid: Grid, terrain: Terrain, point: Point) -> Cell? {
+  proved require terrain.fits(grid)
+
   cell = try grid.cell_at(point)
   if terrain.is_stone(cell) { none } else { cell }
 }

@@ -4,7 +4,7 @@ must not panic
 
 import ./problem { GridSize, Problem }
 import ./resolution { CellSize }
-import ./scene { Corner, Point, Scene }
+import ./scene { Corner, Point, Scene, Wall }
 
 // The thickness of the border that absorbs sound at the top and the sides.
 pub const border_cells = 32
@@ -44,9 +44,7 @@ pub spec fn Grid.holds(self, cell: Cell, point: Point) -> Bool {
 }
 
 // Says that there's a row of air between this level and the border.
-pub spec fn Grid.is_over(self, y_mm: i32) -> Bool {
-  2 * y_mm <= @middle_y(@rows - border_cells - 1)
-}
+spec fn Grid.is_over(self, y_mm: i32) -> Bool { 2 * y_mm <= @middle_y(@rows - border_cells - 1) }
 
 // Says that a profile is above row 0, and is a cell or more from the border.
 pub spec fn Grid.surrounds(self, profile: [Corner]) -> Bool {
@@ -54,6 +52,13 @@ pub spec fn Grid.surrounds(self, profile: [Corner]) -> Bool {
     and @middle_x(border_cells) < 2 * profile[0].x_mm
     and 2 * profile[profile.size - 1].x_mm <= @middle_x(@columns - border_cells - 1)
     and every corner in profile { @middle_y(0) < 2 * corner.y_mm and @is_over(corner.y_mm) }
+}
+
+// Says that a wall is a cell or more from the border.
+pub spec fn Grid.has_room_for(self, wall: Wall) -> Bool {
+  @middle_x(border_cells) < 2 * wall.left_x_mm
+    and 2 * wall.right_x_mm <= @middle_x(@columns - border_cells - 1)
+    and @is_over(wall.top_y_mm)
 }
 
 // Covers a valid scene.
@@ -64,7 +69,7 @@ pub fn Grid.new(scene: Scene, cell_mm: CellSize, max_cells: Int) -> Grid fails P
   }
 
   claim if succeeds {
-    result.surrounds(scene.profile) and result.is_over(scene.wall.top_y_mm)
+    result.surrounds(scene.profile) and result.has_room_for(scene.wall)
   }
 
   claim if fails {

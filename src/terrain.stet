@@ -1,6 +1,8 @@
 // Turns a profile and a wall into stone cells. A cell is stone if its middle is below the surface,
 // so each column is one run of stone with one run of air above it.
 
+must not panic
+
 part proofs/terrain
 
 import ./grid { Cell, Count, Grid, HalfMm, border_cells, half_mm }
@@ -190,20 +192,85 @@ fn Segment.admittance(self) -> Admittance {
 
 fn admittance_for(absorption: Absorption) -> Admittance {
   reflection = (1.0 - absorption).sqrt()
+
+  // So the result is from 0 to 1, even with rounding.
   prove 0.0 <= reflection <= 1.0
   prove 0.0 <= 1.0 - reflection <= 1.0 <= 1.0 + reflection
   (1.0 - reflection) / (1.0 + reflection)
 }
 
+// Says that a cell's middle is between the wall's sides and below its top.
+pub spec fn is_in_wall(wall: Wall, grid: Grid, column: Count, row: Count) -> Bool {
+  2 * wall.left_x_mm <= grid.middle_x(column) < 2 * wall.right_x_mm
+    and grid.middle_y(row) < 2 * wall.top_y_mm
+}
+
+// Says that a column is as it was, unless the wall covers its ground. Then it has the wall's top.
+spec fn has_top(stack: Stack, bare: Stack, wall: Wall, grid: Grid, column: Count) -> Bool {
+  if not is_in_wall(wall, grid, column, bare.floor) {
+    return stack.floor == bare.floor and identical(stack.tread, bare.tread)
+  }
+
+  grid.middle_y(stack.floor - 1) < 2 * wall.top_y_mm <= grid.middle_y(stack.floor)
+    and is_surface_of(stack.tread, wall)
+}
+
+spec fn is_surface_of(admittance: Admittance, wall: Wall) -> Bool {
+  reflection = (1.0 - wall.absorption).sqrt()
+  identical(admittance, (1.0 - reflection) / (1.0 + reflection))
+}
+
+// Returns the face between a column and the next at this row, if it's a bare one.
+spec fn face_at(stacks: [Stack], column: Int, row: Int) -> Admittance? {
+  (left, right) = (try stacks.get(column), try stacks.get(column + 1))
+  left.riser.get(row - min(left.floor, right.floor))
+}
+
+// Says that each face to a column's right is as it was if its stone was there, and else the wall's.
+spec fn has_faces(stacks: [Stack], bare: [Stack], wall: Wall, column: Int) -> Bool {
+  if not (0 <= column < stacks.size - 1 and bare.size == stacks.size) { return false }
+
+  (left, right) = (stacks[column].floor, stacks[column + 1].floor)
+  ground = bare[if left > right { column } else { column + 1 }].floor
+  stacks[column].riser.size == (right - left).abs() and every height, face in stacks[column].riser {
+    row = min(left, right) + height
+    if row < ground {
+      face_at(bare, column, row) is some(before) and identical(face, before)
+    } else {
+      is_surface_of(face, wall)
+    }
+  }
+}
+
+// Says that the wall's cells, and their faces, are all that differs from the bare terrain.
+pub spec fn Terrain.only_adds(self, wall: Wall, bare: Terrain, grid: Grid) -> Bool {
+  @stacks.size == grid.columns
+    and bare.stacks.size == grid.columns
+    and (every x in 0..grid.columns { has_top(@stacks[x], bare.stacks[x], wall, grid, x) })
+    and every x in 0..grid.columns - 1 { has_faces(@stacks, bare.stacks, wall, x) }
+}
+
 // Returns the same terrain with a wall on it. A wall that the grid might miss is refused, since the
 // comparison would then say that it made no difference.
 pub fn Terrain.with_wall(self, wall: Wall, grid: Grid) -> Terrain fails Problem {
+  proved require @fits(grid) and grid.has_room_for(wall) and 0.0 <= wall.absorption <= 1.0
+  spec is_thin = wall.right_x_mm - wall.left_x_mm < grid.cell_mm
+  spec shows = any x in 0..grid.columns { is_in_wall(wall, grid, x, @stacks[x].floor) }
+
+  claim if is_thin { fails :wall_too_thin } else if shows { succeeds } else { fails :wall_buried }
+  claim if succeeds { result.fits(grid) and result.only_adds(wall, self, grid) }
+
   if Int(wall.right_x_mm) - wall.left_x_mm < grid.cell_mm { fail :wall_too_thin }
 
   top = grid.first_row_above(half_mm(wall.top_y_mm))
   admittance = admittance_for(wall.absorption)
   var stacks = copy @stacks, is_showing = false
   for column, edit stack in stacks {
+    invariant stacks.size == grid.columns
+    invariant every x in 0..column { has_top(stacks[x], @stacks[x], wall, grid, x) }
+    invariant every x in column..grid.columns { identical(stacks[x], @stacks[x]) }
+    invariant is_showing == any x in 0..column { is_in_wall(wall, grid, x, @stacks[x].floor) }
+
     if half_mm(wall.left_x_mm) <= grid.middle_x(column) < half_mm(wall.right_x_mm)
         and stack.floor < top {
       (stack.floor, stack.tread) = (top, admittance)
@@ -214,6 +281,10 @@ pub fn Terrain.with_wall(self, wall: Wall, grid: Grid) -> Terrain fails Problem 
   if not is_showing { fail :wall_buried }
 
   for column in 0..stacks.size - 1 {
+    invariant stacks.size == grid.columns
+    invariant every x in 0..grid.columns { has_top(stacks[x], @stacks[x], wall, grid, x) }
+    invariant every x in 0..column { has_faces(stacks, @stacks, wall, x) }
+
     (left, right) = (stacks[column].floor, stacks[column + 1].floor)
     stone_column = if left > right { column } else { column + 1 }
     bare_foot = min(@stacks[column].floor, @stacks[column + 1].floor)
@@ -227,4 +298,8 @@ pub fn Terrain.with_wall(self, wall: Wall, grid: Grid) -> Terrain fails Problem 
   Terrain { stacks }
 }
 
-pub fn Terrain.is_stone(self, cell: Cell) -> Bool { cell.row < @stacks[cell.column].floor }
+pub fn Terrain.is_stone(self, cell: Cell) -> Bool {
+  proved require cell.column < @stacks.size
+
+  cell.row < @stacks[cell.column].floor
+}

@@ -73,6 +73,25 @@ test "a wall covers the stone that it stands on, and no other" {
   expect terrain.stack_at(grid, 750) == Stack { floor: 3, tread: 0.0, riser: [] }
 }
 
+test "a wall on a slope leaves the ground on each side as it was" {
+  profile = [
+    corner(0, 0, absorbs_for_ninth),
+    corner(1000, 2500, absorbs_for_third),
+    corner(2000, 0),
+  ]
+  wall = wall_at(600, 1400, 2000)
+  grid = grid_for(profile, wall)
+  bare = Terrain.new(profile, grid)
+  walled = bare.with_wall(wall, grid)
+
+  // The hill's top stands out of the wall's middle.
+  for x_mm in [i32(50), 450, 850, 950, 1050, 1450, 1950] {
+    expect walled.stack_at(grid, x_mm) == bare.stack_at(grid, x_mm)
+  }
+
+  for x_mm in [i32(650), 750, 1250, 1350] { expect walled.stack_at(grid, x_mm).floor == 21 }
+}
+
 test "a wall that the grid might miss is refused" {
   scene = small_theater()
   grid = grid_for(scene.profile, scene.wall)
