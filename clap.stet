@@ -1,6 +1,9 @@
 // Sends a clap across an ancient theater's side profile, with and without a stage wall. This file
 // has what a C program calls.
 
+// A panic would end the caller's process.
+must not panic
+
 import parallel
 import ./src/air { Air }
 import ./src/grid { Cell, Grid }
@@ -37,6 +40,7 @@ pub type Spot =
 pub type Study { grid: Grid, pulse: Pulse, without_wall: Air, with_wall: Air }
   claim @with_wall.ticks == @without_wall.ticks
   claim @with_wall.listeners.size == @without_wall.listeners.size
+  claim identical(@without_wall.grid, @grid) and identical(@with_wall.grid, @grid)
   // Sounds are told apart by one period of the pitch, rounded up to whole ticks.
   claim (@pulse.period_ticks - 1) * @pulse.pitch
     < resolution.ticks_per_second(@grid.cell_mm)
@@ -96,6 +100,7 @@ export fn Study.new(scene: Scene, settings: Settings) -> Study fails Problem {
 
 fn air_cell(grid: Grid, terrain: Terrain, point: Point) -> Cell? {
   proved require terrain.fits(grid)
+  claim if result is some(cell) { grid.holds(cell, point) }
 
   cell = try grid.cell_at(point)
   if terrain.is_stone(cell) { none } else { cell }

@@ -8,6 +8,7 @@ import ./terrain { Terrain }
 pub data Listener { cell: Cell, samples: List<F32> }
 
 pub type Air {
+  pub readonly grid: ProofOnly<Grid>,
   // The first and the last are never stepped, and only give the others a neighbor.
   columns: List<Column>,
   pulse: Pulse,
@@ -17,14 +18,23 @@ pub type Air {
 }
   // Every listener has exactly one sample for each tick.
   claim every listener in @listeners { listener.samples.size == @ticks }
-  claim every listener in @listeners { listener.cell.column < @columns.size }
+  claim @grid.has(@source) and every listener in @listeners { @grid.has(listener.cell) }
+  claim can_be_stepped(@columns, @grid)
+
+spec fn can_be_stepped(columns: [Column], grid: Grid) -> Bool {
+  columns.size == grid.columns
+    and (every column in columns { column.pressure.size == grid.rows })
+    and every x in 1..columns.size { columns[x - 1].shape().adjoins(columns[x].shape()) }
+}
 
 // Returns still air, just before the clap. The source and the seats are cells of air.
 pub fn Air.new(grid: Grid, terrain: Terrain, pulse: Pulse, source: Cell, seats: [Cell]) -> Air {
-  require seats.all(seat => seat.column < grid.columns)
+  proved require terrain.fits(grid) and grid.has(source) and every seat in seats { grid.has(seat) }
+  claim identical(result.grid, grid)
   claim result.ticks == 0 and result.listeners.size == seats.size
 
   Air {
+    grid: proof_only(grid),
     columns: List.filled_by(
       grid.columns,
       x => Column.new(grid, x, terrain.stacks[x], pulse.cycles_per_tick),
@@ -40,6 +50,8 @@ pub fn Air.new(grid: Grid, terrain: Terrain, pulse: Pulse, source: Cell, seats: 
 const max_sweep_ticks = 16
 
 pub fn Air.advance(edit self, ticks: Size) {
+  proved require @ticks + ticks <= 1 << 56
+  claim identical(@grid, old @grid)
   claim @ticks == old @ticks + ticks and @listeners.size == old @listeners.size
 
   var remaining = ticks
@@ -54,19 +66,26 @@ pub fn Air.advance(edit self, ticks: Size) {
 // the front column takes its first tick, the one behind it takes its second, and so on. So each
 // column sees its neighbors just as it would if there were a pass for each tick.
 fn Air.sweep(edit self, depth: Size) {
+  proved require @ticks + depth <= 1 << 56
+  claim identical(@grid, old @grid)
   claim @ticks == old @ticks + depth and @listeners.size == old @listeners.size
 
   width = @columns.size
   for front in 0..width + depth {
+    invariant can_be_stepped(@columns, @grid)
     invariant every listener in @listeners {
-      listener.cell.column < width
+      @grid.has(listener.cell)
         and listener.samples.size == @ticks + (front - listener.cell.column).clamp(0, depth)
     }
 
     for lag in 0..depth {
+      invariant can_be_stepped(@columns, @grid)
+
       x = front - lag
       if 0 < x < width - 1 { @columns[x].step(@columns[x - 1], @columns[x + 1]) }
-      if x == @source.column { @columns[x].pressure[@source.row] += @pulse.at(@ticks + lag) }
+      if x == @source.column {
+        @columns[x].add_pressure(@source.row, @pulse.at(@ticks + lag))
+      }
     }
 
     for edit listener in @listeners {
@@ -81,6 +100,8 @@ fn Air.sweep(edit self, depth: Size) {
 
 // Returns none if the cell is stone.
 pub fn Air.pressure_in(self, cell: Cell) -> F32? {
+  proved require @grid.has(cell)
+
   if cell.row < @columns[cell.column].floor { return none }
   @columns[cell.column].pressure[cell.row]
 }

@@ -197,7 +197,7 @@ test "sound dies away and stays away, whatever the stone" {
 // The plain way to take a tick: every column, then the source, and then the listeners.
 fn Air.plain_tick(edit self) {
   for x in 1..@columns.size - 1 { @columns[x].step(@columns[x - 1], @columns[x + 1]) }
-  @columns[@source.column].pressure[@source.row] += @pulse.at(@ticks)
+  @columns[@source.column].add_pressure(@source.row, @pulse.at(@ticks))
   for edit listener in @listeners {
     listener.samples.push(@columns[listener.cell.column].pressure[listener.cell.row])
   }

@@ -3,7 +3,7 @@
 // pressure that it moves in a tick.
 
 import ./floats { flushed }
-import ./grid { Grid, border_cells }
+import ./grid { Count, Grid, border_cells }
 import ./resolution
 import ./sky { Border }
 import ./terrain { Admittance, Stack }
@@ -11,7 +11,7 @@ import ./terrain { Admittance, Stack }
 pub type Column {
   // The lowest row of air. The pressure below it stays 0.
   pub readonly floor: Size,
-  pub pressure: List<F32>,
+  pub readonly pressure: List<F32>,
   // The flow through each cell's right face.
   pub readonly rightward: List<F32>,
   // The flow through each cell's lower face, and then through the grid's top, which stays 0.
@@ -23,10 +23,31 @@ pub type Column {
   top: Border,
   side: Border?,
 }
+  claim @rightward.size == @pressure.size and @upward.size == @pressure.size + 1
+  claim @floor < @pressure.size - border_cells and @top.has_rows(border_cells)
+  claim if @side is some(side) { side.has_rows(@pressure.size - @floor) }
   // The gain is the square of the share of a cell that sound crosses in a tick. Above a half, waves
   // would grow without end.
   claim 0.0 < @gain < 0.495
   claim @tread.is_passive(@gain) and every face in @riser { face.is_passive(@gain) }
+
+// What stepping leaves alone, and what decides whether two columns can stand side by side.
+pub spec data Shape { rows: Int, floor: Int, riser_faces: Int, is_border: Bool }
+
+pub spec fn Column.shape(self) -> Shape {
+  Shape {
+    rows: @pressure.size,
+    floor: @floor,
+    riser_faces: @riser.size,
+    is_border: @side is not none,
+  }
+}
+
+pub spec fn Shape.adjoins(self, right: Shape) -> Bool {
+  @rows == right.rows
+    and @riser_faces == (@floor - right.floor).abs()
+    and (not @is_border or @floor == right.floor)
+}
 
 // A face between air and stone. Its flow is that of the half cell of air in front of it, which the
 // stone resists. That can only take energy away, whatever the admittance.
@@ -53,7 +74,15 @@ fn Surface.new(admittance: Admittance, courant: F64) -> Surface {
 fn Surface.next_flow(self, flow: F32, push: F32) -> F32 { flushed(@keep * flow + @gain * push) }
 
 // Returns the grid's column number `x`, with still air in it.
-pub fn Column.new(grid: Grid, x: Size, stack: Stack, cycles_per_tick: F64) -> Column {
+pub fn Column.new(grid: Grid, x: Count, stack: Stack, cycles_per_tick: F64) -> Column {
+  proved require x < grid.columns and stack.floor < grid.rows - border_cells
+  claim result.shape() == Shape {
+    rows: grid.rows,
+    floor: stack.floor,
+    riser_faces: stack.riser.size,
+    is_border: not border_cells <= x < grid.columns - border_cells,
+  }
+
   // Waves go 343 m/s at the tick rate that the caller is told.
   spec crossed = 343_000.0 / F64(resolution.ticks_per_second(grid.cell_mm) * grid.cell_mm)
   claim (F64(result.gain) - crossed * crossed).abs() <= 1e-7
@@ -74,12 +103,25 @@ pub fn Column.new(grid: Grid, x: Size, stack: Stack, cycles_per_tick: F64) -> Co
 
 // Moves on by a tick. `left` has to have taken this tick already, and `right` not yet.
 pub fn Column.step(edit self, left: Column, right: Column) {
+  proved require left.shape().adjoins(@shape()) and @shape().adjoins(right.shape())
+  claim @shape() == old @shape()
+
   @step_rightward(right)
   @step_upward()
   @step_pressure(left)
 }
 
+pub fn Column.add_pressure(edit self, row: Size, pressure: F32) {
+  proved require row < @pressure.size
+  claim @shape() == old @shape()
+
+  @pressure[row] += pressure
+}
+
 fn Column.step_rightward(edit self, right: Column) {
+  proved require @shape().adjoins(right.shape())
+  claim @shape() == old @shape()
+
   foot = min(@floor, right.floor)
   for height, surface in @riser {
     row = foot + height
@@ -94,6 +136,8 @@ fn Column.step_rightward(edit self, right: Column) {
 }
 
 fn Column.step_upward(edit self) {
+  claim @shape() == old @shape()
+
   (floor, rows) = (@floor, @pressure.size)
   @upward[floor] = @tread.next_flow(@upward[floor], -@pressure[floor])
   accelerate(
@@ -108,6 +152,9 @@ fn Column.step_upward(edit self) {
 }
 
 fn Column.step_pressure(edit self, left: Column) {
+  proved require left.pressure.size == @pressure.size
+  claim @shape() == old @shape()
+
   (floor, rows) = (@floor, @pressure.size)
   sky = rows - border_cells
   @top.cells.correct(edit @pressure[sky..], @upward[sky..rows], @upward[sky + 1..], 1.0)

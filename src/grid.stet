@@ -1,7 +1,5 @@
 // Lays square cells over a scene, with room for the sky above it and at each side.
 
-must not panic
-
 import ./problem { GridSize, Problem }
 import ./resolution { CellSize }
 import ./scene { Corner, Point, Scene, Wall }

@@ -12,6 +12,7 @@ pub type Pulse {
   // What's added to the source's cell at the wavelet's peak.
   height: F64,
 }
+  claim 1e-6 <= @cycles_per_tick <= 17_150.0
 
 // The wavelet begins and ends this far from its peak, where it's down to 1e-8.
 const half_length_in_cycles = 1.5
@@ -49,6 +50,5 @@ pub fn Pulse.at(self, tick: Int) -> F32 {
 }
 
 pub fn Pulse.peak_tick(self) -> Int {
-  (half_length_in_cycles / @cycles_per_tick).floor().to_int()
-    else panic("the pitch is at least 1 Hz")
+  (half_length_in_cycles / @cycles_per_tick).floor().to_int() else never
 }

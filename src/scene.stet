@@ -1,7 +1,5 @@
 // What the caller says about a theater. Lengths are in millimeters, from any origin, and y is up.
 
-must not panic
-
 import ./problem { Problem }
 
 // A share of sound's energy.

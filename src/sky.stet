@@ -4,13 +4,19 @@
 
 import math { tau }
 import ./floats { flushed }
-import ./grid { Grid, border_cells }
+import ./grid { Count, Grid, border_cells }
 
 // The part of a column that's in the border, for the differences along one axis.
 pub data Border { cells: Absorber, faces: Absorber }
 
+pub spec fn Border.has_rows(self, rows: Int) -> Bool {
+  @cells.size() == rows and @faces.size() == rows
+}
+
 // Returns the border for a column's top rows, and the faces beneath them.
 pub fn Border.top(courant: F64, cycles_per_tick: F64) -> Border {
+  claim result.has_rows(border_cells)
+
   Border {
     cells: Absorber.new(
       List.filled_by(border_cells, i => Damping.new(F64(i) + 0.5, courant, cycles_per_tick))
@@ -25,11 +31,15 @@ pub fn Border.top(courant: F64, cycles_per_tick: F64) -> Border {
 // the grid. The ground is level there.
 pub fn Border.side(
   grid: Grid,
-  x: Size,
-  floor: Size,
+  x: Count,
+  floor: Count,
   courant: F64,
   cycles_per_tick: F64,
 ) -> Border? {
+  proved require x < grid.columns and floor <= grid.rows
+  claim (result is none) == (border_cells <= x < grid.columns - border_cells)
+  claim if result is some(border) { border.has_rows(grid.rows - floor) }
+
   cell_depth = side_depth(grid, F64(x) + 0.5)
   if cell_depth < 0.0 { return none }
 
@@ -61,6 +71,9 @@ fn Damping.new(depth: F64, courant: F64, cycles_per_tick: F64) -> Damping {
 
 // A run of cells or faces in the border, from the lowest up.
 pub type Absorber { keep: List<F32>, gain: List<F32>, memory: List<F32> }
+  claim @keep.size == @memory.size and @gain.size == @memory.size
+
+pub spec fn Absorber.size(self) -> Int { @memory.size }
 
 fn Absorber.new(dampings: [Damping]) -> Absorber {
   Absorber {
@@ -81,6 +94,7 @@ pub simd fn Absorber.correct(
 ) {
   require behind.size == values.size, ahead.size == values.size
   require @keep.size == values.size, @gain.size == values.size, @memory.size == values.size
+  claim @size() == old @size()
 
   for i in 0..values.size {
     @memory[i] = flushed(@keep[i] * @memory[i] + @gain[i] * (behind[i] - ahead[i]))

@@ -1,8 +1,6 @@
 // Turns a profile and a wall into stone cells. A cell is stone if its middle is below the surface,
 // so each column is one run of stone with one run of air above it.
 
-must not panic
-
 part proofs/terrain
 
 import ./grid { Cell, Count, Grid, HalfMm, border_cells, half_mm }
