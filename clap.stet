@@ -40,7 +40,7 @@ pub type Spot =
 pub type Study { grid: Grid, pulse: Pulse, without_wall: Air, with_wall: Air }
   claim @with_wall.ticks == @without_wall.ticks
   claim @with_wall.listeners.size == @without_wall.listeners.size
-  claim identical(@without_wall.grid, @grid) and identical(@with_wall.grid, @grid)
+  claim identical(@without_wall.setup.grid, @grid) and identical(@with_wall.setup.grid, @grid)
   // Sounds are told apart by one period of the pitch, rounded up to whole ticks.
   claim (@pulse.period_ticks - 1) * @pulse.pitch
     < resolution.ticks_per_second(@grid.cell_mm)

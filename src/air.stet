@@ -2,13 +2,14 @@
 
 import ./column { Column }
 import ./grid { Cell, Grid }
+import ./model { Setup, pushed, stepped }
 import ./pulse { Pulse }
 import ./terrain { Terrain }
 
 pub data Listener { cell: Cell, samples: List<F32> }
 
 pub type Air {
-  pub readonly grid: ProofOnly<Grid>,
+  pub readonly setup: ProofOnly<Setup>,
   // The first and the last are never stepped, and only give the others a neighbor.
   columns: List<Column>,
   pulse: Pulse,
@@ -16,25 +17,23 @@ pub type Air {
   pub readonly listeners: List<Listener>,
   pub readonly ticks: Size,
 }
-  // Every listener has exactly one sample for each tick.
+  claim @setup.is_valid() and identical(@pulse, @setup.pulse) and @source == @setup.source
+  claim @columns.size == @setup.grid.columns
+  claim every x, column in @columns { identical(column, @setup.column_after(@ticks, x)) }
+  // Every listener has exactly one sample for each tick, which is the pressure in its own cell.
   claim every listener in @listeners { listener.samples.size == @ticks }
-  claim @grid.has(@source) and every listener in @listeners { @grid.has(listener.cell) }
-  claim can_be_stepped(@columns, @grid)
+  claim every listener in @listeners { @setup.is_heard_in(listener.cell, listener.samples) }
 
-spec fn can_be_stepped(columns: [Column], grid: Grid) -> Bool {
-  columns.size == grid.columns
-    and (every column in columns { column.pressure.size == grid.rows })
-    and every x in 1..columns.size { columns[x - 1].shape().adjoins(columns[x].shape()) }
-}
+pub spec fn Air.seats(self) -> [Cell] { @listeners.map(listener => listener.cell) }
 
 // Returns still air, just before the clap. The source and the seats are cells of air.
 pub fn Air.new(grid: Grid, terrain: Terrain, pulse: Pulse, source: Cell, seats: [Cell]) -> Air {
   proved require terrain.fits(grid) and grid.has(source) and every seat in seats { grid.has(seat) }
-  claim identical(result.grid, grid)
+  claim identical(result.setup, Setup { grid, terrain, pulse, source }) and result.seats() == seats
   claim result.ticks == 0 and result.listeners.size == seats.size
 
   Air {
-    grid: proof_only(grid),
+    setup: proof_only(Setup { grid, terrain, pulse, source }),
     columns: List.filled_by(
       grid.columns,
       x => Column.new(grid, x, terrain.stacks[x], pulse.cycles_per_tick),
@@ -51,7 +50,7 @@ const max_sweep_ticks = 16
 
 pub fn Air.advance(edit self, ticks: Size) {
   proved require @ticks + ticks <= 1 << 56
-  claim identical(@grid, old @grid)
+  claim identical(@setup, old @setup) and @seats() == old @seats()
   claim @ticks == old @ticks + ticks and @listeners.size == old @listeners.size
 
   var remaining = ticks
@@ -67,19 +66,27 @@ pub fn Air.advance(edit self, ticks: Size) {
 // column sees its neighbors just as it would if there were a pass for each tick.
 fn Air.sweep(edit self, depth: Size) {
   proved require @ticks + depth <= 1 << 56
-  claim identical(@grid, old @grid)
+  claim identical(@setup, old @setup) and @seats() == old @seats()
   claim @ticks == old @ticks + depth and @listeners.size == old @listeners.size
 
   width = @columns.size
   for front in 0..width + depth {
-    invariant can_be_stepped(@columns, @grid)
+    invariant @columns.size == width and @seats() == old @seats()
+    invariant every x, column in @columns {
+      identical(column, @setup.column_after(@ticks + (front - x).clamp(0, depth), x))
+    }
+
     invariant every listener in @listeners {
-      @grid.has(listener.cell)
+      @setup.is_heard_in(listener.cell, listener.samples)
         and listener.samples.size == @ticks + (front - listener.cell.column).clamp(0, depth)
     }
 
     for lag in 0..depth {
-      invariant can_be_stepped(@columns, @grid)
+      invariant @columns.size == width
+      invariant every x, column in @columns {
+        taken = (front - x).clamp(0, depth) + if 0 <= front - x < lag { 1 } else { 0 }
+        identical(column, @setup.column_after(@ticks + taken, x))
+      }
 
       x = front - lag
       if 0 < x < width - 1 { @columns[x].step(@columns[x - 1], @columns[x + 1]) }
@@ -100,7 +107,11 @@ fn Air.sweep(edit self, depth: Size) {
 
 // Returns none if the cell is stone.
 pub fn Air.pressure_in(self, cell: Cell) -> F32? {
-  proved require @grid.has(cell)
+  proved require @setup.grid.has(cell)
+  claim (result is none) == (cell.row < @setup.terrain.stacks[cell.column].floor)
+  claim if result is some(pressure) {
+    identical(pressure, @setup.column_after(@ticks, cell.column).pressure[cell.row])
+  }
 
   if cell.row < @columns[cell.column].floor { return none }
   @columns[cell.column].pressure[cell.row]
