@@ -8,11 +8,12 @@ import parallel
 import ./src/air { Air }
 import ./src/grid { Cell, Grid }
 import ./src/hearing { Comparison, Criteria, Hearing, has_the_right_change, is_what_was_heard }
+import ./src/model { Setup }
 import ./src/problem { Problem }
 import ./src/pulse { Pulse }
 import ./src/resolution { CellSize }
 import ./src/scene { Point, Scene }
-import ./src/terrain { Terrain }
+import ./src/terrain { Terrain, is_ground }
 
 // How finely to work.
 pub data Settings {
@@ -39,12 +40,39 @@ pub type Spot =
 // One clap in two theaters, which differ only in the wall and are always at the same tick.
 pub type Study { grid: Grid, pulse: Pulse, without_wall: Air, with_wall: Air }
   claim @with_wall.ticks == @without_wall.ticks
-  claim @with_wall.listeners.size == @without_wall.listeners.size
-  claim identical(@without_wall.setup.grid, @grid) and identical(@with_wall.setup.grid, @grid)
+  claim @with_wall.seats() == @without_wall.seats()
+  claim identical(@with_wall.setup, Setup {
+    ..@without_wall.setup,
+    terrain: @with_wall.setup.terrain,
+  })
+  claim identical(@without_wall.setup.grid, @grid) and identical(@without_wall.setup.pulse, @pulse)
   // Sounds are told apart by one period of the pitch, rounded up to whole ticks.
   claim (@pulse.period_ticks - 1) * @pulse.pitch
     < resolution.ticks_per_second(@grid.cell_mm)
     <= @pulse.period_ticks * @pulse.pitch
+
+spec fn Study.setup(self, staging: Staging) -> Setup {
+  if staging == :with_wall { @with_wall.setup } else { @without_wall.setup }
+}
+
+spec fn Study.seats(self) -> [Cell] { @with_wall.seats() }
+
+// Says that one theater has the scene's ground, that the other adds only the wall, and that the
+// source and each seat are in the cells of air that hold them.
+spec fn Study.is_of(self, scene: Scene) -> Bool {
+  (bare, walled) = (@without_wall.setup.terrain, @with_wall.setup.terrain)
+  (every x in 0..@grid.columns { is_ground(bare.stacks[x].floor, scene.profile, @grid, x) })
+    and walled.only_adds(scene.wall, bare, @grid)
+    and is_air_around(scene.source, @with_wall.setup.source, @grid, walled)
+    and @seats().size == scene.seats.size
+    and every seat, cell in @seats() { is_air_around(scene.seats[seat], cell, @grid, walled) }
+}
+
+spec fn is_air_around(point: Point, cell: Cell, grid: Grid, terrain: Terrain) -> Bool {
+  grid.holds(cell, point)
+    and terrain.stacks.get(cell.column) is some(stack)
+    and stack.floor <= cell.row
+}
 
 // Returns the highest pitch, in hertz, that a grid with cells of this size can carry.
 export fn highest_pitch(cell_mm: Int) -> Int fails Problem {
@@ -72,6 +100,8 @@ export fn Study.new(scene: Scene, settings: Settings) -> Study fails Problem {
     result.grid.cell_mm == cell and result.pulse.pitch == settings.pitch_hz
   }
 
+  claim if succeeds { result.is_of(scene) }
+
   cell_mm = CellSize.of(settings.cell_mm) else fail :bad_cell_size
   highest_hz = resolution.highest_pitch(cell_mm)
   if settings.pitch_hz > highest_hz { fail :pitch_too_high(highest_hz) }
@@ -86,6 +116,9 @@ export fn Study.new(scene: Scene, settings: Settings) -> Study fails Problem {
   source = air_cell(grid, walled, scene.source) else fail :source_in_stone
   var seats = List<Cell>()
   for index, seat in scene.seats {
+    invariant seats.size == index
+    invariant every done, held in seats { is_air_around(scene.seats[done], held, grid, walled) }
+
     seats.push(air_cell(grid, walled, seat) else fail :seat_in_stone(index))
   }
 
@@ -100,7 +133,7 @@ export fn Study.new(scene: Scene, settings: Settings) -> Study fails Problem {
 
 fn air_cell(grid: Grid, terrain: Terrain, point: Point) -> Cell? {
   proved require terrain.fits(grid)
-  claim if result is some(cell) { grid.holds(cell, point) }
+  claim if result is some(cell) { is_air_around(point, cell, grid, terrain) }
 
   cell = try grid.cell_at(point)
   if terrain.is_stone(cell) { none } else { cell }
@@ -127,8 +160,8 @@ const max_ticks = 1 << 56
 export fn Study.advance(edit self, ticks: Int) -> Int fails Problem {
   claim succeeds == (0 <= ticks and old @ticks() + ticks <= 1 << 56)
   claim if succeeds { @ticks() == old @ticks() + ticks } else { identical(self, old self) }
-  claim @seat_count() == old @seat_count()
-  claim identical(@grid, old @grid) and identical(@pulse, old @pulse)
+  claim @seat_count() == old @seat_count() and @seats() == old @seats()
+  claim every staging: Staging { identical(@setup(staging), (old self).setup(staging)) }
 
   if not 0 <= ticks <= max_ticks - @ticks() { fail :bad_tick_count }
   _ = parallel.both_complete(() => @without_wall.advance(ticks), () => @with_wall.advance(ticks))
@@ -141,8 +174,28 @@ export fn Study.samples(self, seat: Int, staging: Staging) -> [F32] fails Proble
   // Every listener has exactly one sample for each tick.
   claim if 0 <= seat < @seat_count() { succeeds and result.size == @ticks() } else { fails }
 
+  // They're the pressures in that seat's own cell, in that theater.
+  claim if succeeds { @setup(staging).is_heard_in(@seats()[seat], result) }
+
   if not 0 <= seat < @seat_count() { fail :no_such_seat }
   @air(staging).listeners[seat].samples
+}
+
+// Two seats in the same cell of the same theater hear the same, for as long as both have listened.
+// So it doesn't matter who else is listening, or how a run was divided up.
+pub proof fn a_seat_hears_what_it_would_alone(
+  study: Study,
+  seat: Size,
+  other: Study,
+  other_seat: Size,
+  staging: Staging,
+) {
+  require seat < study.seat_count(), other_seat < other.seat_count()
+  require identical(study.setup(staging), other.setup(staging))
+  require study.seats()[seat] == other.seats()[other_seat]
+  claim every tick in 0..min(study.ticks(), other.ticks()) {
+    identical(study.samples(seat, staging)[tick], other.samples(other_seat, staging)[tick])
+  }
 }
 
 // Returns what a seat has heard so far, with and without the wall. It can be asked at any time, and
@@ -170,6 +223,16 @@ export fn Study.compare(self, seat: Int, criteria: Criteria) -> Comparison fails
 
 // Returns what's at a point now, so that the caller can draw the wave.
 export fn Study.spot(self, point: Point, staging: Staging) -> Spot {
+  // The picture is of the same stone and the same sound that the seats have.
+  claim if @grid.cell_at(point) is some(cell) {
+    setup = @setup(staging)
+    if cell.row < setup.terrain.stacks[cell.column].floor {
+      result == :stone
+    } else {
+      identical(result, :air(setup.column_after(@ticks(), cell.column).pressure[cell.row]))
+    }
+  }
+
   if @grid.is_beneath(point) { return :stone }
   cell = @grid.cell_at(point) else return :outside
   :air(@air(staging).pressure_in(cell) else return :stone)

@@ -53,6 +53,31 @@ test "every listener has one sample per tick, however the run is divided" (parts
   }
 }
 
+// The wall is the highest thing here, so the seats don't change the grid.
+test "each of many seats hears what it would hear alone" {
+  seats =
+    List.filled_by(12, seat => at(i32(seat * 1700 % 5400 + 550), i32(seat * 700 % 1900 + 1050)))
+  together = run(Scene { ..small_theater(), seats }, 150)
+  for index, seat in seats {
+    alone = run(Scene { ..small_theater(), seats: [seat] }, 150)
+    for staging in Staging.all {
+      expect together.samples(index, staging) == alone.samples(0, staging)
+    }
+
+    expect together.compare(index, speech) == alone.compare(0, speech)
+    expect alone.compare(0, speech).with_wall.first_arrival is not none
+  }
+}
+
+test "a high seat makes the grid larger, which changes next to nothing for the others" {
+  scene = small_theater()
+  (low, high) = (run(scene, 250), run(Scene { ..scene, seats: scene.seats + [at(0, 9000)] }, 250))
+  (seat, staging) = (each(0, 1), each(Staging.all))
+  for tick, sample in low.samples(seat, staging) {
+    expect (sample - high.samples(seat, staging)[tick]).abs() < 1e-5
+  }
+}
+
 test "a call that's refused changes nothing" {
   var study = run(small_theater(), 5)
   expect study.advance(each(-1, Int.max_value())) fails :bad_tick_count
