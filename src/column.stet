@@ -71,7 +71,11 @@ fn Surface.new(admittance: Admittance, courant: F64) -> Surface {
   }
 }
 
-fn Surface.next_flow(self, flow: F32, push: F32) -> F32 { flushed(@keep * flow + @gain * push) }
+fn Surface.next_flow(self, flow: F32, push: F32) -> F32 {
+  claim identical(result, flushed(@keep * flow + @gain * push))
+
+  flushed(@keep * flow + @gain * push)
+}
 
 // Returns the grid's column number `x`, with still air in it.
 pub fn Column.new(grid: Grid, x: Count, stack: Stack, cycles_per_tick: F64) -> Column {
@@ -101,10 +105,53 @@ pub fn Column.new(grid: Grid, x: Count, stack: Stack, cycles_per_tick: F64) -> C
   }
 }
 
+// Says that outside the borders, each flow to the right has gained from the fall in pressure across
+// its face: by the column's own gain in the air, and by its surface's at a riser.
+spec fn Column.has_flowed_right(self, before: Column, right: Column) -> Bool {
+  (foot, open) = (min(@floor, right.floor), max(@floor, right.floor))
+  @shape() == before.shape()
+    and @shape().adjoins(right.shape())
+    and every row in foot..@pressure.size {
+      (flow, fall) = (before.rightward[row], before.pressure[row] - right.pressure[row])
+      if row < open {
+        identical(@rightward[row], before.riser[row - foot].next_flow(flow, fall))
+      } else {
+        @side is not none or identical(@rightward[row], flow + before.gain * fall)
+      }
+    }
+}
+
+// Says the same of each flow upward, and of the tread.
+spec fn Column.has_flowed_up(self, before: Column) -> Bool {
+  @shape() == before.shape()
+    and identical(
+      @upward[@floor],
+      before.tread.next_flow(before.upward[@floor], -before.pressure[@floor]),
+    )
+    and every row in @floor + 1..@pressure.size - border_cells {
+      fall = before.pressure[row - 1] - before.pressure[row]
+      identical(@upward[row], before.upward[row] + before.gain * fall)
+    }
+}
+
+// Says that outside the borders, each cell has gained just what has now flowed into it.
+spec fn Column.has_filled(self, before: Column, left: Column) -> Bool {
+  @shape() == before.shape()
+    and left.pressure.size == @pressure.size
+    and every row in @floor..@pressure.size - border_cells {
+      inflow = (left.rightward[row] - @rightward[row]) + (@upward[row] - @upward[row + 1])
+      @side is not none or identical(@pressure[row], flushed(before.pressure[row] + inflow))
+    }
+}
+
 // Moves on by a tick. `left` has to have taken this tick already, and `right` not yet.
 pub fn Column.step(edit self, left: Column, right: Column) {
   proved require left.shape().adjoins(@shape()) and @shape().adjoins(right.shape())
-  claim @shape() == old @shape()
+  claim @shape() == old @shape() and identical(@gain, old @gain)
+  claim identical(@tread, old @tread) and identical(@riser, old @riser)
+  claim @has_flowed_right(old self, right)
+    and @has_flowed_up(old self)
+    and @has_filled(old self, left)
 
   @step_rightward(right)
   @step_upward()
@@ -113,14 +160,15 @@ pub fn Column.step(edit self, left: Column, right: Column) {
 
 pub fn Column.add_pressure(edit self, row: Size, pressure: F32) {
   proved require row < @pressure.size
-  claim @shape() == old @shape()
+  claim identical(self, Column { ..old self, pressure: @pressure })
+  claim identical(@pressure[..], (old @pressure).with_item_at(row, (old @pressure)[row] + pressure))
 
   @pressure[row] += pressure
 }
 
 fn Column.step_rightward(edit self, right: Column) {
   proved require @shape().adjoins(right.shape())
-  claim @shape() == old @shape()
+  claim @has_flowed_right(old self, right)
 
   foot = min(@floor, right.floor)
   for height, surface in @riser {
@@ -136,7 +184,7 @@ fn Column.step_rightward(edit self, right: Column) {
 }
 
 fn Column.step_upward(edit self) {
-  claim @shape() == old @shape()
+  claim @has_flowed_up(old self)
 
   (floor, rows) = (@floor, @pressure.size)
   @upward[floor] = @tread.next_flow(@upward[floor], -@pressure[floor])
@@ -153,7 +201,7 @@ fn Column.step_upward(edit self) {
 
 fn Column.step_pressure(edit self, left: Column) {
   proved require left.pressure.size == @pressure.size
-  claim @shape() == old @shape()
+  claim @has_filled(old self, left)
 
   (floor, rows) = (@floor, @pressure.size)
   sky = rows - border_cells
