@@ -76,6 +76,11 @@ spec fn is_air_around(point: Point, cell: Cell, grid: Grid, terrain: Terrain) ->
 
 // Returns the highest pitch, in hertz, that a grid with cells of this size can carry.
 export fn highest_pitch(cell_mm: Int) -> Int fails Problem {
+  claim succeeds == (1 <= cell_mm <= 17_150)
+  claim if succeeds {
+    result * 20 * cell_mm <= 343_000 < (result + 1) * 20 * cell_mm
+  }
+
   resolution.highest_pitch(CellSize.of(cell_mm) else fail Problem.bad_cell_size)
 }
 
@@ -91,6 +96,19 @@ export fn Study.new(scene: Scene, settings: Settings) -> Study fails Problem {
   claim if fails :pitch_too_high(highest) {
     highest >= 1 and highest * 20 * cell <= 343_000 < (highest + 1) * 20 * cell
   }
+
+  // Any other pitch from 1 Hz up is accepted, unless the scene doesn't suit the grid.
+  spec makes_sense = cell >= 1
+    and 1 <= settings.pitch_hz
+    and settings.pitch_hz * 20 * cell <= 343_000
+    and scene.is_valid()
+  claim makes_sense
+    == (succeeds
+      or fails :too_many_cells(_)
+        | :wall_too_thin
+        | :wall_buried
+        | :source_in_stone
+        | :seat_in_stone(_))
 
   claim if succeeds {
     result.ticks() == 0 and result.seat_count() == scene.seats.size
@@ -134,6 +152,9 @@ export fn Study.new(scene: Scene, settings: Settings) -> Study fails Problem {
 fn air_cell(grid: Grid, terrain: Terrain, point: Point) -> Cell? {
   proved require terrain.fits(grid)
   claim if result is some(cell) { is_air_around(point, cell, grid, terrain) }
+  claim if result is none and grid.cell_at(point) is some(cell) {
+    cell.row < terrain.stacks[cell.column].floor
+  }
 
   cell = try grid.cell_at(point)
   if terrain.is_stone(cell) { none } else { cell }

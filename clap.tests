@@ -284,6 +284,72 @@ test "no profile makes sound grow" (jags: List<Jag>, pitch: u8) {
   }
 }
 
+// A scene is a few cells across, and lies at the origin or at an end of the range of an i32.
+type Place = origin | lowest | highest
+type Fineness = Int where 0 <= it < 8
+type Jags = List<Jag> where it.size <= 8
+
+test "a scene on any cells, anywhere, is heard as it is at the origin" (
+  jags: Jags,
+  fineness: Fineness,
+  place: (Place, Place),
+  wall: Jag,
+) {
+  cell_mm = [1, 2, 3, 7, 30, 333, 9001, 17_150][fineness]
+  offset = (place.0.offset_mm(cell_mm), place.1.offset_mm(cell_mm))
+  settings = Settings { ..coarse, cell_mm, pitch_hz: highest_pitch(cell_mm) }
+  expect jagged_hearing(jags, wall, settings, offset)
+    == jagged_hearing(jags, wall, settings, (0, 0))
+}
+
+// It's a whole number of cells, with room for 40 of them before the end of the range.
+fn Place.offset_mm(self, cell_mm: Int) -> Int {
+  furthest = (Int(i32.max_value()) / cell_mm - 40) * cell_mm
+  match self {
+    :origin => 0
+    :lowest => -furthest
+    :highest => furthest
+  }
+}
+
+// Returns what a seat hears in each theater, once there's been time to cross the scene and return.
+// A jag's run is in 64ths of a cell, and its level in 16ths.
+fn jagged_hearing(
+  jags: [Jag],
+  wall: Jag,
+  settings: Settings,
+  offset: (Int, Int),
+) -> List<List<F32>> {
+  cell = settings.cell_mm
+  (left, level) = (i32(offset.0), i32(offset.1))
+  var profile: List<Corner> = [corner(left - i32(6 * cell), level)], right = left
+  for jag in jags {
+    right += i32(Int(jag.run) * cell / 64)
+    profile.push(
+      corner(right, level + i32(Int(jag.level) * cell / 16), F64(jag.percent % 101) / 100.0)
+    )
+  }
+
+  profile.push(corner(right + i32(cell), level))
+  wall_left = left - i32(cell + Int(wall.run) * cell / 64)
+  scene = Scene {
+    profile,
+    wall: Wall {
+      left_x_mm: wall_left,
+      right_x_mm: wall_left + i32(cell),
+      top_y_mm: level + i32(17 * cell + Int(wall.level) * cell / 16),
+      absorption: F64(wall.percent % 101) / 100.0,
+    },
+    source: at(left + i32(cell), level + i32(9 * cell)),
+    seats: [at(right + i32(cell), level + i32(12 * cell))],
+  }
+
+  var study = Study.new(scene, settings)
+  _ = study.advance(200)
+  expect study.compare(0, speech).with_wall.first_arrival is not none
+  Staging.all.map(staging => copy study.samples(0, staging))
+}
+
 test "any scene is either refused or can be run" (
   corners: List<(i16, i16)>,
   wall: (i16, i16, i16),
