@@ -61,9 +61,14 @@ spec fn Surface.is_passive(self, air_gain: F32) -> Bool {
     and (F64(@gain) - F64(air_gain) * (1.0 + F64(@keep))).abs() <= 1e-6
 }
 
+// Says that a surface is the one for this admittance, to within rounding.
+spec fn Surface.yields(self, admittance: Admittance, courant: F64) -> Bool {
+  (F64(@keep) * (admittance + courant) - (admittance - courant)).abs() <= 1e-6
+}
+
 fn Surface.new(admittance: Admittance, courant: F64) -> Surface {
   proved require 0.67 <= courant <= 0.701
-  claim result.is_passive(F32(courant * courant))
+  claim result.is_passive(F32(courant * courant)) and result.yields(admittance, courant)
 
   Surface {
     keep: F32((admittance - courant) / (admittance + courant)),
@@ -90,6 +95,10 @@ pub fn Column.new(grid: Grid, x: Count, stack: Stack, cycles_per_tick: F64) -> C
   // Waves go 343 m/s at the tick rate that the caller is told.
   spec crossed = 343_000.0 / F64(resolution.ticks_per_second(grid.cell_mm) * grid.cell_mm)
   claim (F64(result.gain) - crossed * crossed).abs() <= 1e-7
+
+  // Each face has its own stone's admittance.
+  claim result.tread.yields(stack.tread, crossed)
+  claim every height, face in result.riser { face.yields(stack.riser[height], crossed) }
 
   courant = resolution.courant(grid.cell_mm)
   Column {

@@ -55,6 +55,37 @@ test "each tread and each part of a riser has its own absorption" {
   expect in_ninths(treads) == [1.0, 1.0, 0.0, 9.0]
 }
 
+test "a face belongs to the surface nearest the air, if several lie between two columns" {
+  // A fin and a slot, too narrow for the grid, stand in front of a step. Only the fin's front
+  // yields.
+  profile = if each(true, false) {
+    [
+      corner(0, 0),
+      corner(470, 0, 1.0),
+      corner(470, 200),
+      corner(490, 200),
+      corner(490, 0),
+      corner(510, 0),
+      corner(510, 200),
+      corner(900, 200),
+    ]
+  } else {
+    [
+      corner(0, 200),
+      corner(470, 200),
+      corner(470, 0),
+      corner(490, 0),
+      corner(490, 200),
+      corner(510, 200, 1.0),
+      corner(510, 0),
+      corner(900, 0),
+    ]
+  }
+
+  grid = grid_for(profile, wall_at(0, 100, 500))
+  expect Terrain.new(profile, grid).stack_at(grid, 450).riser == [1.0, 1.0]
+}
+
 test "a slope's staircase yields as much in all as the slope would" {
   profile = [corner(0, 0), corner(1000, 0, 1.0), corner(5000, 3000)]
   terrain = Terrain.new(profile, grid_for(profile, wall_at(0, 100, 500)))
