@@ -122,6 +122,9 @@ test "the first arrival comes when the distance says" {
   study = yard(0.0)
   first = study.compare(0, speech).without_wall.first_arrival else panic("it has arrived")
 
+  // The clap peaks 1.5 cycles in, at 171 / √1.25 Hz.
+  expect study.clap_tick() == 48
+
   // The peak that arrives is within a quarter of a period of the one that left.
   expect (F64(first.tick - study.clap_tick()) - 4000.0 / 70.0).abs() < 7.0
 }
@@ -217,6 +220,18 @@ test "criteria that make no sense are refused" {
   }
 
   expect study.compare(2, speech) fails :no_such_seat
+}
+
+test "any finite criteria are accepted, however extreme" {
+  (least, most) = (5e-324, F64.max_value())
+  criteria = Criteria {
+    echo_strength_db: each(-most, 0.0, 6.0, most),
+    echo_separation_ms: each(0.0, most),
+    early_ms: each(least, most),
+  }
+
+  hearing = run(small_theater(), 120).compare(0, criteria).with_wall
+  expect (hearing.balance is none) == (criteria.early_ms == most)
 }
 
 test "a picture shows the stone, and the pressure that a listener hears" {

@@ -1,16 +1,27 @@
-// Compares the grid with exact solutions of the wave equation. The cells are 100 mm, so there are
-// 4,900 ticks in a second, and the pitch is the highest that they allow.
+// Compares the grid with exact solutions of the wave equation. Unless a test says otherwise, the
+// cells are 100 mm, so there are 4,900 ticks in a second, and the pitch is the highest they allow.
 
 import math { pi }
-import ./resolution { CellSize }
+import ./resolution { CellSize, Pitch }
 import ./samples { at, corner }
 import ./scene { Corner, Point, Scene, Wall }
 
-const pitch = 171
-const rate = 4900.0
+const usual_pitch = 171
 
-fn still_air(profile: [Corner], source: Point, seats: [Point], cell_mm: CellSize) -> Air {
-  wall = Wall { left_x_mm: 0, right_x_mm: 0, top_y_mm: 4000, absorption: 0.0 }
+fn still_air(
+  profile: [Corner],
+  source: Point,
+  seats: [Point],
+  cell_mm: CellSize,
+  pitch: Pitch = usual_pitch,
+) -> Air {
+  wall = Wall {
+    left_x_mm: 0,
+    right_x_mm: 0,
+    top_y_mm: i32(min(4000, 200 * cell_mm)),
+    absorption: 0.0,
+  }
+
   grid = Grid.new(Scene { profile, wall, source, seats }, cell_mm, 1_000_000)
   cells = ([source] + seats).map(point => grid.cell_at(point) else panic("on the grid"))
   Air.new(grid, Terrain.new(profile, grid), Pulse.new(pitch, cell_mm), cells[0], cells[1..])
@@ -23,15 +34,16 @@ fn listen(
   seats: [Point],
   ticks: Size,
   cell_mm: CellSize = 100,
+  pitch: Pitch = usual_pitch,
 ) -> List<List<F32>> {
-  var air = still_air(profile, source, seats, cell_mm)
+  var air = still_air(profile, source, seats, cell_mm, pitch)
   air.advance(ticks)
   air.listeners.map(listener => listener.samples)
 }
 
 // Returns the exact pressure in open air, by summing the source's past over the Green's function of
 // the wave equation in two dimensions.
-fn exact_at(meters: F64, ticks: Size) -> List<F64> {
+fn exact_at(meters: F64, ticks: Size, pitch: Pitch = usual_pitch, rate: F64 = 4900.0) -> List<F64> {
   frequency = F64(pitch) / 1.118034
   scale = 0.01 * frequency.sqrt() / (2.0 * F64.sqrt(343.0) * 0.4978)
   delays = List.filled_by(400, i => meters / 343.0 * ((F64(i) + 0.5) * 0.01).cosh())
@@ -111,6 +123,23 @@ test "a clap spreads as the wave equation says, and is about 1 at a meter" {
   expect peak(widened(heard[0])).is_near(1.0, 0.05)
 }
 
+// The seat is 20 cells from the source, and the ground is too far below to be heard in time.
+test "a clap is as prompt and as loud on the smallest and largest cells, and at lower pitches" {
+  (cell_mm, pitch, rate, ticks) = each(
+    (1, 17_150, 490_000.0, 120),
+    (7, 2450, 70_000.0, 120),
+    (30, 571, 16_334.0, 120),
+    (100, 60, 4900.0, 260),
+    (1000, 10, 490.0, 180),
+    (17_150, 1, 29.0, 120),
+  )
+
+  (width, height) = (i32(20 * cell_mm), i32(ticks * cell_mm * 2 / 5))
+  profile = [corner(0, 0), corner(width, 0)]
+  heard = listen(profile, at(0, height), [at(width, height)], ticks, cell_mm, pitch)
+  expect error(heard[0], exact_at(F64(width) / 1000.0, ticks, pitch, rate)) < 0.03
+}
+
 // The grid slows the highest pitches a little, most of all along its axes. That's the error that
 // the other tests allow for, which is about 1% for each meter.
 test "cells a fifth as wide leave about a twenty-fifth of the error" {
@@ -173,6 +202,15 @@ test "the sky gives no echo" {
   wide = [corner(-9000, 0, absorption), corner(11_000, 0, absorption)]
   roomy = listen(wide, source, seats + [at(0, 13_000)], 260)
   for index, samples in heard { expect error(samples, widened(roomy[index])) < 1e-4 }
+}
+
+test "the sky gives no echo of a clap whose waves are far longer than the border is thick" {
+  // At 10 Hz a wave is 343 cells long. The roomy grid's echo would be weaker, and come later.
+  (source, seat) = (at(350, 1050), at(1950, 3950))
+  heard = listen([corner(0, 0), corner(2000, 0)], source, [seat], 2400, pitch: 10)
+  wide = [corner(-6000, 0), corner(8000, 0)]
+  roomy = listen(wide, source, [seat, at(0, 10_000)], 2400, pitch: 10)
+  expect error(heard[0], widened(roomy[0])) < 1e-4
 }
 
 test "sound that grazes the sky is heard as it would be under a much higher one" {
