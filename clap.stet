@@ -134,7 +134,6 @@ export fn Study.new(scene: Scene, settings: Settings) -> Study fails Problem {
   source = air_cell(grid, walled, scene.source) else fail :source_in_stone
   var seats = List<Cell>()
   for index, seat in scene.seats {
-    invariant seats.size == index
     invariant every done, held in seats { is_air_around(scene.seats[done], held, grid, walled) }
 
     seats.push(air_cell(grid, walled, seat) else fail :seat_in_stone(index))

@@ -82,7 +82,6 @@ fn Air.sweep(edit self, depth: Size) {
     }
 
     for lag in 0..depth {
-      invariant @columns.size == width
       invariant every x, column in @columns {
         taken = (front - x).clamp(0, depth) + if 0 <= front - x < lag { 1 } else { 0 }
         identical(column, @setup.column_after(@ticks + taken, x))

@@ -90,7 +90,22 @@ pub fn Grid.new(scene: Scene, cell_mm: CellSize, max_cells: Int) -> Grid fails P
   rows = height + clearance(width) + border_cells
   if is_too_large(columns, rows, max_cells) { fail :too_many_cells(GridSize { columns, rows }) }
 
+  // A seat that's within the scene is within its cells.
+  prove every seat in scene.seats {
+    left <= Int(seat.x_mm).floor_div(cell_mm) < left + width
+      and Int(seat.y_mm).floor_div(cell_mm) < bottom + height
+  } by {
+    keeps_order(scene.left_mm(), seat.x_mm, cell_mm)
+    keeps_order(seat.x_mm, scene.right_mm(), cell_mm)
+    keeps_order(seat.y_mm, scene.top_mm(), cell_mm)
+  }
+
   Grid { cell_mm, columns, rows, left: left - side, bottom }
+}
+
+proof fn keeps_order(low_mm: i32, high_mm: i32, cell_mm: CellSize) {
+  require low_mm <= high_mm
+  claim Int(low_mm).floor_div(cell_mm) <= Int(high_mm).floor_div(cell_mm)
 }
 
 // It divides, since the product may not fit in an Int.

@@ -189,6 +189,9 @@ fn Segment.admittance(self) -> Admittance {
 }
 
 fn admittance_for(absorption: Absorption) -> Admittance {
+  // Stone that absorbs nothing is rigid.
+  claim if absorption == 0.0 { result <= 1e-12 }
+
   reflection = (1.0 - absorption).sqrt()
 
   // So the result is from 0 to 1, even with rounding.
@@ -279,7 +282,6 @@ pub fn Terrain.with_wall(self, wall: Wall, grid: Grid) -> Terrain fails Problem 
   if not is_showing { fail :wall_buried }
 
   for column in 0..stacks.size - 1 {
-    invariant stacks.size == grid.columns
     invariant every x in 0..grid.columns { has_top(stacks[x], @stacks[x], wall, grid, x) }
     invariant every x in 0..column { has_faces(stacks, @stacks, wall, x) }
 

@@ -61,7 +61,6 @@ proof fn crosses_each_level(line: [Segment], from: Int, to: Int) {
     if start < end { rises_past(line, y) } else { falls_past(line, y) }
   } by {
     stays_between(line[0], from, to)
-    stays_between(line[line.size - 1], to, to)
     stays_on_one_side(line, y)
   }
 }
