@@ -12,6 +12,8 @@ SPEC.md is a short brief, so these were decided here. The owner may want them ot
   as much.
 - **Should the sound spread as it does in three dimensions?** It doesn't. A side profile is a slice,
   so sound falls 3 dB and not 6 as the distance doubles, and the bowl's curve focuses nothing.
+- **Should a pitch be refused for being too low for the grid?** It isn't, since SPEC.md only refuses
+  high ones. At thousands of cells to a wavelength, rounding adds noise, as README.md describes.
 
 ## Rules that must always hold
 1. A pitch that's too high for the grid is refused, and I'm told the highest one that will work.
@@ -31,7 +33,8 @@ SPEC.md is a short brief, so these were decided here. The owner may want them ot
 - The source and each seat are moved to the middle of their cell. One whose cell is in the ground or
   the wall is refused, for both theaters.
 - A distinct arrival is the largest sample within one period of the pitch on each side, and the
-  earlier wins a tie. It's reported once that period has been recorded, and is never taken back.
+  earlier wins a tie. It's reported once that period has been recorded, and is never taken back. A
+  clap's second swing counts as a sample too, so it can hide a weaker echo that's a little further off.
 - A peak that's 100 dB or more below the clap at a meter counts as silence.
 - Early sound is everything until `early_ms` after the first arrival's peak. A sample at exactly that
-  time is late.
+  time is late, so an echo's peak is late if `early_ms` is its own `delay_ms`.

@@ -83,26 +83,47 @@ Running out of memory ends the process, unless the call is inside `clap_TRY`.
 - **The grid blurs a clap as it travels.** At the highest pitch, a peak that has gone 2,000 cells on
   the level is about 2 dB low and two thirds of a period late. At half that pitch, it's 0.7 dB low.
   To check a result, run the same pitch on smaller cells.
+- **A pitch far below the grid's highest picks up noise,** since pressures are 32-bit floats. It's
+  about 0.01% of the peak at 7,000 cells to a wavelength, and 0.3% at 1 Hz on cells of 1 mm, where it
+  has been listed as an echo at -96 dB. Larger cells cure it, and are faster.
 - **Late sound only counts once it's recorded,** so advance until the seats are quiet.
 
 ## What's proved
-- A pitch is refused as too high exactly when its wavelength covers fewer than 20 cells, and the
-  refusal names the highest pitch that isn't.
-- Each seat has exactly one sample for each tick that has passed, in both theaters.
-- The first arrival is the earliest distinct peak in a seat's samples. The echoes are exactly the
-  later ones that exceed both the chosen strength and the chosen separation, and each has the delay
-  and strength that the samples show. That peaks are told apart by one period is only tested.
-- The tick rate is high enough that sound crosses less than 1/√2 of a cell in a tick, which the grid
-  needs in order to be stable.
+These hold for every scene, setting and sequence of calls. None says that the samples are what a real
+theater would give, which is only tested.
+- **Pitch.** It's refused as too high exactly when its wavelength covers fewer than 20 cells, and the
+  refusal names the highest pitch that isn't. A valid scene at a usable pitch is refused only for the
+  number of cells, a thin or buried wall, or a source or seat in stone.
+- **Samples.** Each seat has exactly one for each tick that has passed, in both theaters. It's the
+  pressure in the cell that holds that seat, as one plain recurrence (src/model.stet) gives it. So on
+  the same grid, neither the other seats nor the way that a run is divided changes a bit of it. The
+  picture shows the same pressures.
+- **Echoes.** A distinct peak is the largest sample within one period of the pitch on each side. The
+  first arrival is the earliest one. The echoes are exactly the later ones that exceed both the chosen
+  strength and the chosen separation, once each and in order, with the delay and strength that the
+  samples show.
+- **Balance.** Each sample counts once: as late if it's `early_ms` or more after the first arrival,
+  and otherwise as early. There's a balance as soon as one is late. The clarity, and the change that
+  the wall makes, are worked out from those energies.
+- **The wall.** Without it, a cell is stone exactly when its middle is below the profile. The other
+  theater differs only in the wall's cells and their faces, which have the wall's absorption.
+- **The conditions for stability.** Outside the absorbing border, each column is stepped with a gain
+  that matches 343 m/s at the tick rate, and is below the limit past which waves grow. Each face of
+  stone is stepped with factors that can only take energy, to within a millionth. That the sound
+  then stays bounded, with its rounding and the border, is only tested.
+- **No call panics.** No index, sum or conversion can fail. The process can still end if memory runs
+  out, or if C passes what the header rules out, such as a staging that isn't one of the two.
 
 ## What's only tested
 - The samples' values, against exact solutions for open air, absorbing ground, a cliff and the shadow
   of a step. Over a few meters they agree to 5% at the highest pitch, or 8% in the shadow, and to 1%
-  on cells a fifth as wide.
-- That the sky sends back less than 0.01% of the peak pressure, and that sound dies away.
-- That the wall is the only difference between the theaters, and that dividing up a run changes
-  nothing.
-- The balance of early and late sound, the other refusals, and the C programs.
-
-Indexes into the grid are checked at run time. test/hosts.sh runs hosts/c/tests.c and the example
-theater against the built library.
+  on cells a fifth as wide. Open air is also tried on cells from 1 mm to 17 m, and at lower pitches.
+- That the sky sends back less than 0.01% of the peak pressure, with 20 and with 343 cells to a
+  wavelength, and that sound dies away.
+- That a high seat or wall, which makes the grid larger, changes other samples by less than 0.00001.
+- Which of the profile's absorptions each face of stone gets, and how a slope's is shared out.
+- The clap's shape, pitch and loudness, and `clap_Study_clap_tick`.
+- Which reason a refusal gives, apart from the pitch. That a source or seat is refused only if it's in
+  stone, and which criteria are refused.
+- The C programs. test/hosts.sh runs hosts/c/tests.c and the example theater against the built
+  library.

@@ -18,7 +18,8 @@ pub data Echo {
   strength_db: F64,
 }
 
-// This is 100 dB below the clap at a meter, and well above what rounding leaves in the air.
+// This is 100 dB below the clap at a meter, and above what rounding leaves in the air unless a
+// wavelength is many thousands of cells.
 const silence = 1e-5
 
 // A clap swings up and down a few times. So that it counts once, an arrival is the largest sample
