@@ -275,6 +275,25 @@ test "a clap is strongest at the pitch that was asked for, and is heard once" {
   expect hearing.first_arrival is not none and hearing.echoes == []
 }
 
+// The ground is far less than a wavelength away, so it has no echo of its own. The grid is tall and
+// narrow, or long and low, and the source and the seat are in its upper corners.
+test "a deep clap over bare, level ground has no echo" {
+  (pitch_hz, width_mm, height_mm) = each((50, 40, 950), (20, 950, 20))
+  scene = Scene {
+    profile: [corner(0, 0), corner(i32(width_mm), 0)],
+    wall: Wall { left_x_mm: 20, right_x_mm: 30, top_y_mm: 10, absorption: 0.0 },
+    source: at(0, i32(height_mm)),
+    seats: [at(i32(width_mm), i32(height_mm))],
+  }
+
+  var study = Study.new(scene, Settings { ..coarse, cell_mm: 10, pitch_hz })
+  _ = study.advance(10 * study.ticks_per_second() / pitch_hz)
+  faintest = Criteria { ..speech, echo_strength_db: -200.0, echo_separation_ms: 0.0 }
+  hearing = study.compare(0, faintest).without_wall
+  expect hearing.first_arrival is not none
+  expect hearing.echoes == []
+}
+
 // A piece of a jagged profile. Many are narrower than a cell, and some make deep slots.
 data Jag { run: u8, level: i8, percent: u8 }
 
