@@ -12,6 +12,9 @@ compile() {
 compile tests
 dist/tests
 
+compile sky_tests
+dist/sky_tests
+
 compile theater
 rm -rf dist/run
 mkdir dist/run

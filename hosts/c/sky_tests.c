@@ -1,0 +1,107 @@
+// A real sky has no edge, so what a seat hears mustn't depend on where the grid ends. This runs
+// each scene on its own grid and on a roomier one. It's in C so that it runs on optimized code.
+#include <math.h>
+#include <stdio.h>
+#include <stdlib.h>
+
+#include "clap.h"
+
+enum { CELL_MM = 10, HIGHEST_HZ = 1715, SEATS = 4, MORE_ROOM_MM = 40 * CELL_MM };
+
+// Ground with a low wall and a step in its middle. The source is the highest thing, and there's a
+// seat in each corner, so all of them are as near the grid's edge as they can be.
+typedef struct {
+  int pitch_hz, width_mm, height_mm, step_mm, source_x_mm;
+  double absorption;
+} Yard;
+
+static clap_Study run(Yard yard, int room_mm) {
+  int width = yard.width_mm, height = yard.height_mm, middle = width / 2;
+  clap_Corner profile[] = {
+    {-room_mm, 0, yard.absorption},
+    {middle, 0, yard.absorption},
+    {middle, yard.step_mm, yard.absorption},
+    {width + room_mm, yard.step_mm, yard.absorption},
+  };
+
+  // The last one only raises the sky.
+  clap_Point seats[SEATS + 1] = {
+    {0, 0}, {width, yard.step_mm}, {0, height}, {width, height}, {0, height + room_mm},
+  };
+  clap_Scene scene = {
+    .profile = {profile, 4},
+    .wall = {.left_x_mm = middle - CELL_MM, .right_x_mm = middle, .top_y_mm = CELL_MM},
+    .source = {.x_mm = yard.source_x_mm, .y_mm = height},
+    .seats = {seats, SEATS + 1},
+  };
+  clap_Settings settings = {.cell_mm = CELL_MM, .pitch_hz = yard.pitch_hz, .max_cells = 1000000};
+  clap_StudyOrProblem made = clap_Study_new(&scene, &settings);
+  if (made.kind != clap_StudyOrProblem_ok) abort();
+
+  // There's time for the clap to cross the scene and return, and to ring for a while.
+  double seconds = 2.0 * (width + height) / 343000 + 6.0 / yard.pitch_hz;
+  int64_t ticks = seconds * clap_Study_ticks_per_second(&made.ok);
+  if (clap_Study_advance(&made.ok, ticks).kind != clap_IntOrProblem_ok) abort();
+  return made.ok;
+}
+
+// Says whether each seat's samples are the same on both grids, to within this share of their peak.
+static bool has_open_sky(Yard yard, double share) {
+  clap_Study tight = run(yard, 0), roomy = run(yard, MORE_ROOM_MM);
+  bool is_open = true;
+  for (int seat = 0; seat < SEATS && is_open; seat++) {
+    clap_F32Slice heard = clap_Study_samples(&tight, seat, clap_Staging_with_wall).ok;
+    clap_F32Slice expected = clap_Study_samples(&roomy, seat, clap_Staging_with_wall).ok;
+    double peak = 0, error = 0;
+    for (size_t tick = 0; tick < heard.size; tick++) {
+      double difference = fabs(heard.data[tick] - expected.data[tick]);
+      peak = fmax(peak, fabs(expected.data[tick]));
+      error = isnan(difference) ? INFINITY : fmax(error, difference);
+    }
+
+    is_open = error < share * peak;
+    if (!is_open) {
+      fprintf(stderr, "%d Hz, %d by %d mm, step %d, source at %d, absorption %.2f: ", yard.pitch_hz,
+              yard.width_mm, yard.height_mm, yard.step_mm, yard.source_x_mm, yard.absorption);
+      fprintf(stderr, "seat %d is off by %.4f%%\n", seat, 100 * error / peak);
+    }
+  }
+
+  clap_drop_Study(&tight);
+  clap_drop_Study(&roomy);
+  return is_open;
+}
+
+// It draws the same numbers in every run.
+static int draw_below(int limit) {
+  static uint64_t state = 1;
+  state = state * 6364136223846793005u + 1442695040888963407u;
+  return (state >> 33) % limit;
+}
+
+static Yard draw_yard(int pitch_hz) {
+  int columns = 4 + draw_below(150);
+  int rows = 2 + draw_below(150);
+  Yard yard = {.pitch_hz = pitch_hz, .width_mm = columns * CELL_MM, .height_mm = rows * CELL_MM};
+  yard.step_mm = (draw_below(rows) - rows / 2) * CELL_MM;
+  yard.source_x_mm = yard.width_mm * draw_below(3) / 2;
+  yard.absorption = draw_below(5) / 4.0;
+  return yard;
+}
+
+int main(void) {
+  int failures = 0;
+
+  // These go from 20 to 2,600 cells to a wavelength. Past that, rounding alone nears the limit.
+  for (int octave = 0; octave < 8; octave++) {
+    for (int i = 0; i < 5; i++) failures += !has_open_sky(draw_yard(HIGHEST_HZ >> octave), 1e-4);
+  }
+
+  // What helps the border with deep sound can weaken it for sound that has grazed it a long way.
+  Yard wide = {.pitch_hz = HIGHEST_HZ, .width_mm = 16000, .height_mm = 640};
+  Yard tall = {.pitch_hz = HIGHEST_HZ, .width_mm = 200, .height_mm = 12000};
+  failures += !has_open_sky(wide, 1e-5) + !has_open_sky(tall, 1e-5);
+
+  if (failures > 0) return 1;
+  puts("The sky's tests passed.");
+}
