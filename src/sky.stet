@@ -59,12 +59,16 @@ type Damping { keep: F32, gain: F32 }
 
 // Returns the damping at `depth` cells into the border, which isn't negative.
 fn Damping.new(depth: F64, courant: F64, cycles_per_tick: F64) -> Damping {
-  // This is the usual strength for a cubic ramp. A stronger one would itself reflect.
-  loss = 3.2 * courant * (depth / F64(border_cells)).powi(3)
+  share = depth / F64(border_cells)
 
-  // With no leak, the border could hold a steady pressure for ever, and let rounding build it up.
-  // It only weakens the border for sound that's far below the clap's pitch.
-  leak = tau * cycles_per_tick / 20.0
+  // This is the usual strength for a cubic ramp. A stronger one would itself reflect.
+  loss = 3.2 * courant * share.powi(3)
+
+  // The leak weakens the border for sound below its own frequency. At the front it's about the
+  // clap's, or a deep clap would find the ramp too abrupt, and set it ringing. It soon falls, so
+  // that the clap's lowest pitches are still absorbed. With none at the back, the border could hold
+  // a steady pressure for ever, and let rounding build it up.
+  leak = tau * cycles_per_tick * ((1.0 - share).powi(2) + 0.05)
   keep = (-loss - leak).exp()
   Damping { keep: F32(keep), gain: F32((keep - 1.0) * loss / (loss + leak)) }
 }
