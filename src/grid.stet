@@ -18,6 +18,11 @@ type Offset = Int where -(1 << 33) <= it <= 1 << 33
 
 pub data Cell { column: Size, row: Size }
 
+// Returns the middle of the cell that holds a place, along either axis and in half millimeters.
+pub spec fn middle_around(mm: i32, cell_mm: CellSize) -> Int {
+  (2 * Int(mm).floor_div(cell_mm) + 1) * cell_mm
+}
+
 // Column 0 is at the left, and row 0, which is always stone, is at the bottom.
 pub type Grid {
   pub readonly cell_mm: CellSize,
@@ -124,6 +129,12 @@ fn clearance(length: Int) -> Int { length / 12 + 4 }
 // Returns the cell that holds a point, or none if the point is in the border or off the grid.
 pub fn Grid.cell_at(self, point: Point) -> Cell? {
   claim if result is some(cell) { @holds(cell, point) }
+
+  // Stone is laid by its cells' middles, and those are the middles of these same cells.
+  claim if result is some(cell) {
+    @middle_x(cell.column) == middle_around(point.x_mm, @cell_mm)
+      and @middle_y(cell.row) == middle_around(point.y_mm, @cell_mm)
+  }
 
   column = Int(point.x_mm).floor_div(@cell_mm) - @left
   row = Int(point.y_mm).floor_div(@cell_mm) - @bottom
