@@ -6,14 +6,14 @@ must not panic
 
 import parallel
 import ./src/air { Air }
-import ./src/grid { Cell, Grid }
+import ./src/grid { Cell, Grid, middle_around }
 import ./src/hearing { Comparison, Criteria, Hearing, has_the_right_change, is_what_was_heard }
 import ./src/model { Setup }
 import ./src/problem { Problem }
 import ./src/pulse { Pulse }
 import ./src/resolution { CellSize }
 import ./src/scene { Point, Scene }
-import ./src/terrain { Terrain, is_ground }
+import ./src/terrain { Terrain, clears, is_ground, surface_at }
 
 // How finely to work.
 pub data Settings {
@@ -74,6 +74,14 @@ spec fn is_air_around(point: Point, cell: Cell, grid: Grid, terrain: Terrain) ->
     and stack.floor <= cell.row
 }
 
+// Says that the middle of a point's cell is in the ground or the wall.
+spec fn is_in_stone(point: Point, scene: Scene, cell_mm: Int) -> Bool {
+  size = CellSize.of(cell_mm) else return false
+  (x, y, wall) = (middle_around(point.x_mm, size), middle_around(point.y_mm, size), scene.wall)
+  y < surface_at(scene.profile, x)
+    or (2 * wall.left_x_mm <= x < 2 * wall.right_x_mm and y < 2 * wall.top_y_mm)
+}
+
 // Returns the highest pitch, in hertz, that a grid with cells of this size can carry.
 export fn highest_pitch(cell_mm: Int) -> Int fails Problem {
   claim succeeds == (1 <= cell_mm <= 17_150)
@@ -110,6 +118,15 @@ export fn Study.new(scene: Scene, settings: Settings) -> Study fails Problem {
         | :source_in_stone
         | :seat_in_stone(_))
 
+  // Those refusals are true of the scene.
+  claim if fails :too_many_cells(size) { size.columns * size.rows > settings.max_cells }
+  claim if fails :wall_too_thin { scene.wall.right_x_mm - scene.wall.left_x_mm < cell }
+  claim if fails :wall_buried { not clears(scene.wall, scene.profile, cell) }
+  claim if fails :source_in_stone { is_in_stone(scene.source, scene, cell) }
+  claim if fails :seat_in_stone(index) {
+    scene.seats.get(index) is some(seat) and is_in_stone(seat, scene, cell)
+  }
+
   claim if succeeds {
     result.ticks() == 0 and result.seat_count() == scene.seats.size
   }
@@ -128,14 +145,17 @@ export fn Study.new(scene: Scene, settings: Settings) -> Study fails Problem {
 
   grid = Grid.new(scene, cell_mm, settings.max_cells)
   bare = Terrain.new(scene.profile, grid)
+  proof terrain.a_clear_wall_shows(bare, scene.profile, scene.wall, grid)
   walled = bare.with_wall(scene.wall, grid)
 
   // What's in the air with the wall is in the air without it.
+  proof is_air_unless_in_stone(scene.source, scene, grid, bare, walled)
   source = air_cell(grid, walled, scene.source) else fail :source_in_stone
   var seats = List<Cell>()
   for index, seat in scene.seats {
     invariant every done, held in seats { is_air_around(scene.seats[done], held, grid, walled) }
 
+    proof is_air_unless_in_stone(seat, scene, grid, bare, walled)
     seats.push(air_cell(grid, walled, seat) else fail :seat_in_stone(index))
   }
 
@@ -157,6 +177,22 @@ fn air_cell(grid: Grid, terrain: Terrain, point: Point) -> Cell? {
 
   cell = try grid.cell_at(point)
   if terrain.is_stone(cell) { none } else { cell }
+}
+
+proof fn is_air_unless_in_stone(
+  point: Point,
+  scene: Scene,
+  grid: Grid,
+  bare: Terrain,
+  walled: Terrain,
+) {
+  require scene.is_valid(), grid.surrounds(scene.profile)
+  require grid.cell_at(point) is not none or grid.is_beneath(point)
+  require walled.fits(grid), walled.only_adds(scene.wall, bare, grid)
+  require every x in 0..grid.columns { is_ground(bare.stacks[x].floor, scene.profile, grid, x) }
+  claim if air_cell(grid, walled, point) is none { is_in_stone(point, scene, grid.cell_mm) }
+
+  terrain.stays_above_row_0(scene.profile, grid, middle_around(point.x_mm, grid.cell_mm))
 }
 
 // Returns the samples' rate, which is the same for every study with this size of cell.

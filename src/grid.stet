@@ -142,7 +142,11 @@ pub fn Grid.cell_at(self, point: Point) -> Cell? {
   if is_inside { Cell { column, row } } else { none }
 }
 
-pub fn Grid.is_beneath(self, point: Point) -> Bool { Int(point.y_mm).floor_div(@cell_mm) < @bottom }
+pub fn Grid.is_beneath(self, point: Point) -> Bool {
+  claim result == (middle_around(point.y_mm, @cell_mm) < @middle_y(0))
+
+  Int(point.y_mm).floor_div(@cell_mm) < @bottom
+}
 
 // Returns the x of a column's middle.
 pub fn Grid.middle_x(self, column: Offset) -> HalfMm { (2 * (@left + column) + 1) * @cell_mm }
@@ -155,4 +159,12 @@ pub fn Grid.first_row_above(self, y: HalfMm) -> Int {
   claim every row: Offset { (row < result) == (@middle_y(row) < y) }
 
   (y - @cell_mm).ceil_div(2 * @cell_mm) - @bottom
+}
+
+// Returns the first column whose middle isn't to the left of this place.
+pub spec fn Grid.first_column_from(self, x: HalfMm) -> Int {
+  require @middle_x(0) <= x <= @middle_x(@columns - 1)
+  claim 0 <= result < @columns and x <= @middle_x(result) < x + 2 * @cell_mm
+
+  (x - @cell_mm).ceil_div(2 * @cell_mm) - @left
 }

@@ -206,6 +206,13 @@ pub spec fn is_in_wall(wall: Wall, grid: Grid, column: Count, row: Count) -> Boo
     and grid.middle_y(row) < 2 * wall.top_y_mm
 }
 
+// Says that the wall's top is a cell or more above all the ground that it stands on.
+pub spec fn clears(wall: Wall, profile: [Corner], cell_mm: Int) -> Bool {
+  every x in 2 * wall.left_x_mm..2 * wall.right_x_mm {
+    surface_at(profile, x) <= 2 * (wall.top_y_mm - cell_mm)
+  }
+}
+
 // Says that a column is as it was, unless the wall covers its ground. Then it has the wall's top.
 spec fn has_top(stack: Stack, bare: Stack, wall: Wall, grid: Grid, column: Count) -> Bool {
   if not is_in_wall(wall, grid, column, bare.floor) {

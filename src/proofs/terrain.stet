@@ -94,3 +94,32 @@ proof fn is_level_in_the_borders(stacks: [Stack], profile: [Corner], grid: Grid)
       or stacks[column].floor == stacks[column + 1].floor
   }
 }
+
+pub proof fn stays_above_row_0(profile: [Corner], grid: Grid, x: Int) {
+  require is_profile(profile), grid.surrounds(profile)
+  claim grid.middle_y(0) < surface_at(profile, x)
+
+  if profile.find_where(corner => 2 * corner.x_mm > x) is some(next) and next > 0 {
+    (a, b) = (profile[next - 1], profile[next])
+    is_part_of_the_rise(2 * (b.y_mm - a.y_mm), x - 2 * a.x_mm, 2 * (b.x_mm - a.x_mm))
+  }
+}
+
+proof fn is_part_of_the_rise(rise: Int, along: Int, run: Int) {
+  require 0 <= along < run
+  claim (rise * along).ceil_div(run) >= min(rise, 0)
+}
+
+// A wall that's a cell thick has a column, so it shows unless its top is near the ground there.
+pub proof fn a_clear_wall_shows(bare: Terrain, profile: [Corner], wall: Wall, grid: Grid) {
+  require bare.fits(grid), grid.has_room_for(wall)
+  require every x in 0..grid.columns { is_ground(bare.stacks[x].floor, profile, grid, x) }
+  claim if wall.right_x_mm - wall.left_x_mm >= grid.cell_mm
+      and clears(wall, profile, grid.cell_mm) {
+    any x in 0..grid.columns { is_in_wall(wall, grid, x, bare.stacks[x].floor) }
+  } by {
+    column = grid.first_column_from(2 * wall.left_x_mm)
+    prove surface_at(profile, grid.middle_x(column)) <= 2 * (wall.top_y_mm - grid.cell_mm)
+    prove is_in_wall(wall, grid, column, bare.stacks[column].floor)
+  }
+}
