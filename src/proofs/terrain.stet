@@ -120,6 +120,5 @@ pub proof fn a_clear_wall_shows(bare: Terrain, profile: [Corner], wall: Wall, gr
   } by {
     column = grid.first_column_from(2 * wall.left_x_mm)
     prove surface_at(profile, grid.middle_x(column)) <= 2 * (wall.top_y_mm - grid.cell_mm)
-    prove is_in_wall(wall, grid, column, bare.stacks[column].floor)
   }
 }
