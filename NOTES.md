@@ -14,6 +14,18 @@ SPEC.md is a short brief, so these were decided here. The owner may want them ot
   so sound falls 3 dB and not 6 as the distance doubles, and the bowl's curve focuses nothing.
 - **Should a pitch be refused for being too low for the grid?** It isn't, since SPEC.md only refuses
   high ones. At thousands of cells to a wavelength, rounding adds noise, as README.md describes.
+- **Should a slope be smooth?** It's a staircase of whole cells, which scatters. At 343 Hz on cells of
+  50 mm, a bare slope of 1 in 20 lists an echo at -26 dB. Cells that are partly stone would lessen
+  that, but change every sloping scene's samples, and the conditions for stability.
+- **Should the first arrival be where the sound begins?** It's the first distinct peak, so a stronger
+  reflection just behind the direct sound takes its place. At 125 Hz, a wall 1 m behind the source
+  has made it 7 ms later, and echoes and early time are counted from there.
+- **Should two sounds between one and two periods apart be told apart?** They often aren't. An echo
+  at -3 dB, 1.45 periods late, has gone unlisted. Taking peaks of the sound's envelope could part
+  them, but a peak would no longer be one of the samples.
+- **Should a profile be refused if the grid loses part of it?** It isn't, since a survey's every chip
+  would count. On cells of 100 mm, a parapet of 80 mm is kept or lost according to where it stands,
+  which changed the peak at a seat behind it by 15 dB.
 
 ## Rules that must always hold
 1. A pitch that's too high for the grid is refused, and I'm told the highest one that will work.

@@ -75,7 +75,8 @@ int main(void) {
 ```
 Between calls of `clap_Study_advance`, `clap_Study_samples` lends a seat's samples for playback, and
 `clap_Study_spot` gives the pressure at any point for drawing. One thread may use a study at a time.
-Running out of memory ends the process, unless the call is inside `clap_TRY`.
+Running out of memory ends the process, unless the call is inside `clap_TRY`, and then the study is
+lost.
 
 ## Reading the results
 - **It's a slice, in two dimensions.** Sound falls 3 dB as the distance doubles, where a real clap
@@ -83,28 +84,38 @@ Running out of memory ends the process, unless the call is inside `clap_TRY`.
 - **The grid blurs a clap as it travels.** At the highest pitch, a peak that has gone 2,000 cells on
   the level is about 2 dB low and two thirds of a period late. At half that pitch, it's 0.7 dB low.
   To check a result, run the same pitch on smaller cells.
-- **A pitch far below the grid's highest picks up noise,** since pressures are 32-bit floats. It's
-  about 0.01% of the peak at 7,000 cells to a wavelength, and 0.3% at 1 Hz on cells of 1 mm, where it
-  has been listed as an echo at -96 dB. Larger cells cure it, and are faster.
+- **A slope becomes a staircase of cells,** whose steps scatter sound. At the highest pitch, a smooth
+  slope has given echoes as strong as -26 dB, held clarity down to 19 dB, and made sound that ran
+  20 m along it 4 dB too loud. Smaller cells help. Give a floor that's nearly level as level.
+- **A feature narrower than a cell may be lost,** with no warning. Choose cells no wider than the
+  thinnest parapet.
+- **Sounds less than two periods apart may count as one,** at the stronger one's time. That can hide
+  an echo, or make the first arrival later than the direct sound. A higher pitch parts them.
+- **A pitch far below the grid's highest picks up noise,** since pressures are 32-bit floats. Near
+  the source it's about 0.01% of the peak at 3,400 cells to a wavelength, and 0.4% at 1 Hz on cells
+  of 1 mm, where it could pass for a faint echo. Larger cells cure it, and are faster.
 - **Late sound only counts once it's recorded,** so advance until the seats are quiet.
 
 ## What's proved
 These hold for every scene, setting and sequence of calls. None says that the samples are what a real
 theater would give, which is only tested.
 - **Pitch.** It's refused as too high exactly when its wavelength covers fewer than 20 cells, and the
-  refusal names the highest pitch that isn't. A valid scene at a usable pitch is refused only for the
-  number of cells, a thin or buried wall, or a source or seat in stone.
+  refusal names the highest pitch that isn't.
+- **Other refusals.** A valid scene at a usable pitch is refused only if its grid has more than
+  `max_cells`, its wall is less than a cell thick or somewhere less than a cell high, or the middle
+  of the source's cell or a seat's is in stone. Nothing proves that the grid is no larger than it
+  needs to be.
 - **Samples.** Each seat has exactly one for each tick that has passed, in both theaters. It's the
   pressure in the cell that holds that seat, as one plain recurrence (src/model.stet) gives it. So on
   the same grid, neither the other seats nor the way that a run is divided changes a bit of it. The
   picture shows the same pressures.
-- **Echoes.** A distinct peak is the largest sample within one period of the pitch on each side. The
-  first arrival is the earliest one. The echoes are exactly the later ones that exceed both the chosen
-  strength and the chosen separation, once each and in order, with the delay and strength that the
-  samples show.
+- **Echoes.** A distinct peak is the largest sample within one period of the pitch on each side. It
+  counts if it's above 0.00001, and once the period after it has been recorded. The first arrival is
+  the earliest one. The echoes are exactly the later ones that exceed both the chosen strength and
+  the chosen separation, once each and in order, with the delay and strength that the samples show.
 - **Balance.** Each sample counts once: as late if it's `early_ms` or more after the first arrival,
-  and otherwise as early. There's a balance as soon as one is late. The clarity, and the change that
-  the wall makes, are worked out from those energies.
+  and otherwise as early. There's a balance as soon as there's a first arrival and a late sample. The
+  clarity, and the change that the wall makes, are worked out from those energies.
 - **The wall.** Without it, a cell is stone exactly when its middle is below the profile. The other
   theater differs only in the wall's cells and their faces, which have the wall's absorption.
 - **The conditions for stability.** Outside the absorbing border, each column is stepped with a gain
@@ -118,12 +129,10 @@ theater would give, which is only tested.
 - The samples' values, against exact solutions for open air, absorbing ground, a cliff and the shadow
   of a step. Over a few meters they agree to 5% at the highest pitch, or 8% in the shadow, and to 1%
   on cells a fifth as wide. Open air is also tried on cells from 1 mm to 17 m, and at lower pitches.
-- That the sky sends back less than 0.01% of the peak pressure, with 20 and with 343 cells to a
-  wavelength, and that sound dies away.
-- That a high seat or wall, which makes the grid larger, changes other samples by less than 0.00001.
+- That the sky sends back less than 0.01% of a seat's peak, with 20 to 2,600 cells to a wavelength.
+  So a high seat or wall, which makes the grid larger, changes other samples by no more than that.
+- That sound dies away.
 - Which of the profile's absorptions each face of stone gets, and how a slope's is shared out.
 - The clap's shape, pitch and loudness, and `clap_Study_clap_tick`.
-- Which reason a refusal gives, apart from the pitch. That a source or seat is refused only if it's in
-  stone, and which criteria are refused.
-- The C programs. test/hosts.sh runs hosts/c/tests.c and the example theater against the built
-  library.
+- Which reason is given for a scene that isn't valid, and which criteria are refused.
+- The C programs. test/hosts.sh runs each one in hosts/c against the built library.
