@@ -336,6 +336,18 @@ test "a scene on any cells, anywhere, is heard as it is at the origin" (
     == jagged_hearing(jags, wall, settings, (0, 0))
 }
 
+// The wall's reflection is just the stronger peak, at tick 145, and a period is 55 ticks.
+test "a seat has a first arrival even if a reflection outdoes the direct sound" {
+  jags = [
+    Jag { run: 38, level: -36, percent: 0 },
+    Jag { run: 155, level: 0, percent: 0 },
+    Jag { run: 192, level: 0, percent: 0 },
+  ]
+
+  wall = Jag { run: 97, level: -25, percent: 0 }
+  _ = jagged_hearing(jags, wall, Settings { ..coarse, cell_mm: 9001, pitch_hz: 1 }, (0, 0))
+}
+
 // It's a whole number of cells, with room for 40 of them before the end of the range.
 fn Place.offset_mm(self, cell_mm: Int) -> Int {
   furthest = (Int(i32.max_value()) / cell_mm - 40) * cell_mm
@@ -379,7 +391,7 @@ fn jagged_hearing(
   }
 
   var study = Study.new(scene, settings)
-  _ = study.advance(200)
+  _ = study.advance(300)
   expect study.compare(0, speech).with_wall.first_arrival is not none
   Staging.all.map(staging => copy study.samples(0, staging))
 }
