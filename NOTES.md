@@ -1,31 +1,14 @@
 # Notes
 
 ## Open questions
-SPEC.md is a short brief, so these were decided here. The owner may want them otherwise.
+The ticket on playing left these open, so they were decided here. The owner may want them otherwise.
 
-- **What is a clap's pitch?** It's the middle of a short, broad pulse, which still has strength an
-  octave higher. That octave needs 10 cells to a wavelength, so the pitch itself needs 20.
-- **What is an echo's strength measured against?** The first arrival at the same seat, in decibels.
-  Its separation is counted from there too. An echo that only equals a limit isn't listed.
-- **Which absorption is meant?** The share of energy that a surface takes from sound that hits it
-  head on, at every pitch. Published tables average over all angles, which for stone is about twice
-  as much.
-- **Should the sound spread as it does in three dimensions?** It doesn't. A side profile is a slice,
-  so sound falls 3 dB and not 6 as the distance doubles, and the bowl's curve focuses nothing.
-- **Should a pitch be refused for being too low for the grid?** It isn't, since SPEC.md only refuses
-  high ones. At thousands of cells to a wavelength, rounding adds noise, as README.md describes.
-- **Should a slope be smooth?** It's a staircase of whole cells, which scatters. At 343 Hz on cells of
-  50 mm, a bare slope of 1 in 20 lists an echo at -26 dB. Cells that are partly stone would lessen
-  that, but change every sloping scene's samples, and the conditions for stability.
-- **Should the first arrival be where the sound begins?** It's the first distinct peak, so a stronger
-  reflection just behind the direct sound takes its place. At 125 Hz, a wall 1 m behind the source
-  has made it 7 ms later, and echoes and early time are counted from there.
-- **Should two sounds between one and two periods apart be told apart?** They often aren't. An echo
-  at -3 dB, 1.45 periods late, has gone unlisted. Taking peaks of the sound's envelope could part
-  them, but a peak would no longer be one of the samples.
-- **Should a profile be refused if the grid loses part of it?** It isn't, since a survey's every chip
-  would count. On cells of 100 mm, a parapet of 80 mm is kept or lost according to where it stands,
-  which changed the peak at a seat behind it by 15 dB.
+- **Whose wavelength must a seat be from the source, for the band's levels to hold?** That of the
+  tone being played. So the band's lowest tone needs eight wavelengths of the pitch.
+- **How fast does sound fade below the band?** Gently, so that no tone in the band comes early or
+  late. It's about 3 dB down an octave below the band, and 17 dB two octaves below.
+- **Which reason is given if a play has several faults?** The first of the seat, the rate, the
+  samples and the time. So a recording can be checked before the study is run.
 
 ## Rules that must always hold
 1. A pitch that's too high for the grid is refused, and I'm told the highest one that will work.
@@ -36,17 +19,53 @@ SPEC.md is a short brief, so these were decided here. The owner may want them ot
 5. Sound arrives when it should and as loud as it should, straight, reflected or around an edge.
 6. The sky gives no echo, and stone never adds sound, however long I listen.
 7. Each sample counts once in the balance, as early or as late.
+8. I never hear what the grid can't carry. At any seat, a steady tone at three times the pitch or
+   above comes out at least 60 dB below the band's loudest.
+9. A recording sounds the same played whole, or in pieces whose results I add at their places, but
+   for rounding.
+10. Playing changes nothing in the study.
 
 ## Other rules
 - Sound goes 343 m/s, and the air itself is still and absorbs nothing.
-- A profile can have upright risers, but no overhangs.
-- A cell is stone if its middle is below the surface, so a feature narrower than a cell may be lost.
-  A wall that's thinner than a cell, or adds no stone, is refused.
+- A clap's pitch is the middle of a short, broad pulse, which still has strength an octave higher.
+  That octave needs 10 cells to a wavelength, so the pitch itself needs 20. No pitch is refused for
+  being too low for the grid.
+- Absorption is the share of energy that a surface takes from sound that hits it head on, at every
+  pitch. Published tables average over all angles, which for stone is about twice as much.
+- A profile can have upright risers, but no overhangs. A slope is a staircase of whole cells.
+- A cell is stone if its middle is below the surface, so a feature narrower than a cell may be lost,
+  and the profile isn't refused for that. A wall that's thinner than a cell, or adds no stone, is
+  refused.
 - The source and each seat are moved to the middle of their cell. One whose cell is in the ground or
   the wall is refused, for both theaters.
 - A distinct arrival is the largest sample within one period of the pitch on each side, and the
   earlier wins a tie. It's reported once that period has been recorded, and is never taken back. A
   clap's second swing counts as a sample too, so it can hide a weaker echo that's a little further off.
+  So two sounds between one and two periods apart often aren't told apart.
+- The first arrival is the first distinct one, and not where the sound begins. So a stronger
+  reflection just behind the direct sound takes its place.
+- An echo's strength, in decibels, and its separation are measured against the first arrival at the
+  same seat. An echo that only equals a limit isn't listed.
 - A peak that's 100 dB or more below the clap at a meter counts as silence.
 - Early sound is everything until `early_ms` after the first arrival's peak. A sample at exactly that
   time is late, so an echo's peak is late if `early_ms` is its own `delay_ms`.
+- Sound spreads as in a slice, by 3 dB as the distance doubles, or as on site, by 6. Either can be
+  chosen to play or to compare, and a caller that doesn't choose gets the slice. A seat's own samples
+  and the picture are always a slice. In neither does the bowl's curve focus anything.
+- To compare on site, each sample is first divided by the square root of the meters that sound has
+  traveled since the clap's tick. Up to a meter, it's left as it is. The other rules, including that
+  for silence, then apply to those samples.
+- A recording is the voice at a meter in open air, and its first sample leaves the source at the
+  clap's tick. In open air, a seat r meters away hears it r/343 s later, √r times weaker in a slice
+  and r times weaker on site. The clap's tone doesn't color it, and nothing is normalized or clipped.
+- What's played starts at tick 0 and has the recording's rate. Its length is the recording's plus the
+  time listened so far, rounded up to whole samples. An empty recording gives silence.
+- The band is from an eighth of the pitch to twice the pitch. There, those levels hold to 1 dB, at
+  seats at least two meters and one wavelength from the source. Outside it, sound fades away.
+- Playing is refused, naming the first tick that will do, until there's been time since tick 0 for
+  sound to travel twice the sum of the scene's width and height, plus 30 periods of the pitch. The
+  width is the profile's. The height is from its lowest corner to the highest corner, wall top,
+  source or seat. Sound that's still ringing when listening stops is faded out.
+- Playing is also refused for a seat that doesn't exist, a rate under six times the pitch (naming the
+  lowest that works) or over 192,000, and a sample that isn't a number from -1,000,000 to 1,000,000
+  (naming the first).
