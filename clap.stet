@@ -13,6 +13,7 @@ import ./src/problem { Problem }
 import ./src/pulse { Pulse }
 import ./src/resolution { CellSize }
 import ./src/scene { Point, Scene }
+import ./src/spreading { Spreading, on_site }
 import ./src/terrain { Terrain, clears, is_ground, surface_at }
 
 // How finely to work.
@@ -254,8 +255,8 @@ pub proof fn a_seat_hears_what_it_would_alone(
   }
 }
 
-// Returns what a seat has heard so far, with and without the wall. It can be asked at any time, and
-// again with other criteria.
+// Returns what a seat has heard so far, with and without the wall, in a slice. It can be asked at
+// any time, and again with other criteria.
 export fn Study.compare(self, seat: Int, criteria: Criteria) -> Comparison fails Problem {
   claim succeeds == (0 <= seat < @seat_count() and criteria.is_valid())
 
@@ -274,6 +275,38 @@ export fn Study.compare(self, seat: Int, criteria: Criteria) -> Comparison fails
   Comparison.new(
     Hearing.new(@samples(seat, :without_wall), rate, reach, criteria),
     Hearing.new(@samples(seat, :with_wall), rate, reach, criteria),
+  )
+}
+
+// Compares in the same way, with the spreading that's chosen. On site, each sample is first divided
+// by the square root of the meters that sound has traveled since the clap's tick, if that's over 1.
+export fn Study.compare_with_spreading(
+  self,
+  seat: Int,
+  spreading: Spreading,
+  criteria: Criteria,
+) -> Comparison fails Problem {
+  claim succeeds == (0 <= seat < @seat_count() and criteria.is_valid())
+  claim if succeeds and spreading == :slice { identical(result, @compare(seat, criteria)) }
+  claim if succeeds and spreading == :on_site {
+    rate = @ticks_per_second()
+    bare = on_site(@samples(seat, :without_wall), @clap_tick(), rate)
+    walled = on_site(@samples(seat, :with_wall), @clap_tick(), rate)
+    one_period = rate.ceil_div(@pulse.pitch)
+    is_what_was_heard(result.without_wall, bare, rate, one_period, criteria)
+      and is_what_was_heard(result.with_wall, walled, rate, one_period, criteria)
+      and has_the_right_change(result)
+  }
+
+  if spreading == :slice { return @compare(seat, criteria) }
+  if not criteria.is_valid() { fail :bad_criteria }
+
+  (rate, reach) = (@ticks_per_second(), @pulse.period_ticks)
+  bare = on_site(@samples(seat, :without_wall), @clap_tick(), rate)
+  walled = on_site(@samples(seat, :with_wall), @clap_tick(), rate)
+  Comparison.new(
+    Hearing.new(bare, rate, reach, criteria),
+    Hearing.new(walled, rate, reach, criteria),
   )
 }
 

@@ -145,6 +145,25 @@ test "a wall adds one echo, as late and as weak as its path says" {
     and change.clarity_db < -20.0
 }
 
+test "on site, an echo loses twice the decibels to its longer path" {
+  study = yard(0.0)
+  expect study.compare_with_spreading(0, :slice, speech) == study.compare(0, speech)
+
+  comparison = study.compare_with_spreading(0, :on_site, speech)
+  expect comparison.without_wall.echoes == []
+  [echo] = comparison.with_wall.echoes else panic("there's one echo")
+  expect echo.delay_ms.is_near(29.4, 0.5) and echo.strength_db.is_near(-11.0, 0.7)
+  expect comparison.with_wall.balance is some(balance) and balance.clarity_db.is_near(11.0, 0.3)
+}
+
+test "a comparison with either spreading is allowed at any time, and refused as any other is" {
+  (study, spreading) = (run(small_theater(), 0), each(Spreading.all))
+  expect study.compare_with_spreading(0, spreading, speech).with_wall.first_arrival is none
+  expect study.compare_with_spreading(each(-1, 2), spreading, speech) fails :no_such_seat
+  never_early = Criteria { ..speech, early_ms: 0.0 }
+  expect study.compare_with_spreading(0, spreading, never_early) fails :bad_criteria
+}
+
 // The wall's echo goes twice the source's distance further, and a period is 2,006 mm. At
 // 1,250 mm the echo is within a period of the direct sound's second swing, which is larger.
 test "an echo is listed if it's between one and two periods from a stronger sound" {

@@ -29,7 +29,7 @@ pub fn Pulse.new(pitch: Pitch, cell_mm: CellSize) -> Pulse {
   // Spreading in two dimensions favors a wavelet's higher frequencies, so it has to start lower.
   frequency = F64(pitch) / F64.sqrt(1.25)
   rate = F64(resolution.ticks_per_second(cell_mm))
-  speed = F64(resolution.sound_mm_per_second) / 1000.0
+  speed = resolution.sound_meters_per_second
   cell = F64(cell_mm) / 1000.0
   strength = speed.pow(1.5) / (far_field_peak * frequency.sqrt())
   Pulse {

@@ -2,6 +2,7 @@
 
 // In dry air at 20 °C.
 pub const sound_mm_per_second = 343_000
+pub const sound_meters_per_second = F64(sound_mm_per_second) / 1000.0
 
 // A grid slows the waves that are only a few cells long. A clap still has strength an octave above
 // its pitch, and this leaves that octave the usual 10 cells.

@@ -15,6 +15,9 @@ dist/tests
 compile sky_tests
 dist/sky_tests
 
+compile voice_tests
+dist/voice_tests
+
 compile theater
 rm -rf dist/run
 mkdir dist/run

@@ -1,0 +1,34 @@
+// How sound weakens with distance. The grid is a slice, so on site is worked out from its samples.
+
+import ./resolution { Rate }
+
+// How sound spreads.
+pub type Spreading =
+  // In two dimensions, as on the grid. It falls 3 dB as the distance doubles.
+  | slice
+  // In three, where it falls 6 dB. The bowl's curve still plays no part.
+  | on_site
+
+// Returns how many times weaker sound is on site than in a slice, once it has gone this far.
+pub fn weakening(meters: F64) -> F64 {
+  if meters > 1.0 { meters.sqrt() } else { 1.0 }
+}
+
+// Says that each sample is divided by the square root of the meters that sound has traveled since
+// the clap's tick, or up to a meter is left as it is.
+pub spec fn is_on_site(site: [F32], slice: [F32], clap_tick: Int, rate: Int) -> Bool {
+  site.size == slice.size and every tick, sample in slice {
+    meters = (F64(tick) - F64(clap_tick)) * 343.0 / F64(rate)
+    identical(site[tick], if meters > 1.0 { F32(F64(sample) / meters.sqrt()) } else { sample })
+  }
+}
+
+// Returns a seat's samples as they'd be on site.
+pub fn on_site(slice: [F32], clap_tick: Int, rate: Rate) -> List<F32> {
+  claim is_on_site(result, slice, clap_tick, rate)
+
+  List.filled_by(slice.size, tick => {
+    meters = (F64(tick) - F64(clap_tick)) * resolution.sound_meters_per_second / F64(rate)
+    F32(F64(slice[tick]) / weakening(meters))
+  })
+}
