@@ -3,7 +3,7 @@
 
 import math { pi }
 import ./resolution { CellSize, Pitch }
-import ./samples { at, corner }
+import ./samples { at, corner, exact_at }
 import ./scene { Corner, Point, Scene, Wall }
 
 const usual_pitch = 171
@@ -39,25 +39,6 @@ fn listen(
   var air = still_air(profile, source, seats, cell_mm, pitch)
   air.advance(ticks)
   air.listeners.map(listener => listener.samples)
-}
-
-// Returns the exact pressure in open air, by summing the source's past over the Green's function of
-// the wave equation in two dimensions.
-fn exact_at(meters: F64, ticks: Size, pitch: Pitch = usual_pitch, rate: F64 = 4900.0) -> List<F64> {
-  frequency = F64(pitch) / 1.118034
-  scale = 0.01 * frequency.sqrt() / (2.0 * F64.sqrt(343.0) * 0.4978)
-  delays = List.filled_by(400, i => meters / 343.0 * ((F64(i) + 0.5) * 0.01).cosh())
-  List.filled_by(
-    ticks,
-    tick => scale * delays.sum(delay => {
-      phase = pi * ((F64(tick + 1) / rate - delay) * frequency - 1.5)
-      if phase.abs() > 5.0 {
-        0.0
-      } else {
-        (4.0 * phase.powi(3) - 6.0 * phase) * (-phase * phase).exp()
-      }
-    }),
-  )
 }
 
 fn distance(a: Point, b: Point) -> F64 { F64(a.x_mm - b.x_mm).hypot(F64(a.y_mm - b.y_mm)) / 1000.0 }

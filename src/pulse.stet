@@ -20,14 +20,17 @@ const half_length_in_cycles = 1.5
 // Far from a wavelet of height 1, the peak pressure is this × √(frequency / distance) / speed^1.5.
 const far_field_peak = 0.4978
 
+// Spreading in two dimensions favors a wavelet's higher frequencies, so it has to start lower than
+// the pitch.
+const periods_per_cycle = F64.sqrt(1.25)
+
 // Returns a clap that's strongest at `pitch`, and whose peak pressure at 1 m is about 1 on any
 // grid.
 pub fn Pulse.new(pitch: Pitch, cell_mm: CellSize) -> Pulse {
   claim result.pitch == pitch
   claim result.period_ticks == resolution.ticks_per_second(cell_mm).ceil_div(pitch)
 
-  // Spreading in two dimensions favors a wavelet's higher frequencies, so it has to start lower.
-  frequency = F64(pitch) / F64.sqrt(1.25)
+  frequency = F64(pitch) / periods_per_cycle
   rate = F64(resolution.ticks_per_second(cell_mm))
   speed = resolution.sound_meters_per_second
   cell = F64(cell_mm) / 1000.0
@@ -51,4 +54,16 @@ pub fn Pulse.at(self, tick: Int) -> F32 {
 
 pub fn Pulse.peak_tick(self) -> Int {
   (half_length_in_cycles / @cycles_per_tick).floor().to_int() else never
+}
+
+// Returns the moment at which the wavelet peaks, as a place in a seat's samples. It's up to a tick
+// before `peak_tick`, since a sample is taken at the end of its tick.
+pub fn Pulse.peak_place(self) -> F64 { half_length_in_cycles / @cycles_per_tick - 1.0 }
+
+// Sound that has gone a meter in open air is a bell curve, differentiated two and a half times:
+// twice to make the wavelet, and half a time by spreading in two dimensions. This returns that
+// curve's spectrum. Time is in periods of the pitch, so the pitch itself is a frequency of 1.
+pub fn bell_spectrum(frequency: F64) -> F64 {
+  height = periods_per_cycle.pow(3.5) / (far_field_peak * 4.0 * F64.sqrt(2.0) * pi.powi(3))
+  -height * (-(frequency * periods_per_cycle).powi(2)).exp()
 }

@@ -1,5 +1,7 @@
-// Scenes that several modules' tests share.
+// Scenes and sounds that several modules' tests share.
 
+import math { pi }
+import ./resolution { Pitch }
 import ./scene { Corner, Point, Scene, Wall }
 
 pub fn at(x_mm: i32, y_mm: i32) -> Point { Point { x_mm, y_mm } }
@@ -27,4 +29,23 @@ pub fn small_theater() -> Scene {
     source: at(3050, 1050),
     seats: two_seats,
   }
+}
+
+// Returns the exact pressure in open air, by summing the source's past over the Green's function of
+// the wave equation in two dimensions.
+pub fn exact_at(meters: F64, ticks: Size, pitch: Pitch = 171, rate: F64 = 4900.0) -> List<F64> {
+  frequency = F64(pitch) / 1.118034
+  scale = 0.01 * frequency.sqrt() / (2.0 * F64.sqrt(343.0) * 0.4978)
+  delays = List.filled_by(400, i => meters / 343.0 * ((F64(i) + 0.5) * 0.01).cosh())
+  List.filled_by(
+    ticks,
+    tick => scale * delays.sum(delay => {
+      phase = pi * ((F64(tick + 1) / rate - delay) * frequency - 1.5)
+      if phase.abs() > 5.0 {
+        0.0
+      } else {
+        (4.0 * phase.powi(3) - 6.0 * phase) * (-phase * phase).exp()
+      }
+    }),
+  )
 }
