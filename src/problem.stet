@@ -1,11 +1,13 @@
 // The reasons for which a call is refused.
 
+import ./playing { max_rate, max_sample }
 import ./resolution
 
 // The size of a grid, in cells.
 pub data GridSize { columns: Int, rows: Int }
 
-// Why a call was refused. A refused call changes nothing. Corners and seats are counted from 0.
+// Why a call was refused. A refused call changes nothing. Corners, seats and samples are counted
+// from 0.
 pub type Problem =
   | bad_cell_size
   // The pitch is too high for the grid. This is the highest that it can carry, in hertz.
@@ -36,6 +38,14 @@ pub type Problem =
   // One of the criteria isn't a finite number, the separation is negative, or the early time isn't
   // above 0.
   | bad_criteria
+  // The recording's rate is under six times the pitch. This is the lowest that works.
+  | rate_too_low(Int)
+  // The recording's rate is over 192,000.
+  | rate_too_high
+  // This is the recording's first sample that isn't a number from -1,000,000 to 1,000,000.
+  | bad_sample(Size)
+  // The study hasn't listened for long enough to play. This is the first tick that will do.
+  | too_early(Int)
 
 pub Problem is Shown {
   fn text(self) -> Text {
@@ -61,6 +71,11 @@ pub Problem is Shown {
       :no_such_seat => "there's no seat with that number"
       :bad_criteria =>
         "the criteria must be finite, with echo_separation_ms at least 0 and early_ms above 0"
+      :rate_too_low(lowest) =>
+        "the recording needs at least {lowest} samples a second at this pitch"
+      :rate_too_high => "the recording has more than {max_rate} samples a second"
+      :bad_sample(index) => "sample {index} isn't a number from -{max_sample} to {max_sample}"
+      :too_early(tick) => "it's too early to play, until the study has reached tick {tick}"
     }
   }
 }
