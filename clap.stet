@@ -6,12 +6,15 @@ must not panic
 
 import parallel
 import ./src/air { Air }
+import ./src/convolution { convolve }
 import ./src/grid { Cell, Grid, middle_around }
 import ./src/hearing { Comparison, Criteria, Hearing, has_the_right_change, is_what_was_heard }
 import ./src/model { Setup }
+import ./src/playing { Band, Recording, is_long_enough }
 import ./src/problem { Problem }
 import ./src/pulse { Pulse }
 import ./src/resolution { CellSize }
+import ./src/response { Heard, impulse_response }
 import ./src/scene { Point, Scene }
 import ./src/spreading { Spreading, on_site }
 import ./src/terrain { Terrain, clears, is_ground, surface_at }
@@ -39,7 +42,13 @@ pub type Spot =
   | outside
 
 // One clap in two theaters, which differ only in the wall and are always at the same tick.
-pub type Study { grid: Grid, pulse: Pulse, without_wall: Air, with_wall: Air }
+pub type Study {
+  grid: Grid,
+  pulse: Pulse,
+  without_wall: Air,
+  with_wall: Air,
+  first_playable_tick: Int,
+}
   claim @with_wall.ticks == @without_wall.ticks
   claim @with_wall.seats() == @without_wall.seats()
   claim identical(@with_wall.setup, Setup {
@@ -138,6 +147,13 @@ export fn Study.new(scene: Scene, settings: Settings) -> Study fails Problem {
 
   claim if succeeds { result.is_of(scene) }
 
+  // It can be played from the first tick by which it has listened for long enough.
+  claim if succeeds {
+    (first, rate) = (result.first_playable_tick, result.ticks_per_second())
+    is_long_enough(first, scene, settings.pitch_hz, rate)
+      and not is_long_enough(first - 1, scene, settings.pitch_hz, rate)
+  }
+
   cell_mm = CellSize.of(settings.cell_mm) else fail :bad_cell_size
   highest_hz = resolution.highest_pitch(cell_mm)
   if settings.pitch_hz > highest_hz { fail :pitch_too_high(highest_hz) }
@@ -161,11 +177,13 @@ export fn Study.new(scene: Scene, settings: Settings) -> Study fails Problem {
   }
 
   pulse = Pulse.new(settings.pitch_hz, cell_mm)
+  rate = resolution.ticks_per_second(cell_mm)
   Study {
     grid,
     pulse,
     without_wall: Air.new(grid, bare, pulse, source, seats),
     with_wall: Air.new(grid, walled, pulse, source, seats),
+    first_playable_tick: playing.first_playable_tick(scene, pulse.pitch, rate),
   }
 }
 
@@ -219,6 +237,7 @@ export fn Study.advance(edit self, ticks: Int) -> Int fails Problem {
   claim if succeeds { @ticks() == old @ticks() + ticks } else { identical(self, old self) }
   claim @seat_count() == old @seat_count() and @seats() == old @seats()
   claim every staging: Staging { identical(@setup(staging), (old self).setup(staging)) }
+  claim @first_playable_tick == old @first_playable_tick
 
   if not 0 <= ticks <= max_ticks - @ticks() { fail :bad_tick_count }
   _ = parallel.both_complete(() => @without_wall.advance(ticks), () => @with_wall.advance(ticks))
@@ -308,6 +327,57 @@ export fn Study.compare_with_spreading(
     Hearing.new(bare, rate, reach, criteria),
     Hearing.new(walled, rate, reach, criteria),
   )
+}
+
+// Returns the band, from an eighth of the pitch to twice the pitch. There, what's played has its
+// true level to 1 dB, at seats at least two meters and one wavelength from the source. Outside it,
+// sound fades away.
+export fn Study.band(self) -> Band {
+  pitch = F64(@pulse.pitch)
+  Band { lowest_hz: pitch / 8.0, highest_hz: pitch * 2.0 }
+}
+
+// Returns what a seat hears of a recording whose first sample leaves the source at the clap's tick.
+// The result has the recording's rate and starts at tick 0. It isn't normalized or clipped, and it
+// outlives the study. The seat is checked first, then the recording, and then whether the study has
+// listened for long enough to have the wall's echo.
+export fn Study.play(
+  self,
+  seat: Int,
+  staging: Staging,
+  spreading: Spreading,
+  recording: Recording,
+) -> List<F32> fails Problem {
+  spec makes_sense = 0 <= seat < @seat_count() and recording.is_valid(@pulse.pitch)
+  claim succeeds == (makes_sense and @ticks() >= @first_playable_tick)
+
+  // Each refusal is true, and names what it should.
+  claim (fails :no_such_seat) == not 0 <= seat < @seat_count()
+  claim if fails :rate_too_low(lowest) { recording.rate < lowest and lowest == 6 * @pulse.pitch }
+  claim if fails :rate_too_high { recording.rate > 192_000 }
+  claim if fails :bad_sample(index) { recording.is_first_bad_sample(index) }
+  claim if fails :too_early(tick) {
+    makes_sense and @ticks() < tick and tick == @first_playable_tick
+  }
+
+  claim succeeds
+    or fails :no_such_seat | :rate_too_low(_) | :rate_too_high | :bad_sample(_) | :too_early(_)
+
+  // Its length is the recording's plus the time listened so far, rounded up to whole samples.
+  claim if succeeds {
+    added = result.size - recording.samples.size
+    (added - 1) * @ticks_per_second() < @ticks() * recording.rate <= added * @ticks_per_second()
+  }
+
+  samples = @samples(seat, staging)
+  recording.validate(@pulse.pitch)
+  if @ticks() < @first_playable_tick { fail :too_early(@first_playable_tick) }
+
+  air = @air(staging)
+  meters = @grid.meters_between(air.source, air.listeners[seat].cell)
+  heard = Heard { samples, rate: @ticks_per_second(), pulse: @pulse, meters }
+  listened = samples.size.mul_div(recording.rate, heard.rate, :ceiling) else never
+  convolve(recording.samples, impulse_response(heard, spreading, recording.rate, listened + 1))
 }
 
 // Returns what's at a point now, so that the caller can draw the wave.

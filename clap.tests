@@ -253,6 +253,45 @@ test "any finite criteria are accepted, however extreme" {
   expect (hearing.balance is none) == (criteria.early_ms == most)
 }
 
+// The small theater is 6 m wide and 3 m high, and 30 periods are 859.6 ticks.
+const first_playable = 1117
+
+fn recorded(samples: [F32], rate: Int = 2000) -> Recording { Recording { samples, rate } }
+
+test "the band is from an eighth of the pitch to twice the pitch" {
+  expect run(small_theater(), 0).band() == Band { lowest_hz: 21.375, highest_hz: 342.0 }
+}
+
+test "playing is refused until the tick that the refusal names" {
+  var study = run(small_theater(), first_playable - 1)
+  expect study.play(0, :with_wall, :slice, recorded([1.0])) fails :too_early(first_playable)
+
+  // That's 455.9 samples.
+  _ = study.advance(1)
+  expect study.play(0, :with_wall, :slice, recorded([1.0, 0.0, 2.0])).size == 3 + 456
+  expect study.play(0, :with_wall, :on_site, recorded([])) == List.filled(456, F32(0))
+}
+
+test "a seat or a recording is refused before the study has been run" {
+  study = run(small_theater(), 0)
+  expect study.play(each(-1, 2), :with_wall, :slice, recorded([], 0)) fails :no_such_seat
+  expect study.play(0, :with_wall, :slice, recorded([2e6], 1025)) fails :rate_too_low(1026)
+  expect study.play(0, :with_wall, :slice, recorded([2e6], 192_001)) fails :rate_too_high
+  expect study.play(0, :with_wall, :slice, recorded([0.0, 2e6])) fails :bad_sample(1)
+}
+
+test "a click is played to the seat and the theater that were asked for" {
+  study = run(small_theater(), first_playable)
+  (seat, staging) = (each(0, 1), each(Staging.all))
+  click = study.play(seat, staging, :slice, recorded([1.0], 4900))
+
+  // The direct sound goes 1,513 or 2,596 mm, and that by way of the wall 6,603 or 7,633.
+  (direct, echo) = [(48 + 22, 48 + 94), (48 + 37, 48 + 109)][seat]
+  expect click[..direct + 10].find_max_by(sample => sample) is some(peak)
+    and (peak - direct).abs() <= 1
+  expect (click[echo] > click[direct] / 4.0) == (staging == :with_wall)
+}
+
 test "a picture shows the stone, and the pressure that a listener hears" {
   study = run(small_theater(), 85)
   expect study.spot(at(4550, 1250), :with_wall) == :air(study.samples(0, :with_wall)[84])

@@ -13,7 +13,7 @@ pub type Air {
   // The first and the last are never stepped, and only give the others a neighbor.
   columns: List<Column>,
   pulse: Pulse,
-  source: Cell,
+  pub readonly source: Cell,
   pub readonly listeners: List<Listener>,
   pub readonly ticks: Size,
 }

@@ -148,6 +148,11 @@ pub fn Grid.is_beneath(self, point: Point) -> Bool {
   Int(point.y_mm).floor_div(@cell_mm) < @bottom
 }
 
+// Returns the distance between two cells' middles.
+pub fn Grid.meters_between(self, a: Cell, b: Cell) -> F64 {
+  F64(a.column - b.column).hypot(F64(a.row - b.row)) * F64(@cell_mm) / 1000.0
+}
+
 // Returns the x of a column's middle.
 pub fn Grid.middle_x(self, column: Offset) -> HalfMm { (2 * (@left + column) + 1) * @cell_mm }
 

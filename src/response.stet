@@ -25,7 +25,8 @@ pub data Heard {
 
 // Returns the first `size` samples of the response, from tick 0 and at `rate` samples a second, to
 // a sample that leaves the source at the clap's tick.
-pub fn impulse_response(heard: Heard, spreading: Spreading, rate: Int, size: Size) -> List<F64> {
+pub fn impulse_response(heard: Heard, spreading: Spreading, rate: Int, size: Int) -> List<F64> {
+  proved require size >= 0
   claim result.size == size
 
   // The order matters. Weakening changes with time, so it has to find each sound still short: after
