@@ -3,6 +3,7 @@
 #include <stdio.h>
 #include <stdlib.h>
 #include <string.h>
+#include <time.h>
 
 #include "clap.h"
 
@@ -39,6 +40,43 @@ static clap_Comparison compare(const clap_Study *study, clap_Spreading spreading
   return made.ok;
 }
 
+static clap_F32ListOrProblem try_to_play(const clap_Study *study, int seat, const float *samples,
+                                         size_t size, int rate) {
+  return clap_Study_play(study, seat, WITH_WALL, SLICE, &(clap_Recording){{samples, size}, rate});
+}
+
+// Who listens, and how.
+typedef struct {
+  const clap_Study *study;
+  int seat;
+  clap_Staging staging;
+  clap_Spreading spreading;
+} Ear;
+
+static clap_F32List play(Ear ear, const float *samples, size_t size, int rate) {
+  clap_Recording recording = {.samples = {samples, size}, .rate = rate};
+  clap_F32ListOrProblem played =
+    clap_Study_play(ear.study, ear.seat, ear.staging, ear.spreading, &recording);
+  EXPECT(played.kind == clap_F32ListOrProblem_ok);
+  return played.ok;
+}
+
+static clap_F32List play_click(Ear ear, int rate) { return play(ear, &(float){1}, 1, rate); }
+
+static size_t place_of_largest(clap_F32List sound, size_t from, size_t to) {
+  size_t place = from;
+  for (size_t i = from; i < to; i++) {
+    if (fabsf(sound.data[i]) > fabsf(sound.data[place])) place = i;
+  }
+  return place;
+}
+
+static double largest(clap_F32List sound, size_t from, size_t to) {
+  return fabsf(sound.data[place_of_largest(sound, from, to)]);
+}
+
+static double decibels(double ratio) { return 20 * log10(ratio); }
+
 // ---- Level, rigid ground, with a wall 6 m behind the source and seat 0 8 m in front of it ----
 
 // There are 19,600 ticks in a second. Seat 1 is at the source.
@@ -73,12 +111,151 @@ static void test_yard_comparison(const clap_Study *yard, clap_Spreading spreadin
   clap_drop_Comparison(&compared);
 }
 
+// Plays a second of a tone of height 1, and returns its height from 400 to 900 ms.
+static double height_of_tone(Ear ear, double hz, int rate) {
+  static float tone[48000];
+  for (int i = 0; i < rate; i++) tone[i] = sin(2 * M_PI * hz * i / rate);
+  clap_F32List heard = play(ear, tone, rate, rate);
+  EXPECT(heard.size == (size_t)rate * 13 / 10);
+
+  // No sample need fall on a crest, so this goes by the energy.
+  double energy = 0;
+  for (int i = rate * 4 / 10; i < rate * 9 / 10; i++) energy += pow(heard.data[i], 2);
+  clap_drop_F32List(&heard);
+  return sqrt(2 * energy / (rate / 2));
+}
+
+static void test_levels(const clap_Study *yard, clap_Spreading spreading) {
+  clap_Band band = clap_Study_band(yard);
+  EXPECT(band.lowest_hz == 50 && band.highest_hz == 800);
+
+  Ear ear = {yard, 0, WITHOUT_WALL, spreading};
+  for (int hz = 50; hz <= 800; hz *= 2) {
+    double height = height_of_tone(ear, hz, 48000);
+    EXPECT(is_near(decibels(height / (spreading == SLICE ? 0.707 : 0.25)), 0, 1));
+    EXPECT(is_near(decibels(height_of_tone(ear, hz, 44100) / height), 0, 0.01));
+    EXPECT(is_near(decibels(height_of_tone(ear, hz, 8000) / height), 0, 0.01));
+    EXPECT(is_near(decibels(height_of_tone(ear, hz, 2400) / height), 0, 0.01));
+  }
+}
+
+static void test_click(const clap_Study *yard, clap_Spreading spreading) {
+  clap_F32List heard = play_click((Ear){yard, 0, WITH_WALL, spreading}, 48000);
+  EXPECT(heard.size == 14401);
+  size_t direct = place_of_largest(heard, 0, heard.size);
+  size_t echo = place_of_largest(heard, 45 * 48, heard.size);
+  EXPECT(is_near(direct / 48.0, 27.5, 0.5) && is_near(echo / 48.0, 62.6, 0.5));
+  EXPECT(heard.data[direct] > 0);
+  EXPECT(is_near(decibels(heard.data[echo] / heard.data[direct]), spreading == SLICE ? -4 : -8, 1));
+  clap_drop_F32List(&heard);
+
+  heard = play_click((Ear){yard, 0, WITHOUT_WALL, spreading}, 48000);
+  EXPECT(largest(heard, 55 * 48, heard.size) < largest(heard, 0, heard.size) / 50);
+  clap_drop_F32List(&heard);
+}
+
+static void test_shrill_tones(Ear ear) {
+  double loudest = 0, shrill_hz[] = {1200, 5000, 19400, 23000};
+  for (int hz = 50; hz <= 800; hz *= 2) loudest = fmax(loudest, height_of_tone(ear, hz, 48000));
+  for (int i = 0; i < 4; i++) EXPECT(height_of_tone(ear, shrill_hz[i], 48000) < loudest / 1000);
+}
+
+static void expect_refusal(clap_F32ListOrProblem played, int kind, const char *reason) {
+  EXPECT(played.kind == clap_F32ListOrProblem_failed && played.failed.kind == kind);
+  clap_Text text = clap_explain(&played.failed);
+  EXPECT(text.size == strlen(reason) && memcmp(text.data, reason, text.size) == 0);
+  clap_drop_Text(&text);
+}
+
+static void expect_silence(clap_F32ListOrProblem played, size_t size) {
+  EXPECT(played.kind == clap_F32ListOrProblem_ok && played.ok.size == size);
+  for (size_t i = 0; i < size; i++) EXPECT(played.ok.data[i] == 0);
+  clap_drop_F32List(&played.ok);
+}
+
+static void test_refusals(clap_Study *yard) {
+  static const float zeros[1000], faulty[] = {0, 1, NAN, INFINITY};
+  advance_to(yard, 5127);
+  expect_refusal(try_to_play(yard, 0, zeros, 1000, 48000), clap_Problem_too_early,
+                 "it's too early to play, until the study has reached tick 5128");
+
+  advance_to(yard, 5128);
+  expect_silence(try_to_play(yard, 0, zeros, 1000, 48000), 13559);
+  expect_silence(try_to_play(yard, 0, NULL, 0, 48000), 12559);
+  expect_silence(try_to_play(yard, 0, zeros, 1, 2400), 1 + 628);
+  expect_silence(try_to_play(yard, 0, zeros, 1, 192000), 1 + 50234);
+  expect_refusal(try_to_play(yard, 0, zeros, 1, 2399), clap_Problem_rate_too_low,
+                 "the recording needs at least 2400 samples a second at this pitch");
+  expect_refusal(try_to_play(yard, 0, zeros, 1, 192001), clap_Problem_rate_too_high,
+                 "the recording has more than 192000 samples a second");
+  expect_refusal(try_to_play(yard, 2, zeros, 1, 48000), clap_Problem_no_such_seat,
+                 "there's no seat with that number");
+  expect_refusal(try_to_play(yard, 0, faulty, 4, 48000), clap_Problem_bad_sample,
+                 "sample 2 isn't a number from -1000000 to 1000000");
+}
+
+static float *make_noise(size_t size, float height) {
+  float *noise = malloc(size * sizeof(float));
+  EXPECT(noise != NULL);
+  for (size_t i = 0; i < size; i++) noise[i] = height * (2.0 * rand() / RAND_MAX - 1);
+  return noise;
+}
+
+static void test_pieces(Ear ear, float height) {
+  float *noise = make_noise(48000, height);
+  clap_F32List rest = play(ear, noise, 48000, 48000);
+  double loudest = largest(rest, 0, rest.size);
+  size_t starts[] = {0, 1, 10007, 48000};
+  for (int i = 0; i < 3; i++) {
+    clap_F32List piece = play(ear, noise + starts[i], starts[i + 1] - starts[i], 48000);
+    for (size_t j = 0; j < piece.size; j++) rest.data[starts[i] + j] -= piece.data[j];
+    clap_drop_F32List(&piece);
+  }
+  EXPECT(loudest > height / 100 && largest(rest, 0, rest.size) < loudest * 1e-6);
+  clap_drop_F32List(&rest);
+  free(noise);
+}
+
+static void test_a_minute_takes_seconds(Ear ear) {
+  float *noise = make_noise(60 * 48000, 1);
+  clock_t start = clock();
+  clap_F32List heard = play(ear, noise, 60 * 48000, 48000);
+  EXPECT(clock() - start < 5 * CLOCKS_PER_SEC && heard.size == 60 * 48000 + 14400);
+  clap_drop_F32List(&heard);
+  free(noise);
+}
+
+static void test_playing_changed_nothing(clap_Study *yard) {
+  clap_Study unplayed = begin_yard();
+  advance_to(&unplayed, 6880);
+  advance_to(yard, 6880);
+  for (int seat = 0; seat < 2; seat++) {
+    for (clap_Staging staging = 0; staging < 2; staging++) {
+      clap_F32Slice a = clap_Study_samples(yard, seat, staging).ok;
+      clap_F32Slice b = clap_Study_samples(&unplayed, seat, staging).ok;
+      EXPECT(a.size == 6880 && memcmp(a.data, b.data, 6880 * sizeof(float)) == 0);
+    }
+  }
+  clap_drop_Study(&unplayed);
+}
+
 static void test_yard(void) {
   clap_Study yard = begin_yard();
+  test_refusals(&yard);
   advance_to(&yard, 5880);
   for (clap_Spreading spreading = 0; spreading < 2; spreading++) {
     test_yard_comparison(&yard, spreading);
+    test_levels(&yard, spreading);
+    test_click(&yard, spreading);
+    for (int seat = 0; seat < 2; seat++) {
+      test_shrill_tones((Ear){&yard, seat, WITHOUT_WALL, spreading});
+      test_shrill_tones((Ear){&yard, seat, WITH_WALL, spreading});
+    }
+    test_pieces((Ear){&yard, 0, WITH_WALL, spreading}, 1);
+    test_pieces((Ear){&yard, 1, WITH_WALL, spreading}, 1e6);
   }
+  test_a_minute_takes_seconds((Ear){&yard, 0, WITH_WALL, ON_SITE});
+  test_playing_changed_nothing(&yard);
   clap_drop_Study(&yard);
 }
 
@@ -125,9 +302,24 @@ static void test_theater_comparison(const clap_Study *theater) {
 
 static void test_theater(void) {
   clap_Study theater = begin_theater();
+  clap_F32ListOrProblem refused = try_to_play(&theater, 0, NULL, 0, 48000);
+  EXPECT(refused.kind == clap_F32ListOrProblem_failed);
+  EXPECT(refused.failed.kind == clap_Problem_too_early && refused.failed.too_early == 6480);
+
+  Ear ear = {&theater, 0, WITH_WALL, ON_SITE};
+  advance_to(&theater, 6480);
+  clap_F32List soonest = play_click(ear, 48000);
   advance_to(&theater, 7840);
   test_theater_comparison(&theater);
-  clap_drop_Study(&theater);
+  advance_to(&theater, 19600);
+  clap_F32List later = play_click(ear, 48000);
+  clap_drop_Study(&theater);  // What was played outlives it.
+
+  double loudest = largest(later, 0, later.size);
+  for (size_t i = 0; i < soonest.size; i++) later.data[i] -= soonest.data[i];
+  EXPECT(largest(later, 0, later.size) < 0.05 * loudest);
+  clap_drop_F32List(&soonest);
+  clap_drop_F32List(&later);
 }
 
 int main(void) {
