@@ -1,4 +1,5 @@
 // Tests spreading and playing on scenes of real size. It's in C so that it runs on optimized code.
+#include <complex.h>
 #include <math.h>
 #include <stdio.h>
 #include <stdlib.h>
@@ -322,8 +323,142 @@ static void test_theater(void) {
   clap_drop_F32List(&later);
 }
 
+// ---- Other cells, pitches and scenes. Frequencies are in multiples of the pitch. ----
+
+enum { SAMPLES_PER_PERIOD = 10 };
+
+// Runs a study until it can be played, and then for this many more periods.
+static void listen(clap_Study *study, int pitch_hz, int periods) {
+  clap_F32ListOrProblem refused = try_to_play(study, 0, NULL, 0, 192000);
+  EXPECT(refused.kind == clap_F32ListOrProblem_failed);
+  EXPECT(refused.failed.kind == clap_Problem_too_early);
+  int64_t more = periods * clap_Study_ticks_per_second(study) / pitch_hz;
+  advance_to(study, refused.failed.too_early + more);
+}
+
+// Returns the height at which a steady tone comes out, given what's heard of one sample.
+static double gain_at(clap_F32List click, double frequency) {
+  double complex sum = 0, turn = cexp(2 * M_PI * I * frequency / SAMPLES_PER_PERIOD);
+  for (size_t i = 0; i < click.size; i++) sum = sum * turn + click.data[i];
+  return cabs(sum);
+}
+
+// The source is in the lowest cell over rigid ground, so it has a twin one cell below. The seats are
+// at four bearings, from the least distance at which levels have to hold.
+static void test_open_air(int cell_mm, int pitch_hz, double furthest_m, int more_periods) {
+  enum { SEATS = 32 };
+  double cell = cell_mm / 1000.0, wavelength = 343.0 / pitch_hz;
+  double nearest = fmax(2, wavelength / 2) + cell;
+  clap_Point seats[SEATS];
+  for (int seat = 0; seat < SEATS; seat++) {
+    double cells = nearest * pow(furthest_m / nearest, seat / 4 / 7.0) / cell;
+    double bearing = (double[]){0, M_PI / 8, M_PI / 4, M_PI / 2}[seat % 4];
+    seats[seat].x_mm = cell_mm * lround(cells * cos(bearing));
+    seats[seat].y_mm = cell_mm * lround(cells * sin(bearing));
+  }
+
+  clap_Corner ground[] = {{.x_mm = -2 * cell_mm}, {.x_mm = seats[SEATS - 4].x_mm}};
+  clap_Scene scene = {
+    .profile = {ground, 2},
+    .wall = {.left_x_mm = -2 * cell_mm, .right_x_mm = -cell_mm, .top_y_mm = cell_mm},
+    .seats = {seats, SEATS},
+  };
+  clap_Study study = begin(&scene, cell_mm, pitch_hz);
+  listen(&study, pitch_hz, more_periods);
+  for (int seat = 0; seat < SEATS; seat++) {
+    double x = seats[seat].x_mm / 1000.0, y = seats[seat].y_mm / 1000.0;
+    double direct = hypot(x, y), reflected = hypot(x, y + cell);
+    for (clap_Spreading spreading = 0; spreading < 2; spreading++) {
+      Ear ear = {&study, seat, WITHOUT_WALL, spreading};
+      clap_F32List click = play_click(ear, SAMPLES_PER_PERIOD * pitch_hz);
+      double power = spreading == SLICE ? -0.5 : -1;
+      for (int step = 0; step <= 64; step++) {
+        double frequency = 2 * exp2(-step / 16.0);
+        if (direct < wavelength / frequency) break;
+        double complex lag = cexp(2 * M_PI * I * (reflected - direct) * frequency / wavelength);
+        double expected = cabs(pow(direct, power) + lag * pow(reflected, power));
+        EXPECT(is_near(decibels(gain_at(click, frequency) / expected), 0, 1));
+      }
+      clap_drop_F32List(&click);
+    }
+  }
+  clap_drop_Study(&study);
+}
+
+static void expect_nothing_shrill(const clap_Study *study, int pitch_hz) {
+  for (int choice = 0; choice < 4 * clap_Study_seat_count(study); choice++) {
+    Ear ear = {study, choice / 4, choice / 2 % 2, choice % 2};
+    clap_F32List click = play_click(ear, SAMPLES_PER_PERIOD * pitch_hz);
+
+    // A long response has narrow resonances, so the tones that are tried are closer together.
+    double loudest = 0, shrillest = 0, spacing = 0.5 * SAMPLES_PER_PERIOD / click.size;
+    for (double tone = 0.125; tone <= 2; tone += 0.01) loudest = fmax(loudest, gain_at(click, tone));
+    for (double tone = 3; tone <= 5; tone += tone < 3.3 ? spacing : 0.01) {
+      shrillest = fmax(shrillest, gain_at(click, tone));
+    }
+    EXPECT(shrillest < loudest / 1000);
+    clap_drop_F32List(&click);
+  }
+}
+
+// A deep pit 4 cells wide has resonances across it from three times this pitch, which hardly fade.
+// Its floor takes the band's sound.
+static void test_pit(void) {
+  clap_Corner pit[] = {
+    {0, 0, 0}, {200, 0, 0}, {200, -20000, 1}, {600, -20000, 0}, {600, 0, 0}, {800, 0, 0},
+  };
+  clap_Point seats[] = {{200, -10000}, {500, -19950}, {700, 0}};
+  clap_Scene scene = {
+    .profile = {pit, 6},
+    .wall = {.left_x_mm = 0, .right_x_mm = 100, .top_y_mm = 100},
+    .source = seats[0],
+    .seats = {seats, 3},
+  };
+  clap_Study study = begin(&scene, 100, 140);
+  listen(&study, 140, 1000);
+  expect_nothing_shrill(&study, 140);
+  clap_drop_Study(&study);
+}
+
+// Each scene has slots and pillars a few cells wide. One seat is at the source, and the others are
+// on the ground, often in deep shadow.
+static void test_drawn_scene(void) {
+  enum { TREADS = 8 };
+  int cell_mm = (int[]){1, 10, 100, 1000, 17150}[rand() % 5];
+  int pitch_hz = ceil(17150 / cell_mm * exp2(-(rand() % 12) / 4.0));
+  clap_Corner profile[2 * TREADS];
+  clap_Point seats[TREADS];
+  for (int tread = 0, x = 0; tread < TREADS; tread++) {
+    int y = tread == 0 ? 0 : cell_mm * (rand() % 60 - 30);
+    seats[tread] = (clap_Point){x, y};
+    profile[2 * tread] = (clap_Corner){x, y, rand() % 3 / 2.0};
+    x += cell_mm * (1 + rand() % 8);
+    profile[2 * tread + 1] = (clap_Corner){x, y, rand() % 3 / 2.0};
+  }
+
+  seats[0] = seats[1 + rand() % (TREADS - 1)];
+  seats[0].y_mm += cell_mm * (rand() % 40);
+  clap_Scene scene = {
+    .profile = {profile, 2 * TREADS},
+    .wall = {.left_x_mm = 0, .right_x_mm = cell_mm, .top_y_mm = 40 * cell_mm},
+    .source = seats[0],
+    .seats = {seats, TREADS},
+  };
+  clap_Study study = begin(&scene, cell_mm, pitch_hz);
+  listen(&study, pitch_hz, rand() % 20);
+  expect_nothing_shrill(&study, pitch_hz);
+  clap_drop_Study(&study);
+}
+
 int main(void) {
   test_yard();
   test_theater();
+  test_open_air(10, 1715, 3, 0);
+  test_open_air(100, 171, 20, 0);
+  test_open_air(200, 85, 8, 3000);
+  test_open_air(200, 20, 30, 0);
+  test_open_air(17150, 1, 3500, 0);
+  test_pit();
+  for (int scene = 0; scene < 30; scene++) test_drawn_scene();
   puts("The voice tests passed.");
 }
