@@ -6,7 +6,11 @@ The ticket on playing left these open, so they were decided here. The owner may 
 - **Whose wavelength must a seat be from the source, for the band's levels to hold?** That of the
   tone being played. So the band's lowest tone needs eight wavelengths of the pitch.
 - **How fast does sound fade below the band?** Gently, so that no tone in the band comes early or
-  late. It's about 3 dB down an octave below the band, and 17 dB two octaves below.
+  late. It's about 3 dB down an octave below the band, and 16 dB two octaves below. It fades more
+  slowly at a seat within a few wavelengths of the source.
+- **What's played where the band has died away, and higher sound hasn't?** Silence, since rule 8
+  couldn't hold otherwise. That has only been seen far down a shaft with absorbing walls, at seats
+  where the band is 100 dB or more below the recording.
 - **Which reason is given if a play has several faults?** The first of the seat, the rate, the
   samples and the time. So a recording can be checked before the study is run.
 

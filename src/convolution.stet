@@ -1,6 +1,6 @@
 // Convolves a signal with a kernel, a block at a time, by the fast Fourier transform.
 
-import math { tau }
+import math { pi }
 
 // Returns the sum of a copy of the kernel for each of the signal's samples, scaled by that sample
 // and starting at its place.
@@ -12,12 +12,9 @@ pub fn convolve(signal: [F32], kernel: [F64]) -> List<F32> {
   var result = List.filled(signal.size + overlap, F32(0))
   if signal.is_empty() { return result }
 
-  var size = 1
-  while size < 2 * kernel.size { size *= 2 }
-
-  turns = List.filled_by(size / 2, i => Complex.turned(-tau * F64(i) / F64(size)))
-  var gains = List.filled_by(size, i => Complex { re: (kernel.get(i) else 0.0) / F64(size) })
-  transform(edit gains, turns)
+  turns = turns_for(kernel)
+  size = 2 * turns.size
+  gains = spectrum(kernel, turns)
 
   // A transform wraps around, which spoils the first `overlap` results in each block. So each block
   // starts that much early. The signal is silent before its start and after its end.
@@ -30,11 +27,51 @@ pub fn convolve(signal: [F32], kernel: [F64]) -> List<F32> {
     transform_back(edit block, turns)
 
     count = min(size - overlap, result.size - start)
-    for i in 0..count { result[start + i] = F32(block[overlap + i].re) }
+    for i in 0..count { result[start + i] = F32(block[overlap + i].re / F64(size)) }
     start += count
   }
 
   result
+}
+
+// Returns the height at which a kernel passes a tone of height 1, for evenly spaced tones from 0 to
+// half the rate. There are more of them than the kernel has samples.
+pub fn tone_gains(kernel: [F64]) -> List<F64> {
+  claim result.size > kernel.size
+
+  turns = turns_for(kernel)
+  values = spectrum(kernel, turns)
+
+  // This counts upward with its bits reversed.
+  var gains = List<F64>(), place = 0
+  for _ in 0..turns.size + 1 {
+    gains.push(values[place].re.hypot(values[place].im))
+    var bit = turns.size
+    while 0 < bit <= place {
+      place -= bit
+      bit /= 2
+    }
+
+    place += bit
+  }
+
+  gains
+}
+
+// Returns half a circle, in enough steps for a transform that's at least twice a kernel's size.
+fn turns_for(kernel: [F64]) -> List<Complex> {
+  claim result.size >= max(kernel.size, 1)
+
+  var steps = 1
+  while steps < kernel.size { steps *= 2 }
+
+  List.filled_by(steps, i => Complex.turned(-pi * F64(i) / F64(steps)))
+}
+
+fn spectrum(kernel: [F64], turns: [Complex]) -> List<Complex> {
+  var values = List.filled_by(2 * turns.size, i => Complex { re: kernel.get(i) else 0.0 })
+  transform(edit values, turns)
+  values
 }
 
 data Complex { re: F64, im: F64 = 0.0 }

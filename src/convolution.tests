@@ -35,3 +35,17 @@ test "no sample is lost or doubled where two blocks meet" {
 test "silence stays exactly silent" {
   expect convolve(List.filled(each(0, 50), F32(0)), [0.3, -7.0, 0.1]).all(sample => sample == 0.0)
 }
+
+test "a kernel's gain for each tone is that of a plain sum" (kernel: List<i8>) {
+  gains = tone_gains(kernel.map(x => F64(x)))
+  for tone, gain in gains {
+    var real = 0.0, imaginary = 0.0
+    for i, weight in kernel {
+      phase = pi * F64(i * tone) / F64(gains.size - 1)
+      real += F64(weight) * phase.cos()
+      imaginary += F64(weight) * phase.sin()
+    }
+
+    expect gain.is_near(real.hypot(imaginary), 1e-6)
+  }
+}

@@ -5,7 +5,7 @@
 // steps, of which a period has a fixed number, so every study has the same filters.
 
 import math { pi, tau }
-import ./convolution { convolve }
+import ./convolution { convolve, tone_gains }
 import ./filters { accumulate, fade_out, high_pass, weighted_sum }
 import ./pulse { Pulse, bell_spectrum }
 import ./resolution { Rate }
@@ -37,12 +37,30 @@ pub fn impulse_response(heard: Heard, spreading: Spreading, rate: Int, size: Int
 
   rounded = steps.map(value => F32(value))
   periods_per_sample = F64(heard.pulse.pitch) / F64(rate)
-  List.filled_by(size, i => {
+  response = List.filled_by(size, i => {
     place = F64(i) * periods_per_sample / step
     periods_per_sample * weighted_sum(rounded, place, smoothing_reach / step, after => {
       step * smoothing(after * step)
     })
   })
+
+  // Far down a shaft with soft walls, the band dies away so much faster than higher sound that no
+  // filter makes up for it. Such a seat is some 100 dB down or more, and is left silent.
+  if is_shrill(response, periods_per_sample) { List.filled(size, 0.0) } else { response }
+}
+
+// Says whether a tone from three times the pitch up comes within 62 dB of the band's loudest. The
+// rule is 60 dB, and the rest allows for a peak between two of the tones that are tried.
+fn is_shrill(response: [F64], periods_per_sample: F64) -> Bool {
+  gains = tone_gains(response)
+  var in_band = 0.0, above = 0.0
+  for tone, gain in gains {
+    frequency = F64(tone) / F64(2 * (gains.size - 1)) / periods_per_sample
+    if 0.125 <= frequency <= 2.0 { in_band = max(in_band, gain) }
+    if frequency >= 3.0 { above = max(above, gain) }
+  }
+
+  20.0 * (above / in_band).log10() > -62.0
 }
 
 // ---- From ticks to steps ----

@@ -385,7 +385,8 @@ static void test_open_air(int cell_mm, int pitch_hz, double furthest_m, int more
   clap_drop_Study(&study);
 }
 
-static void expect_nothing_shrill(const clap_Study *study, int pitch_hz) {
+// The first seats have to hear something, and the rest may be silent.
+static void expect_nothing_shrill(const clap_Study *study, int pitch_hz, int audible_seats) {
   for (int choice = 0; choice < 4 * clap_Study_seat_count(study); choice++) {
     Ear ear = {study, choice / 4, choice / 2 % 2, choice % 2};
     clap_F32List click = play_click(ear, SAMPLES_PER_PERIOD * pitch_hz);
@@ -396,7 +397,7 @@ static void expect_nothing_shrill(const clap_Study *study, int pitch_hz) {
     for (double tone = 3; tone <= 5; tone += tone < 3.3 ? spacing : 0.01) {
       shrillest = fmax(shrillest, gain_at(click, tone));
     }
-    EXPECT(shrillest < loudest / 1000);
+    EXPECT(shrillest <= loudest / 1000 && (loudest > 0 || ear.seat >= audible_seats));
     clap_drop_F32List(&click);
   }
 }
@@ -416,7 +417,26 @@ static void test_pit(void) {
   };
   clap_Study study = begin(&scene, 100, 140);
   listen(&study, 140, 1000);
-  expect_nothing_shrill(&study, 140);
+  expect_nothing_shrill(&study, 140, 3);
+  clap_drop_Study(&study);
+}
+
+// Soft walls take the band's sound much faster than higher sound. The first three seats are up to
+// 85 dB down. At the others, the filters alone would leave shrill tones too loud against the band.
+static void test_soft_shaft(void) {
+  clap_Corner shaft[] = {
+    {0, 0, 0}, {200, 0, 1}, {200, -80000, 1}, {1400, -80000, 1}, {1400, 0, 0}, {1600, 0, 0},
+  };
+  clap_Point seats[] = {{800, -9000}, {800, -18000}, {800, -36000}, {800, -54000}, {800, -72000}};
+  clap_Scene scene = {
+    .profile = {shaft, 6},
+    .wall = {.left_x_mm = 0, .right_x_mm = 100, .top_y_mm = 100},
+    .source = {800, 0},
+    .seats = {seats, 5},
+  };
+  clap_Study study = begin(&scene, 100, 171);
+  listen(&study, 171, 0);
+  expect_nothing_shrill(&study, 171, 3);
   clap_drop_Study(&study);
 }
 
@@ -446,7 +466,7 @@ static void test_drawn_scene(void) {
   };
   clap_Study study = begin(&scene, cell_mm, pitch_hz);
   listen(&study, pitch_hz, rand() % 20);
-  expect_nothing_shrill(&study, pitch_hz);
+  expect_nothing_shrill(&study, pitch_hz, TREADS);
   clap_drop_Study(&study);
 }
 
@@ -459,6 +479,7 @@ int main(void) {
   test_open_air(200, 20, 30, 0);
   test_open_air(17150, 1, 3500, 0);
   test_pit();
+  test_soft_shaft();
   for (int scene = 0; scene < 30; scene++) test_drawn_scene();
   puts("The voice tests passed.");
 }
