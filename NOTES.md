@@ -44,32 +44,33 @@ The ticket on playing left these open, so they were decided here. The owner may 
   the wall is refused, for both theaters.
 - A distinct arrival is the largest sample within one period of the pitch on each side, and the
   earlier wins a tie. It's reported once that period has been recorded, and is never taken back. A
-  clap's second swing counts as a sample too, so it can hide a weaker echo that's a little further off.
-  So two sounds between one and two periods apart often aren't told apart.
+  clap's second swing counts as a sample too, so it can hide a weaker echo that's a little further
+  off. So two sounds between one and two periods apart often aren't told apart.
 - The first arrival is the first distinct one, and not where the sound begins. So a stronger
   reflection just behind the direct sound takes its place.
 - An echo's strength, in decibels, and its separation are measured against the first arrival at the
   same seat. An echo that only equals a limit isn't listed.
 - A peak that's 100 dB or more below the clap at a meter counts as silence.
-- Early sound is everything until `early_ms` after the first arrival's peak. A sample at exactly that
-  time is late, so an echo's peak is late if `early_ms` is its own `delay_ms`.
+- Early sound is everything until `early_ms` after the first arrival's peak. A sample at exactly
+  that time is late, so an echo's peak is late if `early_ms` is its own `delay_ms`.
 - Sound spreads as in a slice, by 3 dB as the distance doubles, or as on site, by 6. Either can be
-  chosen to play or to compare, and a caller that doesn't choose gets the slice. A seat's own samples
-  and the picture are always a slice. In neither does the bowl's curve focus anything.
+  chosen to play or to compare, and a caller that doesn't choose gets the slice. A seat's own
+  samples and the picture are always a slice. In neither does the bowl's curve focus anything.
 - To compare on site, each sample is first divided by the square root of the meters that sound has
   traveled since the clap's tick. Up to a meter, it's left as it is. The other rules, including that
   for silence, then apply to those samples.
 - A recording is the voice at a meter in open air, and its first sample leaves the source at the
   clap's tick. In open air, a seat r meters away hears it r/343 s later, √r times weaker in a slice
-  and r times weaker on site. The clap's tone doesn't color it, and nothing is normalized or clipped.
-- What's played starts at tick 0 and has the recording's rate. Its length is the recording's plus the
-  time listened so far, rounded up to whole samples. An empty recording gives silence.
+  and r times weaker on site. The clap's tone doesn't color it, and nothing is normalized or
+  clipped.
+- What's played starts at tick 0 and has the recording's rate. Its length is the recording's plus
+  the time listened so far, rounded up to whole samples. An empty recording gives silence.
 - The band is from an eighth of the pitch to twice the pitch. There, those levels hold to 1 dB, at
   seats at least two meters and one wavelength from the source. Outside it, sound fades away.
 - Playing is refused, naming the first tick that will do, until there's been time since tick 0 for
   sound to travel twice the sum of the scene's width and height, plus 30 periods of the pitch. The
   width is the profile's. The height is from its lowest corner to the highest corner, wall top,
   source or seat. Sound that's still ringing when listening stops is faded out.
-- Playing is also refused for a seat that doesn't exist, a rate under six times the pitch (naming the
-  lowest that works) or over 192,000, and a sample that isn't a number from -1,000,000 to 1,000,000
-  (naming the first).
+- Playing is also refused for a seat that doesn't exist, a rate under six times the pitch (naming
+  the lowest that works) or over 192,000, and a sample that isn't a number from -1,000,000 to
+  1,000,000 (naming the first).

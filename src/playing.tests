@@ -17,7 +17,7 @@ test "the first sample that isn't a number within a million of 0 is named" {
 }
 
 // Sound goes 70 mm in a tick, and 30 periods are 1,470 ticks. The scene is 6 m wide.
-test "the time to listen grows with the height of whatever is highest, or the lowest corner's depth" {
+test "the time to listen grows with whatever is highest, and with the lowest corner" {
   scene = small_theater()
   taller = each(
     Scene { ..scene, wall: Wall { ..scene.wall, top_y_mm: 8000 } },

@@ -37,3 +37,7 @@ status=0
 ../theater 50 344 2> refusal || status=$?
 test "$status" = 1
 grep -q 'up to 343 Hz' refusal
+
+# There are no voice files unless a recording is given.
+test ! -e voice-row-12-with-wall.wav
+python3 ../../hosts/c/theater_tests.py

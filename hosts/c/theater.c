@@ -1,10 +1,13 @@
 // Asks what a stage wall would change in a theater of 24 rows. It prints what three seats hear, and
-// writes their sound and a picture of the wave to the current folder.
+// writes their sound and a picture of the wave to the current folder. Given a 16-bit mono
+// recording, it also writes that as each seat would hear it on site.
 //
-// Usage: theater [CELL_MM [PITCH_HZ]]
+// Usage: theater [CELL_MM [PITCH_HZ]] [VOICE.wav]
 #include <math.h>
 #include <stdio.h>
 #include <stdlib.h>
+#include <string.h>
+#include <strings.h>
 
 #include "clap.h"
 
@@ -58,10 +61,13 @@ static clap_Study begin(const clap_Settings *settings) {
   return made.ok;
 }
 
-static void advance_to(clap_Study *study, int64_t ms) {
-  int64_t tick = clap_Study_ticks_per_second(study) * ms / 1000;
+static void advance_to_tick(clap_Study *study, int64_t tick) {
   clap_IntOrProblem advanced = clap_Study_advance(study, tick - clap_Study_ticks(study));
   if (advanced.kind == clap_IntOrProblem_failed) refuse(&advanced.failed);
+}
+
+static void advance_to(clap_Study *study, int64_t ms) {
+  advance_to_tick(study, clap_Study_ticks_per_second(study) * ms / 1000);
 }
 
 // ---- The report ----
@@ -120,15 +126,13 @@ static void put_little_endian(FILE *file, uint32_t number, int bytes) {
   for (int i = 0; i < bytes; i++) fputc(number >> 8 * i & 255, file);
 }
 
-// Every file has the same gain, so that their loudness can be compared by ear.
-static void save_sound(const clap_Study *study, int seat, clap_Staging staging) {
-  clap_F32SliceOrProblem samples = clap_Study_samples(study, seat, staging);
-  if (samples.kind == clap_F32SliceOrProblem_failed) refuse(&samples.failed);
-
+static void save_wav(const char *prefix, int seat, clap_Staging staging, clap_F32Slice samples,
+                     uint32_t rate, float gain) {
   char path[64];
-  snprintf(path, sizeof path, "row-%d-%s-wall.wav", seat_rows[seat], staging_names[staging]);
+  snprintf(path, sizeof path, "%srow-%d-%s-wall.wav", prefix, seat_rows[seat],
+           staging_names[staging]);
   FILE *file = create(path);
-  uint32_t rate = clap_Study_ticks_per_second(study), size = 2 * samples.ok.size;
+  uint32_t size = 2 * samples.size;
   fputs("RIFF", file);
   put_little_endian(file, 36 + size, 4);
   fputs("WAVEfmt ", file);
@@ -141,10 +145,17 @@ static void save_sound(const clap_Study *study, int seat, clap_Staging staging) 
   put_little_endian(file, 16, 2);        // Bits in a sample
   fputs("data", file);
   put_little_endian(file, size, 4);
-  for (size_t tick = 0; tick < samples.ok.size; tick++) {
-    put_little_endian(file, lrintf(32767 * fmaxf(-1, fminf(1, samples.ok.data[tick]))), 2);
+  for (size_t i = 0; i < samples.size; i++) {
+    put_little_endian(file, lrintf(32767 * fmaxf(-1, fminf(1, gain * samples.data[i]))), 2);
   }
   finish(file, path);
+}
+
+// Every file has the same gain, so that their loudness can be compared by ear.
+static void save_sound(const clap_Study *study, int seat, clap_Staging staging) {
+  clap_F32SliceOrProblem samples = clap_Study_samples(study, seat, staging);
+  if (samples.kind == clap_F32SliceOrProblem_failed) refuse(&samples.failed);
+  save_wav("", seat, staging, samples.ok, clap_Study_ticks_per_second(study), 1);
 }
 
 // High pressure is red and low pressure is blue.
@@ -175,15 +186,119 @@ static void save_picture(const clap_Study *study, const char *path) {
   finish(file, path);
 }
 
+// ---- The voice ----
+
+static _Noreturn void reject(const char *path, const char *reason) {
+  fprintf(stderr, "theater: %s %s\n", path, reason);
+  exit(1);
+}
+
+static void read_exactly(FILE *file, const char *path, void *bytes, size_t size) {
+  if (fread(bytes, 1, size, file) == size) return;
+  if (ferror(file)) fail_on(path);
+  reject(path, "ends too soon");
+}
+
+static uint32_t little_endian(const uint8_t *bytes, int size) {
+  uint32_t number = 0;
+  for (int i = 0; i < size; i++) number |= (uint32_t)bytes[i] << 8 * i;
+  return number;
+}
+
+// Returns a recording whose samples are from -1 to 1. The caller frees them.
+static clap_Recording load_wav(const char *path) {
+  enum { PLAIN = 1, EXTENDED = 0xFFFE };
+  FILE *file = fopen(path, "rb");
+  if (!file) fail_on(path);
+
+  uint8_t head[12], format[26] = {0};
+  read_exactly(file, path, head, 12);
+  if (memcmp(head, "RIFF", 4) || memcmp(head + 8, "WAVE", 4)) reject(path, "isn't a WAV file");
+
+  // Any chunks may come before the samples. Each has a name and a size, and is padded to be even.
+  uint64_t size;
+  for (;;) {
+    read_exactly(file, path, head, 8);
+    size = little_endian(head + 4, 4);
+    if (memcmp(head, "data", 4) == 0) break;
+
+    size_t kept = memcmp(head, "fmt ", 4) ? 0 : size < sizeof format ? size : sizeof format;
+    read_exactly(file, path, format, kept);
+    if (fseek(file, size + size % 2 - kept, SEEK_CUR) != 0) fail_on(path);
+  }
+
+  uint32_t encoding = little_endian(format + (little_endian(format, 2) == EXTENDED ? 24 : 0), 2);
+  uint32_t channels = little_endian(format + 2, 2), bits = little_endian(format + 14, 2);
+  if (encoding != PLAIN || channels != 1 || bits != 16) reject(path, "isn't 16-bit mono");
+
+  size_t count = size / 2;
+  float *samples = calloc(count, sizeof(float));
+  if (!samples && count > 0) fail_on(path);
+  for (size_t i = 0; i < count; i++) {
+    read_exactly(file, path, head, 2);
+    samples[i] = (int16_t)little_endian(head, 2) / 32768.0f;
+  }
+  fclose(file);
+  return (clap_Recording){.samples = {samples, count}, .rate = little_endian(format + 4, 4)};
+}
+
+// A study that hasn't been run refuses any recording. If that's only because it's too early, the
+// refusal names the tick to wait for.
+static int64_t first_tick_to_play(const clap_Study *study, const clap_Recording *voice) {
+  clap_F32ListOrProblem played =
+    clap_Study_play(study, 0, clap_Staging_with_wall, clap_Spreading_on_site, voice);
+  if (played.failed.kind != clap_Problem_too_early) refuse(&played.failed);
+  return played.failed.too_early;
+}
+
+// All of the files have one gain, which is set by the loudest sample in any of them.
+static void save_voices(const clap_Study *study, const clap_Recording *voice) {
+  clap_F32List heard[SEATS][2];
+  float loudest = 0;
+  for (int seat = 0; seat < SEATS; seat++) {
+    for (clap_Staging staging = 0; staging < 2; staging++) {
+      clap_F32ListOrProblem played =
+        clap_Study_play(study, seat, staging, clap_Spreading_on_site, voice);
+      if (played.kind == clap_F32ListOrProblem_failed) refuse(&played.failed);
+      clap_F32List sound = heard[seat][staging] = played.ok;
+      for (size_t i = 0; i < sound.size; i++) loudest = fmaxf(loudest, fabsf(sound.data[i]));
+    }
+  }
+
+  float gain = loudest > 0 ? 0.9f / loudest : 1;
+  for (int seat = 0; seat < SEATS; seat++) {
+    for (clap_Staging staging = 0; staging < 2; staging++) {
+      clap_F32List *sound = &heard[seat][staging];
+      clap_F32Slice samples = {sound->data, sound->size};
+      save_wav("voice-", seat, staging, samples, voice->rate, gain);
+      clap_drop_F32List(sound);
+    }
+  }
+
+  clap_Band band = clap_Study_band(study);
+  printf("The voice is played on site, from %.0f to %.0f Hz, with a gain of %+.1f dB\n",
+         band.lowest_hz, band.highest_hz, 20 * log10(gain));
+}
+
+// ---- The command ----
+
+static bool is_wav_name(const char *word) {
+  const char *extension = strrchr(word, '.');
+  return extension && strcasecmp(extension, ".wav") == 0;
+}
+
 static int64_t number_from(const char *word) {
   char *end;
   int64_t number = strtoll(word, &end, 10);
   if (end != word && *end == '\0') return number;
-  fputs("Usage: theater [CELL_MM [PITCH_HZ]]\n", stderr);
+  fputs("Usage: theater [CELL_MM [PITCH_HZ]] [VOICE.wav]\n", stderr);
   exit(2);
 }
 
 int main(int count, char **words) {
+  bool has_voice = count > 3 || (count > 1 && is_wav_name(words[count - 1]));
+  clap_Recording voice = has_voice ? load_wav(words[--count]) : (clap_Recording){0};
+
   clap_Settings settings = {.cell_mm = 25, .max_cells = 100000000};
   if (count > 1) settings.cell_mm = number_from(words[1]);
 
@@ -192,6 +307,7 @@ int main(int count, char **words) {
   settings.pitch_hz = count > 2 ? number_from(words[2]) : highest.ok;
 
   clap_Study study = begin(&settings);
+  int64_t voice_tick = has_voice ? first_tick_to_play(&study, &voice) : 0;
   advance_to(&study, PICTURE_AT_MS);
   save_picture(&study, "wave.ppm");
   advance_to(&study, LISTEN_MS);
@@ -201,6 +317,12 @@ int main(int count, char **words) {
     print_seat(&study, seat);
     save_sound(&study, seat, clap_Staging_without_wall);
     save_sound(&study, seat, clap_Staging_with_wall);
+  }
+
+  if (has_voice) {
+    if (clap_Study_ticks(&study) < voice_tick) advance_to_tick(&study, voice_tick);
+    save_voices(&study, &voice);
+    free((void *)voice.samples.data);
   }
   clap_drop_Study(&study);
 }

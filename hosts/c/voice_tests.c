@@ -343,8 +343,8 @@ static double gain_at(clap_F32List click, double frequency) {
   return cabs(sum);
 }
 
-// The source is in the lowest cell over rigid ground, so it has a twin one cell below. The seats are
-// at four bearings, from the least distance at which levels have to hold.
+// The source is in the lowest cell over rigid ground, so it has a twin one cell below. The seats
+// are at four bearings, from the least distance at which levels have to hold.
 static void test_open_air(int cell_mm, int pitch_hz, double furthest_m, int more_periods) {
   enum { SEATS = 32 };
   double cell = cell_mm / 1000.0, wavelength = 343.0 / pitch_hz;
@@ -393,7 +393,9 @@ static void expect_nothing_shrill(const clap_Study *study, int pitch_hz, int aud
 
     // A long response has narrow resonances, so the tones that are tried are closer together.
     double loudest = 0, shrillest = 0, spacing = 0.5 * SAMPLES_PER_PERIOD / click.size;
-    for (double tone = 0.125; tone <= 2; tone += 0.01) loudest = fmax(loudest, gain_at(click, tone));
+    for (double tone = 0.125; tone <= 2; tone += 0.01) {
+      loudest = fmax(loudest, gain_at(click, tone));
+    }
     for (double tone = 3; tone <= 5; tone += tone < 3.3 ? spacing : 0.01) {
       shrillest = fmax(shrillest, gain_at(click, tone));
     }

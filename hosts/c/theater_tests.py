@@ -1,0 +1,83 @@
+"""Gives recordings to the example, and reads what it writes. It runs in dist/run."""
+import math
+import struct
+import subprocess
+import wave
+
+RATE = 8000
+
+
+def chunk(name, body):
+    return name + struct.pack("<I", len(body)) + body + b"\0" * (len(body) % 2)
+
+
+def wav(samples, rate=RATE, encoding=1, channels=1, bits=16, extension=b""):
+    form = struct.pack("<HHIIHH", encoding, channels, rate, 2 * rate, 2, bits) + extension
+    data = struct.pack(f"<{len(samples)}h", *samples)
+    chunks = chunk(b"JUNK", b"odd") + chunk(b"fmt ", form) + chunk(b"data", data)
+    return chunk(b"RIFF", b"WAVE" + chunks + chunk(b"LIST", b"INFO"))
+
+
+def run(contents, *words):
+    with open("actor.WAV", "wb") as file:
+        file.write(contents)
+    return subprocess.run(["../theater", *words, "actor.WAV"], capture_output=True, text=True)
+
+
+def heard(row, staging):
+    with wave.open(f"voice-row-{row}-{staging}-wall.wav") as file:
+        assert (file.getnchannels(), file.getsampwidth(), file.getframerate()) == (1, 2, RATE)
+        count = file.getnframes()
+        return struct.unpack(f"<{count}h", file.readframes(count))
+
+
+def peak(samples):
+    return max(map(abs, samples))
+
+
+def test_click():
+    ran = run(wav([-32768] + [0] * 99), "50")
+    assert ran.returncode == 0 and ran.stdout.startswith(open("report").read())
+    assert "on site, from 43 to 686 Hz" in ran.stdout
+
+    # There's one gain, so only the loudest file reaches 0.9, and further rows are fainter.
+    sounds = [heard(row, staging) for staging in ("without", "with") for row in (1, 12, 23)]
+    assert all(len(sound) == 100 + RATE * 4 // 10 for sound in sounds)
+    assert max(map(peak, sounds)) == round(0.9 * 32767)
+    assert peak(sounds[0]) > peak(sounds[1]) > peak(sounds[2])
+
+    # Row 12 is 17.6 m away, so the direct sound peaks 4.8 + 51.2 ms after tick 0, just before the
+    # ground's reflection. A click that's cut off near 800 Hz is about 0.2 high at a meter.
+    bare, walled = sounds[1], sounds[4]
+    direct = min(bare[: 58 * 8])
+    gain_db = float(ran.stdout.split()[-2])
+    assert abs(bare.index(direct) / 8 - 56) < 0.5
+    assert abs(20 * math.log10(-direct / 32767 / (0.2 / 17.6)) - gain_db) < 2
+    assert peak(bare[110 * 8 :]) < peak(bare) / 10 and peak(walled[110 * 8 :]) > peak(bare) / 4
+
+
+def test_listening_for_longer():
+    # At 100 Hz, the theater can be played after 587 ms, or 2,876 ticks.
+    extension = struct.pack("<HHIH14x", 22, 16, 4, 1)
+    assert run(wav([], encoding=0xFFFE, extension=extension), "100", "100").returncode == 0
+    assert heard(12, "with") == (0,) * 4696
+
+
+def test_refusals():
+    for contents, reason in [
+        (b"Friends, Romans, countrymen", "isn't a WAV file"),
+        (wav([1, 2], channels=2), "isn't 16-bit mono"),
+        (wav([1, 2], bits=8), "isn't 16-bit mono"),
+        (wav([1, 2], encoding=3), "isn't 16-bit mono"),
+        (wav([1] * 100)[:-50], "ends too soon"),
+        (wav([1, 2])[:40], "ends too soon"),
+        (wav([1, 2], rate=4115), "at least 4116 samples a second"),
+    ]:
+        ran = run(contents)
+        assert ran.returncode == 1 and reason in ran.stderr and ran.stdout == "", reason
+
+
+test_click()
+test_listening_for_longer()
+test_refusals()
+print("The example's tests passed.")
