@@ -9,7 +9,7 @@ import ./convolution { convolve, tone_gains }
 import ./filters { accumulate, fade_out, high_pass, weighted_sum }
 import ./pulse { Pulse, bell_spectrum }
 import ./resolution { Rate }
-import ./spreading { Spreading, weakening }
+import ./spreading { Spreading }
 
 const steps_per_period = 16
 const step = 1.0 / F64(steps_per_period)
@@ -148,17 +148,17 @@ fn sharpening_gain(frequency: F64) -> F64 {
 
 // ---- Spreading ----
 
-// Weakens each step as it would be on site.
+// Divides each step by the square root of the meters that sound has traveled, if that's over 1.
 fn weaken(edit steps: [F64], heard: Heard) {
   steps_per_second = F64(heard.pulse.pitch * steps_per_period)
   clap_seconds = F64(heard.pulse.peak_tick()) / F64(heard.rate)
 
   // A click rings a little before it arrives. That's part of the direct sound, so it mustn't be
   // taken for a louder one that has hardly traveled.
-  least = 0.8 * heard.meters
+  least = max(0.8 * heard.meters, 1.0)
   for i in 0..steps.size {
     meters = (F64(i) / steps_per_second - clap_seconds) * resolution.sound_meters_per_second
-    steps[i] /= weakening(max(meters, least))
+    steps[i] /= max(meters, least).sqrt()
   }
 }
 

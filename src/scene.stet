@@ -100,6 +100,7 @@ pub fn Scene.right_mm(self) -> i32 {
 pub fn Scene.bottom_mm(self) -> i32 {
   proved require @profile.size > 0
   claim every corner in @profile { result <= corner.y_mm }
+  claim any corner in @profile { result == corner.y_mm }
 
   var bottom = @profile[0].y_mm
   for corner in @profile { bottom = min(bottom, corner.y_mm) }
@@ -111,6 +112,10 @@ pub fn Scene.top_mm(self) -> i32 {
   claim result >= @wall.top_y_mm and result >= @source.y_mm
   claim every corner in @profile { result >= corner.y_mm }
   claim every seat in @seats { result >= seat.y_mm }
+  claim result == @wall.top_y_mm
+    or result == @source.y_mm
+    or (any corner in @profile { result == corner.y_mm })
+    or any seat in @seats { result == seat.y_mm }
 
   var top = max(@wall.top_y_mm, @source.y_mm)
   for corner in @profile { top = max(top, corner.y_mm) }

@@ -9,11 +9,6 @@ pub type Spreading =
   // In three, where it falls 6 dB. The bowl's curve still plays no part.
   | on_site
 
-// Returns how many times weaker sound is on site than in a slice, once it has gone this far.
-pub fn weakening(meters: F64) -> F64 {
-  if meters > 1.0 { meters.sqrt() } else { 1.0 }
-}
-
 // Says that each sample is divided by the square root of the meters that sound has traveled since
 // the clap's tick, or up to a meter is left as it is.
 pub spec fn is_on_site(site: [F32], slice: [F32], clap_tick: Int, rate: Int) -> Bool {
@@ -29,6 +24,6 @@ pub fn on_site(slice: [F32], clap_tick: Int, rate: Rate) -> List<F32> {
 
   List.filled_by(slice.size, tick => {
     meters = (F64(tick) - F64(clap_tick)) * resolution.sound_meters_per_second / F64(rate)
-    F32(F64(slice[tick]) / weakening(meters))
+    if meters > 1.0 { F32(F64(slice[tick]) / meters.sqrt()) } else { slice[tick] }
   })
 }
