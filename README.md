@@ -2,7 +2,8 @@
 A library for C that sends a clap across an ancient theater's side profile, once with a proposed
 stage wall and once without. It steps sound pressure on a fine grid, so waves bend around the steps,
 reflect from the stone and are lost in the sky. For each seat it returns the samples, the distinct
-echoes, and the balance of early and late sound. Your program does the drawing and the playback.
+echoes, and the balance of early and late sound, and it works out how a recorded voice would sound
+there. Your program does the drawing and the playback.
 
 ## Try it
 ```sh
@@ -23,6 +24,10 @@ Row 12
 ```
 It takes about 4 s, on cells of 25 mm at 686 Hz. `./theater 10` reaches 1,715 Hz, and takes about a
 minute and 150 MB.
+
+To hear an actor, give it a 16-bit mono WAV file, as in `./theater 10 actor.wav`. It then also
+writes voice-row-12-with-wall.wav and the like, for each seat in both theaters. They're on site, and
+all have one gain, so you can compare them by ear.
 
 ## Call it
 Lengths are in millimeters, and y is up. out/clap.h explains each field, call and refusal. Build this
@@ -78,9 +83,46 @@ Between calls of `clap_Study_advance`, `clap_Study_samples` lends a seat's sampl
 Running out of memory ends the process, unless the call is inside `clap_TRY`, and then the study is
 lost.
 
+## Play a recording
+Give `clap_Study_play` a seat, a theater, a spreading and one channel of samples. Playing is refused
+until the study has listened for long enough to have the wall's echo, and the refusal names the tick
+to wait for. This goes in the program above, before the study is dropped.
+```c
+  static float samples[48000] = {1};  // Put a voice here. This is a click.
+  clap_Recording voice = {.samples = {samples, 48000}, .rate = 48000};
+  clap_F32ListOrProblem played =
+    clap_Study_play(study, 0, clap_Staging_with_wall, clap_Spreading_on_site, &voice);
+  if (played.kind == clap_F32ListOrProblem_failed && played.failed.kind == clap_Problem_too_early) {
+    ran = clap_Study_advance(study, played.failed.too_early - clap_Study_ticks(study));
+    if (ran.kind == clap_IntOrProblem_failed) return refuse(&ran.failed);
+    played = clap_Study_play(study, 0, clap_Staging_with_wall, clap_Spreading_on_site, &voice);
+  }
+  if (played.kind == clap_F32ListOrProblem_failed) return refuse(&played.failed);
+
+  printf("%zu samples to play back\n", played.ok.size);  // They're at played.ok.data.
+  clap_drop_F32List(&played.ok);
+```
+The recording is the voice at a meter in open air, and starts at the clap's tick. The result starts
+at tick 0, has the same rate, and is longer by the time listened so far. It isn't normalized or
+clipped, and it outlives the study. A minute at 48,000 samples a second takes about 0.1 s. The rate
+can be from six times the pitch to 192,000.
+
+You hear only the band that `clap_Study_band` gives, from an eighth of the pitch to twice the pitch.
+**Speech needs cells of 10 mm,** at their highest pitch, which gives about a telephone's band.
+
+| Cells | Highest pitch | Band | A voice is |
+|-|-|-|-|
+| 25 mm | 686 Hz | 86 to 1,372 Hz | muffled, though you can hear its echo |
+| 10 mm | 1,715 Hz | 214 to 3,430 Hz | clear enough to follow |
+| 5 mm | 3,430 Hz | 429 to 6,860 Hz | crisper but thin, and takes eight times as long as on 10 mm |
+
 ## Reading the results
-- **It's a slice, in two dimensions.** Sound falls 3 dB as the distance doubles, where a real clap
-  falls 6. So late echoes are stronger than they'd be on site, and the bowl's curve plays no part.
+- **The grid is a slice, in two dimensions.** There, sound falls 3 dB as the distance doubles, and
+  on site it falls 6, so a slice makes late echoes too strong. `clap_Study_play` and
+  `clap_Study_compare_with_spreading` let you choose either. `clap_Study_compare`, a seat's samples
+  and the picture are always a slice. On site, row 12 above has two echoes, at -6.0 and -11.6 dB.
+- **On site doesn't model the bowl's curve.** It only weakens each sound by how far it has traveled.
+  So nothing is focused, nothing comes from the sides, and the wall is as wide as the world.
 - **The grid blurs a clap as it travels.** At the highest pitch, a peak that has gone 2,000 cells on
   the level is about 2 dB low and two thirds of a period late. At half that pitch, it's 0.7 dB low.
   To check a result, run the same pitch on smaller cells.
@@ -94,7 +136,9 @@ lost.
 - **A pitch far below the grid's highest picks up noise,** since pressures are 32-bit floats. Near
   the source it's about 0.01% of the peak at 3,400 cells to a wavelength, and 0.4% at 1 Hz on cells
   of 1 mm, where it could pass for a faint echo. Larger cells cure it, and are faster.
-- **Late sound only counts once it's recorded,** so advance until the seats are quiet.
+- **Late sound only counts once it's recorded,** so advance until the seats are quiet. Playing
+  fades out whatever is still ringing, over about the last 19 periods of the pitch.
+- **A played click has a faint swell before and after it,** which is the band's lower edge.
 
 ## What's proved
 These hold for every scene, setting and sequence of calls. None says that the samples are what a real
@@ -116,6 +160,15 @@ theater would give, which is only tested.
 - **Balance.** Each sample counts once: as late if it's `early_ms` or more after the first arrival,
   and otherwise as early. There's a balance as soon as there's a first arrival and a late sample. The
   clarity, and the change that the wall makes, are worked out from those energies.
+- **Spreading.** To compare on site, each sample is divided by the square root of the meters that
+  sound has traveled since the clap's tick, if that's over 1. All that's said above of echoes and
+  balance then holds of those samples. Choosing the slice gives just what `clap_Study_compare` does.
+- **When a recording is played.** It's refused exactly when the seat doesn't exist, the rate or a
+  sample is out of range, or there hasn't been time for sound to travel twice the sum of the scene's
+  width and height, plus 30 periods. The reason is true, and names the lowest rate, the first bad
+  sample or the first tick that will do. Otherwise the result is as long as the recording plus the
+  time listened, rounded up. Playing can't change the study, which it only reads. What the result
+  sounds like is only tested.
 - **The wall.** Without it, a cell is stone exactly when its middle is below the profile. The other
   theater differs only in the wall's cells and their faces, which have the wall's absorption.
 - **The conditions for stability.** Outside the absorbing border, each column is stepped with a gain
@@ -132,7 +185,16 @@ theater would give, which is only tested.
 - That the sky sends back less than 0.01% of a seat's peak, with 20 to 2,600 cells to a wavelength.
   So a high seat or wall, which makes the grid larger, changes other samples by no more than that.
 - That sound dies away.
+- That what's played is from the right seat and theater, on time, and within 1 dB of its level
+  across the band, with either spreading. Over rigid ground, on cells from 10 mm to 17 m, the worst
+  that was found is 0.7 dB. The band's two edges are only tested too.
+- That a tone at three times the pitch or above is 60 dB below the band's loudest. The filters are
+  made for that, and each call also checks it on closely spaced tones. A seat that fails is played
+  as silence, which has only been seen far down a shaft with soft walls, 100 dB or more below the
+  voice.
+- That a recording's pieces add up to the whole, and that the last fade has no click or boom.
 - Which of the profile's absorptions each face of stone gets, and how a slope's is shared out.
 - The clap's shape, pitch and loudness, and `clap_Study_clap_tick`.
 - Which reason is given for a scene that isn't valid, and which criteria are refused.
-- The C programs. test/hosts.sh runs each one in hosts/c against the built library.
+- The C programs. test/hosts.sh runs each one in hosts/c against the built library, and needs
+  Python 3 to give the example its recordings.
