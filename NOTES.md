@@ -1,18 +1,15 @@
 # Notes
 
 ## Open questions
-The ticket on playing left these open, so they were decided here. The owner may want them otherwise.
+The ticket on temperature left these open, so they were decided here. The owner may want them
+otherwise.
 
-- **Whose wavelength must a seat be from the source, for the band's levels to hold?** That of the
-  tone being played. So the band's lowest tone needs eight wavelengths of the pitch.
-- **How fast does sound fade below the band?** Gently, so that no tone in the band comes early or
-  late. It's about 3 dB down an octave below the band, and 16 dB two octaves below. It fades more
-  slowly at a seat within a few wavelengths of the source.
-- **What's played where the band has died away, and higher sound hasn't?** Silence, since rule 8
-  couldn't hold otherwise. That has only been seen far down a shaft with absorbing walls, at seats
-  where the band is 100 dB or more below the recording.
-- **Which reason is given if a play has several faults?** The first of the seat, the rate, the
-  samples and the time. So a recording can be checked before the study is run.
+- **Does the highest pitch change with the air?** Yes. The ticket doesn't list it, but rule 1 goes by
+  the cells to a wavelength, and cold air shortens the waves. On 25 mm cells it's 638 Hz at -20 °C,
+  686 at 20 °C and 722 at 50 °C. So a pitch that works at 20 °C can be refused in a frost.
+  `clap_highest_pitch` takes no temperature, and still answers for 20 °C.
+- **What if the air is so cold that a cell can't carry even 1 Hz?** There's no pitch to offer, so the
+  cell is refused, naming the widest that will do. That only happens to cells over 15,950 mm.
 
 ## Rules that must always hold
 1. A pitch that's too high for the grid is refused, and I'm told the highest one that will work.
@@ -28,12 +25,20 @@ The ticket on playing left these open, so they were decided here. The owner may 
 9. A recording sounds the same played whole, or in pieces whose results I add at their places, but
    for rounding.
 10. Playing changes nothing in the study.
+11. Sound travels at the speed that the study tells me, in both theaters.
+12. At 20 °C, given or not, every answer is exactly what it was before a temperature could be given.
 
 ## Other rules
-- Sound goes 343 m/s, and the air itself is still and absorbs nothing.
+- The air's temperature is a whole number of degrees Celsius from -20 to 50, and is 20 if none is
+  given. Any other is refused with that range, before any other fault is looked for.
+- Sound goes 343 m/s at 20 °C, and 0.6 m/s faster or slower for each degree above or below. That's
+  the speed in the waves, in spreading on site, in what's played and in the time to listen. Both
+  theaters have the same air, which is still and absorbs nothing.
+- The temperature doesn't change the ticks per second, the clap's tick, its pitch in hertz, its
+  loudness at a meter, or the share that stone absorbs.
 - A clap's pitch is the middle of a short, broad pulse, which still has strength an octave higher.
-  That octave needs 10 cells to a wavelength, so the pitch itself needs 20. No pitch is refused for
-  being too low for the grid.
+  That octave needs 10 cells to a wavelength in the study's air, so the pitch itself needs 20. No
+  pitch is refused for being too low for the grid.
 - Absorption is the share of energy that a surface takes from sound that hits it head on, at every
   pitch. Published tables average over all angles, which for stone is about twice as much.
 - A profile can have upright risers, but no overhangs. A slope is a staircase of whole cells.
@@ -60,13 +65,20 @@ The ticket on playing left these open, so they were decided here. The owner may 
   traveled since the clap's tick. Up to a meter, it's left as it is. The other rules, including that
   for silence, then apply to those samples.
 - A recording is the voice at a meter in open air, and its first sample leaves the source at the
-  clap's tick. In open air, a seat r meters away hears it r/343 s later, √r times weaker in a slice
-  and r times weaker on site. The clap's tone doesn't color it, and nothing is normalized or
-  clipped.
+  clap's tick. In open air, a seat r meters away hears it as much later as sound takes to go that
+  far, √r times weaker in a slice and r times weaker on site. The clap's tone doesn't color it, and
+  nothing is normalized or clipped.
 - What's played starts at tick 0 and has the recording's rate. Its length is the recording's plus
   the time listened so far, rounded up to whole samples. An empty recording gives silence.
 - The band is from an eighth of the pitch to twice the pitch. There, those levels hold to 1 dB, at
-  seats at least two meters and one wavelength from the source. Outside it, sound fades away.
+  seats at least two meters and one wavelength from the source. That's the wavelength of the tone
+  being played, so the band's lowest tone needs eight wavelengths of the pitch.
+- Outside the band, sound fades away. Below it that's gentle, so that no tone in the band comes early
+  or late: about 3 dB down an octave below, and 16 dB two octaves below. It fades more slowly at a
+  seat within a few wavelengths of the source.
+- Where the band has died away and higher sound hasn't, silence is played, since rule 8 couldn't hold
+  otherwise. That has only been seen far down a shaft with absorbing walls, at seats where the band
+  is 100 dB or more below the recording.
 - Playing is refused, naming the first tick that will do, until there's been time since tick 0 for
   sound to travel twice the sum of the scene's width and height, plus 30 periods of the pitch. The
   width is the profile's. The height is from its lowest corner to the highest corner, wall top,
@@ -74,3 +86,5 @@ The ticket on playing left these open, so they were decided here. The owner may 
 - Playing is also refused for a seat that doesn't exist, a rate under six times the pitch (naming
   the lowest that works) or over 192,000, and a sample that isn't a number from -1,000,000 to
   1,000,000 (naming the first).
+- If a play has several faults, the reason is the first of the seat, the rate, the samples and the
+  time. So a recording can be checked before the study is run.
