@@ -16,6 +16,7 @@ import ./src/pulse { Pulse }
 import ./src/resolution { CellSize }
 import ./src/response { Heard, impulse_response }
 import ./src/scene { Point, Scene }
+import ./src/speed { Speed, usual_speed }
 import ./src/spreading { Spreading, on_site }
 import ./src/terrain { Terrain, clears, is_ground, surface_at }
 
@@ -44,6 +45,7 @@ pub type Spot =
 // One clap in two theaters, which differ only in the wall and are always at the same tick.
 pub type Study {
   grid: Grid,
+  speed: Speed,
   pulse: Pulse,
   without_wall: Air,
   with_wall: Air,
@@ -56,6 +58,7 @@ pub type Study {
     terrain: @with_wall.setup.terrain,
   })
   claim identical(@without_wall.setup.grid, @grid) and identical(@without_wall.setup.pulse, @pulse)
+  claim @without_wall.setup.speed == @speed
   // Sounds are told apart by one period of the pitch, rounded up to whole ticks.
   claim (@pulse.period_ticks - 1) * @pulse.pitch
     < resolution.ticks_per_second(@grid.cell_mm)
@@ -150,8 +153,8 @@ export fn Study.new(scene: Scene, settings: Settings) -> Study fails Problem {
   // It can be played from the first tick by which it has listened for long enough.
   claim if succeeds {
     (first, rate) = (result.first_playable_tick, result.ticks_per_second())
-    is_long_enough(first, scene, settings.pitch_hz, rate)
-      and not is_long_enough(first - 1, scene, settings.pitch_hz, rate)
+    is_long_enough(first, scene, settings.pitch_hz, rate, 343_000)
+      and not is_long_enough(first - 1, scene, settings.pitch_hz, rate, 343_000)
   }
 
   cell_mm = CellSize.of(settings.cell_mm) else fail :bad_cell_size
@@ -176,14 +179,16 @@ export fn Study.new(scene: Scene, settings: Settings) -> Study fails Problem {
     seats.push(air_cell(grid, walled, seat) else fail :seat_in_stone(index))
   }
 
-  pulse = Pulse.new(settings.pitch_hz, cell_mm)
+  speed = usual_speed
+  pulse = Pulse.new(settings.pitch_hz, cell_mm, speed)
   rate = resolution.ticks_per_second(cell_mm)
   Study {
     grid,
+    speed,
     pulse,
-    without_wall: Air.new(grid, bare, pulse, source, seats),
-    with_wall: Air.new(grid, walled, pulse, source, seats),
-    first_playable_tick: playing.first_playable_tick(scene, pulse.pitch, rate),
+    without_wall: Air.new(grid, bare, speed, pulse, source, seats),
+    with_wall: Air.new(grid, walled, speed, pulse, source, seats),
+    first_playable_tick: playing.first_playable_tick(scene, pulse.pitch, rate, speed),
   }
 }
 
@@ -309,8 +314,8 @@ export fn Study.compare_with_spreading(
   claim if succeeds and spreading == :slice { identical(result, @compare(seat, criteria)) }
   claim if succeeds and spreading == :on_site {
     rate = @ticks_per_second()
-    bare = on_site(@samples(seat, :without_wall), @clap_tick(), rate)
-    walled = on_site(@samples(seat, :with_wall), @clap_tick(), rate)
+    bare = on_site(@samples(seat, :without_wall), @clap_tick(), rate, @speed)
+    walled = on_site(@samples(seat, :with_wall), @clap_tick(), rate, @speed)
     one_period = rate.ceil_div(@pulse.pitch)
     is_what_was_heard(result.without_wall, bare, rate, one_period, criteria)
       and is_what_was_heard(result.with_wall, walled, rate, one_period, criteria)
@@ -321,8 +326,8 @@ export fn Study.compare_with_spreading(
   if not criteria.is_valid() { fail :bad_criteria }
 
   (rate, reach) = (@ticks_per_second(), @pulse.period_ticks)
-  bare = on_site(@samples(seat, :without_wall), @clap_tick(), rate)
-  walled = on_site(@samples(seat, :with_wall), @clap_tick(), rate)
+  bare = on_site(@samples(seat, :without_wall), @clap_tick(), rate, @speed)
+  walled = on_site(@samples(seat, :with_wall), @clap_tick(), rate, @speed)
   Comparison.new(
     Hearing.new(bare, rate, reach, criteria),
     Hearing.new(walled, rate, reach, criteria),
@@ -375,7 +380,7 @@ export fn Study.play(
 
   air = @air(staging)
   meters = @grid.meters_between(air.source, air.listeners[seat].cell)
-  heard = Heard { samples, rate: @ticks_per_second(), pulse: @pulse, meters }
+  heard = Heard { samples, rate: @ticks_per_second(), speed: @speed, pulse: @pulse, meters }
   listened = samples.size.mul_div(recording.rate, heard.rate, :ceiling) else never
   convolve(recording.samples, impulse_response(heard, spreading, recording.rate, listened + 1))
 }

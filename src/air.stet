@@ -4,6 +4,7 @@ import ./column { Column }
 import ./grid { Cell, Grid }
 import ./model { Setup, pushed, stepped }
 import ./pulse { Pulse }
+import ./speed { Speed }
 import ./terrain { Terrain }
 
 pub data Listener { cell: Cell, samples: List<F32> }
@@ -27,16 +28,24 @@ pub type Air {
 pub spec fn Air.seats(self) -> [Cell] { @listeners.map(listener => listener.cell) }
 
 // Returns still air, just before the clap. The source and the seats are cells of air.
-pub fn Air.new(grid: Grid, terrain: Terrain, pulse: Pulse, source: Cell, seats: [Cell]) -> Air {
+pub fn Air.new(
+  grid: Grid,
+  terrain: Terrain,
+  speed: Speed,
+  pulse: Pulse,
+  source: Cell,
+  seats: [Cell],
+) -> Air {
   proved require terrain.fits(grid) and grid.has(source) and every seat in seats { grid.has(seat) }
-  claim identical(result.setup, Setup { grid, terrain, pulse, source }) and result.seats() == seats
+  claim identical(result.setup, Setup { grid, terrain, speed, pulse, source })
+  claim result.seats() == seats
   claim result.ticks == 0 and result.listeners.size == seats.size
 
   Air {
-    setup: proof_only(Setup { grid, terrain, pulse, source }),
+    setup: proof_only(Setup { grid, terrain, speed, pulse, source }),
     columns: List.filled_by(
       grid.columns,
-      x => Column.new(grid, x, terrain.stacks[x], pulse.cycles_per_tick),
+      x => Column.new(grid, x, terrain.stacks[x], pulse.cycles_per_tick, speed),
     ),
     pulse,
     source,

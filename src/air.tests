@@ -5,6 +5,7 @@ import math { pi }
 import ./resolution { CellSize, Pitch }
 import ./samples { at, corner, exact_at }
 import ./scene { Corner, Point, Scene, Wall }
+import ./speed { usual_speed }
 
 const usual_pitch = 171
 
@@ -14,6 +15,7 @@ fn still_air(
   seats: [Point],
   cell_mm: CellSize,
   pitch: Pitch = usual_pitch,
+  speed: Speed = usual_speed,
 ) -> Air {
   wall = Wall {
     left_x_mm: 0,
@@ -24,7 +26,8 @@ fn still_air(
 
   grid = Grid.new(Scene { profile, wall, source, seats }, cell_mm, 1_000_000)
   cells = ([source] + seats).map(point => grid.cell_at(point) else panic("on the grid"))
-  Air.new(grid, Terrain.new(profile, grid), Pulse.new(pitch, cell_mm), cells[0], cells[1..])
+  pulse = Pulse.new(pitch, cell_mm, speed)
+  Air.new(grid, Terrain.new(profile, grid), speed, pulse, cells[0], cells[1..])
 }
 
 // Returns what each seat receives over a bare profile.
@@ -35,8 +38,9 @@ fn listen(
   ticks: Size,
   cell_mm: CellSize = 100,
   pitch: Pitch = usual_pitch,
+  speed: Speed = usual_speed,
 ) -> List<List<F32>> {
-  var air = still_air(profile, source, seats, cell_mm, pitch)
+  var air = still_air(profile, source, seats, cell_mm, pitch, speed)
   air.advance(ticks)
   air.listeners.map(listener => listener.samples)
 }
@@ -212,6 +216,52 @@ test "sound dies away and stays away, whatever the stone" {
   heard = widened(listen(profile, at(250, 250), [at(450, 50)], 5000)[0])
   expect peak(heard) > 1.0 and peak(heard[4000..]) < 1e-6
 }
+
+// ---- Other air ----
+
+// Returns a speed, and the highest pitch at it.
+fn each_other_air() -> (Speed, Pitch) { each((319_000, 159), (331_000, 165)) }
+
+// Returns the error in what a seat hears, beside a plane that reflects this share.
+fn error_beside_plane(
+  profile: [Corner],
+  source: Point,
+  image: Point,
+  share: F64,
+  seat: Point,
+) -> F64 {
+  (speed, pitch) = each_other_air()
+  direct = exact_at(distance(source, seat), 135, pitch, speed: speed)
+  reflected = exact_at(distance(image, seat), 135, pitch, speed: speed)
+  heard = listen(profile, source, [seat], 135, 100, pitch, speed)
+  error(heard[0], List.filled_by(135, tick => direct[tick] + share * reflected[tick]))
+}
+
+test "in other air, a clap spreads at that air's speed, and is still about 1 at a meter" {
+  (speed, pitch) = each_other_air()
+  source = at(2050, 5050)
+  seats = [at(3050, 5050), at(2050, 6050), at(3550, 6550)]
+  heard = listen([corner(0, 0), corner(4000, 0)], source, seats, 115, 100, pitch, speed)
+  for index, seat in seats {
+    expect error(heard[index], exact_at(distance(source, seat), 115, pitch, speed: speed)) < 0.03
+  }
+
+  expect peak(widened(heard[0])).is_near(1.0, 0.05)
+}
+
+test "in other air, the ground absorbs the same share" {
+  (absorption, share) = each((0.0, 1.0), (0.75, 0.5), (1.0, 0.0))
+  ground = [corner(0, 0, absorption), corner(6000, 0, absorption)]
+  expect error_beside_plane(ground, at(3050, 2550), at(3050, -2550), share, at(3050, 1050)) < 0.05
+}
+
+test "in other air, a cliff absorbs the same share" {
+  (absorption, share) = each((0.0, 1.0), (0.75, 0.5), (1.0, 0.0))
+  cliff = [corner(-4000, -6000), corner(0, -6000, absorption), corner(0, 6000)]
+  expect error_beside_plane(cliff, at(-2550, 50), at(2550, 50), share, at(-1050, 50)) < 0.05
+}
+
+// ---- Sweeping ----
 
 // The plain way to take a tick: every column, then the source, and then the listeners.
 fn Air.plain_tick(edit self) {

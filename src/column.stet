@@ -6,6 +6,7 @@ import ./floats { flushed }
 import ./grid { Count, Grid, border_cells }
 import ./resolution
 import ./sky { Border }
+import ./speed { Speed }
 import ./terrain { Admittance, Stack }
 
 pub type Column {
@@ -67,7 +68,7 @@ spec fn Surface.yields(self, admittance: Admittance, courant: F64) -> Bool {
 }
 
 fn Surface.new(admittance: Admittance, courant: F64) -> Surface {
-  proved require 0.67 <= courant <= 0.701
+  proved require 0.62 <= courant <= 0.701
   claim result.is_passive(F32(courant * courant)) and result.yields(admittance, courant)
 
   Surface {
@@ -83,7 +84,13 @@ fn Surface.next_flow(self, flow: F32, push: F32) -> F32 {
 }
 
 // Returns the grid's column number `x`, with still air in it.
-pub fn Column.new(grid: Grid, x: Count, stack: Stack, cycles_per_tick: F64) -> Column {
+pub fn Column.new(
+  grid: Grid,
+  x: Count,
+  stack: Stack,
+  cycles_per_tick: F64,
+  speed: Speed,
+) -> Column {
   proved require x < grid.columns and stack.floor < grid.rows - border_cells
   claim result.shape() == Shape {
     rows: grid.rows,
@@ -92,15 +99,15 @@ pub fn Column.new(grid: Grid, x: Count, stack: Stack, cycles_per_tick: F64) -> C
     is_border: not border_cells <= x < grid.columns - border_cells,
   }
 
-  // Waves go 343 m/s at the tick rate that the caller is told.
-  spec crossed = 343_000.0 / F64(resolution.ticks_per_second(grid.cell_mm) * grid.cell_mm)
+  // Waves go at that speed, at the tick rate that the caller is told.
+  spec crossed = F64(speed) / F64(resolution.ticks_per_second(grid.cell_mm) * grid.cell_mm)
   claim (F64(result.gain) - crossed * crossed).abs() <= 1e-7
 
   // Each face has its own stone's admittance.
   claim result.tread.yields(stack.tread, crossed)
   claim every height, face in result.riser { face.yields(stack.riser[height], crossed) }
 
-  courant = resolution.courant(grid.cell_mm)
+  courant = resolution.courant(grid.cell_mm, speed)
   Column {
     floor: stack.floor,
     pressure: List.filled(grid.rows, F32(0)),

@@ -4,10 +4,11 @@
 import ./column { Column, Shape }
 import ./grid { Cell, Grid, border_cells }
 import ./pulse { Pulse }
+import ./speed { Speed }
 import ./terrain { Terrain }
 
 // All that the sound depends on.
-pub data Setup { grid: Grid, terrain: Terrain, pulse: Pulse, source: Cell }
+pub data Setup { grid: Grid, terrain: Terrain, speed: Speed, pulse: Pulse, source: Cell }
 
 pub spec fn Setup.is_valid(self) -> Bool { @terrain.fits(@grid) and @grid.has(@source) }
 
@@ -30,7 +31,7 @@ pub spec fn Setup.column_after(self, ticks: Int, x: Int) -> Column {
   claim result.shape() == @shape_at(x)
 
   if ticks == 0 or x == 0 or x == @grid.columns - 1 {
-    return Column.new(@grid, x, @terrain.stacks[x], @pulse.cycles_per_tick)
+    return Column.new(@grid, x, @terrain.stacks[x], @pulse.cycles_per_tick, @speed)
   }
 
   next = stepped(

@@ -3,6 +3,7 @@
 import ./problem { Problem }
 import ./resolution { Pitch, Rate }
 import ./scene { Scene }
+import ./speed { Speed }
 
 // The frequencies at which a recording is played at its true level.
 pub data Band { lowest_hz: F64, highest_hz: F64 }
@@ -45,24 +46,23 @@ pub fn Recording.validate(self, pitch: Pitch) fails Problem {
 
 // Says that by this tick, there's been time for sound to travel twice the sum of the scene's width
 // and height, plus 30 periods of the pitch. Both sides are multiplied by all three divisors.
-pub spec fn is_long_enough(tick: Int, scene: Scene, pitch: Int, rate: Int) -> Bool {
+pub spec fn is_long_enough(tick: Int, scene: Scene, pitch: Int, rate: Int, speed: Int) -> Bool {
   require scene.is_valid()
 
   width = Int(scene.profile[scene.profile.size - 1].x_mm) - scene.profile[0].x_mm
   height = Int(scene.top_mm()) - scene.bottom_mm()
-  tick * 343_000 * pitch >= 2 * (width + height) * pitch * rate + 30 * 343_000 * rate
+  tick * speed * pitch >= 2 * (width + height) * pitch * rate + 30 * speed * rate
 }
 
 // Returns the first tick at which playing wouldn't lose the wall's echo.
-pub fn first_playable_tick(scene: Scene, pitch: Pitch, rate: Rate) -> Int {
+pub fn first_playable_tick(scene: Scene, pitch: Pitch, rate: Rate, speed: Speed) -> Int {
   proved require scene.is_valid()
-  claim is_long_enough(result, scene, pitch, rate)
-  claim not is_long_enough(result - 1, scene, pitch, rate)
+  claim is_long_enough(result, scene, pitch, rate, speed)
+  claim not is_long_enough(result - 1, scene, pitch, rate, speed)
 
   width = Int(scene.right_mm()) - scene.left_mm()
   height = Int(scene.top_mm()) - scene.bottom_mm()
 
   // The time is a fraction of whole numbers, so that no rounding can add a tick.
-  speed = resolution.sound_mm_per_second
   (2 * (width + height) * pitch + 30 * speed).mul_div(rate, speed * pitch, :ceiling) else never
 }

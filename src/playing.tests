@@ -27,6 +27,11 @@ test "the time to listen grows with whatever is highest, and with the lowest cor
     Scene { ..scene, profile: [corner(0, 0), corner(3000, -5000), corner(6000, 0)] },
   )
 
-  expect first_playable_tick(scene, 100, 4900) == 258 + 1470
-  expect first_playable_tick(taller, 100, 4900) == 400 + 1470
+  expect first_playable_tick(scene, 100, 4900, 343_000) == 258 + 1470
+  expect first_playable_tick(taller, 100, 4900, 343_000) == 400 + 1470
+}
+
+// The way there and back is 18 m, which is 276.5 ticks.
+test "slower sound takes longer to cross the scene, and 30 periods take as long as ever" {
+  expect first_playable_tick(small_theater(), 100, 4900, 319_000) == 277 + 1470
 }

@@ -3,6 +3,7 @@
 
 import math { pi }
 import ./resolution { CellSize, Pitch }
+import ./speed { Speed, meters_per_second }
 
 pub type Pulse {
   pub readonly pitch: Pitch,
@@ -25,16 +26,15 @@ const far_field_peak = 0.4978
 const periods_per_cycle = F64.sqrt(1.25)
 
 // Returns a clap that's strongest at `pitch`, and whose peak pressure at 1 m is about 1 on any
-// grid.
-pub fn Pulse.new(pitch: Pitch, cell_mm: CellSize) -> Pulse {
+// grid and in any air.
+pub fn Pulse.new(pitch: Pitch, cell_mm: CellSize, speed: Speed) -> Pulse {
   claim result.pitch == pitch
   claim result.period_ticks == resolution.ticks_per_second(cell_mm).ceil_div(pitch)
 
   frequency = F64(pitch) / periods_per_cycle
   rate = F64(resolution.ticks_per_second(cell_mm))
-  speed = resolution.sound_meters_per_second
   cell = F64(cell_mm) / 1000.0
-  strength = speed.pow(1.5) / (far_field_peak * frequency.sqrt())
+  strength = meters_per_second(speed).pow(1.5) / (far_field_peak * frequency.sqrt())
   Pulse {
     pitch,
     cycles_per_tick: frequency / rate,

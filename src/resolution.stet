@@ -1,15 +1,13 @@
 // What the size of a grid's cells decides: how short a tick is, and how high a pitch it can carry.
 
-// In dry air at 20 °C.
-pub const sound_mm_per_second = 343_000
-pub const sound_meters_per_second = F64(sound_mm_per_second) / 1000.0
+import ./speed { Speed, usual_speed }
 
 // A grid slows the waves that are only a few cells long. A clap still has strength an octave above
 // its pitch, and this leaves that octave the usual 10 cells.
 const cells_per_wavelength = 20
 
 // Larger cells couldn't carry even 1 Hz.
-pub const max_cell_mm = sound_mm_per_second / cells_per_wavelength
+pub const max_cell_mm = usual_speed / cells_per_wavelength
 
 pub type CellSize = Int where 1 <= it <= max_cell_mm
 pub type Pitch = Int where 1 <= it <= max_cell_mm
@@ -22,20 +20,21 @@ pub fn highest_pitch(cell_mm: CellSize) -> Pitch {
   // Its wavelength covers 20 cells, and that of the next pitch up doesn't.
   claim result * 20 * cell_mm <= 343_000 < (result + 1) * 20 * cell_mm
 
-  sound_mm_per_second / (cells_per_wavelength * cell_mm)
+  usual_speed / (cells_per_wavelength * cell_mm)
 }
 
-// Returns the lowest whole rate at which sound crosses at most 0.7 of a cell in a tick.
+// Returns the lowest whole rate at which sound crosses at most 0.7 of a cell in a tick, at 20 °C.
+// Other air has the same rate, so that runs can be laid over each other.
 pub fn ticks_per_second(cell_mm: CellSize) -> Rate {
   // Waves on a square grid grow without end if they cross more than 1/√2 of a cell in a tick.
   claim 2 * 343_000 * 343_000 < (result * cell_mm) * (result * cell_mm)
 
-  (sound_mm_per_second * 10).ceil_div(7 * cell_mm)
+  (usual_speed * 10).ceil_div(7 * cell_mm)
 }
 
 // Returns the Courant number, which is the share of a cell that sound crosses in a tick.
-pub fn courant(cell_mm: CellSize) -> F64 {
-  claim 0.67 <= result <= 0.701
+pub fn courant(cell_mm: CellSize, speed: Speed) -> F64 {
+  claim 0.62 <= result <= 0.701
 
-  F64(sound_mm_per_second) / F64(ticks_per_second(cell_mm) * cell_mm)
+  F64(speed) / F64(ticks_per_second(cell_mm) * cell_mm)
 }

@@ -9,6 +9,7 @@ import ./convolution { convolve, tone_gains }
 import ./filters { accumulate, fade_out, high_pass, weighted_sum }
 import ./pulse { Pulse, bell_spectrum }
 import ./resolution { Rate }
+import ./speed { Speed, meters_per_second }
 import ./spreading { Spreading }
 
 const steps_per_period = 16
@@ -18,6 +19,7 @@ const step = 1.0 / F64(steps_per_period)
 pub data Heard {
   samples: [F32],
   rate: Rate,
+  speed: Speed,
   pulse: Pulse,
   // From the source to the seat, in a straight line.
   meters: F64,
@@ -157,7 +159,7 @@ fn weaken(edit steps: [F64], heard: Heard) {
   // taken for a louder one that has hardly traveled.
   least = max(0.8 * heard.meters, 1.0)
   for i in 0..steps.size {
-    meters = (F64(i) / steps_per_second - clap_seconds) * resolution.sound_meters_per_second
+    meters = (F64(i) / steps_per_second - clap_seconds) * meters_per_second(heard.speed)
     steps[i] /= max(meters, least).sqrt()
   }
 }

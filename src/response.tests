@@ -3,23 +3,31 @@
 
 import ./resolution { Pitch }
 import ./samples { exact_at }
+import ./speed { usual_speed }
 
 const periods = 45
 
 // Returns a clap on the largest cells that the pitch allows, and their rate of ticks.
-fn clap_at(pitch: Pitch) -> (Pulse, Rate) {
+fn clap_at(pitch: Pitch, speed: Speed) -> (Pulse, Rate) {
   cell_mm = resolution.max_cell_mm / pitch
-  (Pulse.new(pitch, cell_mm), resolution.ticks_per_second(cell_mm))
+  (Pulse.new(pitch, cell_mm, speed), resolution.ticks_per_second(cell_mm))
 }
 
-fn open_air(pitch: Pitch, meters: F64) -> List<F32> {
-  (_, rate) = clap_at(pitch)
-  exact_at(meters, periods * rate / pitch, pitch, F64(rate)).map(pressure => F32(pressure))
+fn open_air(pitch: Pitch, meters: F64, speed: Speed = usual_speed) -> List<F32> {
+  (_, rate) = clap_at(pitch, speed)
+  exact_at(meters, periods * rate / pitch, pitch, F64(rate), speed).map(pressure => F32(pressure))
 }
 
-fn response_to(samples: [F32], pitch: Pitch, meters: F64, spreading: Spreading) -> List<F64> {
-  (pulse, rate) = clap_at(pitch)
-  impulse_response(Heard { samples, rate, pulse, meters }, spreading, 20 * pitch, 20 * periods + 1)
+fn response_to(
+  samples: [F32],
+  pitch: Pitch,
+  meters: F64,
+  spreading: Spreading,
+  speed: Speed = usual_speed,
+) -> List<F64> {
+  (pulse, rate) = clap_at(pitch, speed)
+  heard = Heard { samples, rate, speed, pulse, meters }
+  impulse_response(heard, spreading, 20 * pitch, 20 * periods + 1)
 }
 
 // Returns a tone's gain in decibels, and how many of its cycles later it is than this many periods.
@@ -41,14 +49,15 @@ fn loudest_db(response: [F64], frequencies: [F64]) -> F64 {
 }
 
 test "in open air, each tone in the band comes when and as loud as the distance says" {
-  // At 85 Hz, the shortest wavelength in the band is just over two meters.
+  // At 85 Hz, the shortest wavelength in the band is about two meters.
   (pitch, wavelengths) = (each(1, 85), each(0.5, 0.62, 0.75, 1.0, 2.0, 2.5, 4.0, 8.0, 10.0))
-  meters = wavelengths * 343.0 / F64(pitch)
-  (pulse, rate) = clap_at(pitch)
+  speed = each(319_000, 343_000)
+  meters = wavelengths * F64(speed) / 1000.0 / F64(pitch)
+  (pulse, rate) = clap_at(pitch, speed)
   delay = F64(pulse.peak_tick() * pitch) / F64(rate) + wavelengths
-  samples = open_air(pitch, meters)
+  samples = open_air(pitch, meters, speed)
   for (spreading, db_per_decade) in [(Spreading.slice, 10.0), (:on_site, 20.0)] {
-    response = response_to(samples, pitch, meters, spreading)
+    response = response_to(samples, pitch, meters, spreading, speed)
     for frequency in in_band.filter(frequency => frequency * wavelengths >= 1.0) {
       (db, late) = tone_through(response, frequency, delay)
       expect db.is_near(-db_per_decade * meters.log10(), 0.5)

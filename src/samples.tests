@@ -3,6 +3,7 @@
 import math { pi }
 import ./resolution { Pitch }
 import ./scene { Corner, Point, Scene, Wall }
+import ./speed { Speed, usual_speed }
 
 pub fn at(x_mm: i32, y_mm: i32) -> Point { Point { x_mm, y_mm } }
 
@@ -33,10 +34,16 @@ pub fn small_theater() -> Scene {
 
 // Returns the exact pressure in open air, by summing the source's past over the Green's function of
 // the wave equation in two dimensions.
-pub fn exact_at(meters: F64, ticks: Size, pitch: Pitch = 171, rate: F64 = 4900.0) -> List<F64> {
-  frequency = F64(pitch) / 1.118034
-  scale = 0.01 * frequency.sqrt() / (2.0 * F64.sqrt(343.0) * 0.4978)
-  delays = List.filled_by(400, i => meters / 343.0 * ((F64(i) + 0.5) * 0.01).cosh())
+pub fn exact_at(
+  meters: F64,
+  ticks: Size,
+  pitch: Pitch = 171,
+  rate: F64 = 4900.0,
+  speed: Speed = usual_speed,
+) -> List<F64> {
+  (frequency, meters_a_second) = (F64(pitch) / 1.118034, F64(speed) / 1000.0)
+  scale = 0.01 * frequency.sqrt() / (2.0 * meters_a_second.sqrt() * 0.4978)
+  delays = List.filled_by(400, i => meters / meters_a_second * ((F64(i) + 0.5) * 0.01).cosh())
   List.filled_by(
     ticks,
     tick => scale * delays.sum(delay => {
