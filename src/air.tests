@@ -220,7 +220,9 @@ test "sound dies away and stays away, whatever the stone" {
 // ---- Other air ----
 
 // Returns a speed, and the highest pitch at it.
-fn each_other_air() -> (Speed, Pitch) { each((319_000, 159), (331_000, 165)) }
+fn each_other_air() -> (Speed, Pitch) {
+  each((319_000, 159), (331_000, 165), (346_600, 173), (361_000, 180))
+}
 
 // Returns the error in what a seat hears, beside a plane that reflects this share.
 fn error_beside_plane(
@@ -259,6 +261,15 @@ test "in other air, a cliff absorbs the same share" {
   (absorption, share) = each((0.0, 1.0), (0.75, 0.5), (1.0, 0.0))
   cliff = [corner(-4000, -6000), corner(0, -6000, absorption), corner(0, 6000)]
   expect error_beside_plane(cliff, at(-2550, 50), at(2550, 50), share, at(-1050, 50)) < 0.05
+}
+
+// From 26 °C up, sound crosses more than 1/√2 of a cell in a tick. The slot is one cell wide.
+test "in warm air, sound dies away and stays away, whatever the stone" {
+  (speed, absorption) = (each(346_600, 361_000), each(0.0, 0.02, 1.0))
+  outline: List<(i32, i32)> = [(0, 0), (400, 0), (400, -300), (500, -300), (500, 500), (900, 700)]
+  profile = outline.map(((x_mm, y_mm)) => corner(x_mm, y_mm, absorption))
+  heard = widened(listen(profile, at(450, -250), [at(450, 50)], 3000, speed: speed)[0])
+  expect peak(heard) > 1.0 and peak(heard[2500..]) < 1e-5
 }
 
 // ---- Sweeping ----

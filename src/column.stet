@@ -1,6 +1,10 @@
 // Steps one column of air by one tick. Pressure is kept at the middle of each cell, and the flow
 // through each face is kept half a tick earlier (Yee's staggered grid). A flow's unit is the
 // pressure that it moves in a tick.
+//
+// In warm air, sound crosses more of a cell in a tick than that grid can bear, and the tick can't
+// be shortened. The only waves that would grow are about two cells long both ways. So there, each
+// cell passes a little of its inflow to the cells above and below it, which slows just such waves.
 
 import ./floats { flushed }
 import ./grid { Count, Grid, border_cells }
@@ -19,6 +23,8 @@ pub type Column {
   upward: List<F32>,
   // How much a difference in pressure adds to a flow between two cells of air.
   gain: F32,
+  // The share of a cell's inflow that goes to the air above it, and again to the air below it.
+  blend: F32,
   tread: Surface,
   riser: List<Surface>,
   top: Border,
@@ -28,8 +34,10 @@ pub type Column {
   claim @floor < @pressure.size - border_cells and @top.has_rows(border_cells)
   claim if @side is some(side) { side.has_rows(@pressure.size - @floor) }
   // The gain is the square of the share of a cell that sound crosses in a tick. Above a half, waves
-  // would grow without end.
-  claim 0.0 < @gain < 0.495
+  // would grow without end, unless the blend is over gain × (2 × gain - 1) / (4 - 4 × gain). That's
+  // what the worst place needs, which is the foot of a slot one cell wide in stone that absorbs.
+  // This line stays just on the safe side of that curve, since blending blurs sound that goes up.
+  claim 0.0 <= @blend <= 0.0275 and 0.0 < F64(@gain) < 0.495 + 1.8 * F64(@blend)
   claim @tread.is_passive(@gain) and every face in @riser { face.is_passive(@gain) }
 
 // What stepping leaves alone, and what decides whether two columns can stand side by side.
@@ -68,7 +76,7 @@ spec fn Surface.yields(self, admittance: Admittance, courant: F64) -> Bool {
 }
 
 fn Surface.new(admittance: Admittance, courant: F64) -> Surface {
-  proved require 0.62 <= courant <= 0.701
+  proved require 0.62 <= courant <= 0.737
   claim result.is_passive(F32(courant * courant)) and result.yields(admittance, courant)
 
   Surface {
@@ -103,6 +111,9 @@ pub fn Column.new(
   spec crossed = F64(speed) / F64(resolution.ticks_per_second(grid.cell_mm) * grid.cell_mm)
   claim (F64(result.gain) - crossed * crossed).abs() <= 1e-7
 
+  // Air that's no warmer than 20 °C is stepped on the plain grid.
+  claim if speed <= 343_000 { result.blend == 0.0 }
+
   // Each face has its own stone's admittance.
   claim result.tread.yields(stack.tread, crossed)
   claim every height, face in result.riser { face.yields(stack.riser[height], crossed) }
@@ -114,6 +125,7 @@ pub fn Column.new(
     rightward: List.filled(grid.rows, F32(0)),
     upward: List.filled(grid.rows + 1, F32(0)),
     gain: F32(courant * courant),
+    blend: F32(max(courant * courant - 0.494, 0.0) / 1.8),
     tread: Surface.new(stack.tread, courant),
     riser: stack.riser.map(admittance => Surface.new(admittance, courant)),
     top: Border.top(courant, cycles_per_tick),
@@ -150,28 +162,46 @@ spec fn Column.has_flowed_up(self, before: Column) -> Bool {
     }
 }
 
+spec fn Column.inflow(self, left: Column, row: Int) -> F32 {
+  require left.pressure.size == @pressure.size, 0 <= row < @pressure.size
+
+  (left.rightward[row] - @rightward[row]) + (@upward[row] - @upward[row + 1])
+}
+
 // Says that outside the borders, each cell has gained just what has now flowed into it.
 spec fn Column.has_filled(self, before: Column, left: Column) -> Bool {
   @shape() == before.shape()
     and left.pressure.size == @pressure.size
     and every row in @floor..@pressure.size - border_cells {
-      inflow = (left.rightward[row] - @rightward[row]) + (@upward[row] - @upward[row + 1])
-      @side is not none or identical(@pressure[row], flushed(before.pressure[row] + inflow))
+      @side is not none
+        or identical(@pressure[row], flushed(before.pressure[row] + @inflow(left, row)))
+    }
+}
+
+// Says the same, but that each cell has traded a share of its inflow with the air above and below.
+spec fn Column.has_blended(self, before: Column, left: Column) -> Bool {
+  @shape() == before.shape()
+    and left.pressure.size == @pressure.size
+    and every row in @floor..@pressure.size - border_cells - 1 {
+      below = flushed(0.0 + @inflow(left, max(row - 1, @floor)))
+      own = flushed(0.0 + @inflow(left, row))
+      above = flushed(0.0 + @inflow(left, row + 1))
+      @side is not none
+        or identical(@pressure[row], blended(before.pressure[row], below, own, above, before.blend))
     }
 }
 
 // Moves on by a tick. `left` has to have taken this tick already, and `right` not yet.
 pub fn Column.step(edit self, left: Column, right: Column) {
   proved require left.shape().adjoins(@shape()) and @shape().adjoins(right.shape())
-  claim @shape() == old @shape() and identical(@gain, old @gain)
+  claim @shape() == old @shape() and identical(@gain, old @gain) and identical(@blend, old @blend)
   claim identical(@tread, old @tread) and identical(@riser, old @riser)
-  claim @has_flowed_right(old self, right)
-    and @has_flowed_up(old self)
-    and @has_filled(old self, left)
+  claim @has_flowed_right(old self, right) and @has_flowed_up(old self)
+  claim if @blend == 0.0 { @has_filled(old self, left) } else { @has_blended(old self, left) }
 
   @step_rightward(right)
   @step_upward()
-  @step_pressure(left)
+  if @blend == 0.0 { @step_pressure(left) } else { @step_pressure_blended(left) }
 }
 
 pub fn Column.add_pressure(edit self, row: Size, pressure: F32) {
@@ -229,6 +259,19 @@ fn Column.step_pressure(edit self, left: Column) {
   compress(edit @pressure[floor..], left.rightward[floor..], @rightward[floor..], @upward[floor..])
 }
 
+fn Column.step_pressure_blended(edit self, left: Column) {
+  proved require left.pressure.size == @pressure.size
+  claim @has_blended(old self, left)
+
+  // Stepping a pressure of 0 gives each cell's inflow. That includes the borders' corrections,
+  // which have to be blended too, or the sky would no longer match the air.
+  (floor, rows) = (@floor, @pressure.size)
+  before = replace(edit @pressure, List.filled(rows, F32(0)))
+  @step_pressure(left)
+  inflow = replace(edit @pressure, before)
+  add_blended(edit @pressure[floor..], inflow[floor..], @blend)
+}
+
 // Speeds up each flow by the fall in pressure across its face.
 simd fn accelerate(edit flows: [F32], behind: [F32], ahead: [F32], gain: F32) {
   require behind.size == flows.size, ahead.size == flows.size
@@ -243,4 +286,21 @@ simd fn compress(edit pressure: [F32], left: [F32], right: [F32], upward: [F32])
   for i in 0..pressure.size {
     pressure[i] = flushed(pressure[i] + ((left[i] - right[i]) + (upward[i] - upward[i + 1])))
   }
+}
+
+// Adds each cell's inflow, less what it trades with its neighbors. None is traded through the ends.
+simd fn add_blended(edit pressure: [F32], inflow: [F32], blend: F32) {
+  require inflow.size == pressure.size, pressure.size >= 2
+
+  last = pressure.size - 1
+  pressure[0] = blended(pressure[0], inflow[0], inflow[0], inflow[1], blend)
+  for i in 1..last {
+    pressure[i] = blended(pressure[i], inflow[i - 1], inflow[i], inflow[i + 1], blend)
+  }
+
+  pressure[last] = blended(pressure[last], inflow[last - 1], inflow[last], inflow[last], blend)
+}
+
+inline fn blended(pressure: F32, below: F32, own: F32, above: F32, blend: F32) -> F32 {
+  flushed(pressure + (own + blend * ((below - own) + (above - own))))
 }

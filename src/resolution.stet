@@ -34,7 +34,8 @@ pub fn ticks_per_second(cell_mm: CellSize) -> Rate {
 
 // Returns the Courant number, which is the share of a cell that sound crosses in a tick.
 pub fn courant(cell_mm: CellSize, speed: Speed) -> F64 {
-  claim 0.62 <= result <= 0.701
+  claim 0.62 <= result <= 0.737
+  claim if speed <= 343_000 { result <= 0.701 }
 
   F64(speed) / F64(ticks_per_second(cell_mm) * cell_mm)
 }

@@ -51,7 +51,7 @@ fn loudest_db(response: [F64], frequencies: [F64]) -> F64 {
 test "in open air, each tone in the band comes when and as loud as the distance says" {
   // At 85 Hz, the shortest wavelength in the band is about two meters.
   (pitch, wavelengths) = (each(1, 85), each(0.5, 0.62, 0.75, 1.0, 2.0, 2.5, 4.0, 8.0, 10.0))
-  speed = each(319_000, 343_000)
+  speed = each(319_000, 343_000, 361_000)
   meters = wavelengths * F64(speed) / 1000.0 / F64(pitch)
   (pulse, rate) = clap_at(pitch, speed)
   delay = F64(pulse.peak_tick() * pitch) / F64(rate) + wavelengths
