@@ -16,7 +16,7 @@ import ./src/pulse { Pulse }
 import ./src/resolution { CellSize }
 import ./src/response { Heard, impulse_response }
 import ./src/scene { Point, Scene }
-import ./src/speed { Speed, usual_speed }
+import ./src/speed { Celsius, Speed, meters_per_second, speed_at, usual_celsius, usual_speed }
 import ./src/spreading { Spreading, on_site }
 import ./src/terrain { Terrain, clears, is_ground, surface_at }
 
@@ -95,33 +95,55 @@ spec fn is_in_stone(point: Point, scene: Scene, cell_mm: Int) -> Bool {
     or (2 * wall.left_x_mm <= x < 2 * wall.right_x_mm and y < 2 * wall.top_y_mm)
 }
 
-// Returns the highest pitch, in hertz, that a grid with cells of this size can carry.
+// Returns the highest pitch, in hertz, that a grid with cells of this size can carry at 20 °C.
 export fn highest_pitch(cell_mm: Int) -> Int fails Problem {
   claim succeeds == (1 <= cell_mm <= 17_150)
   claim if succeeds {
     result * 20 * cell_mm <= 343_000 < (result + 1) * 20 * cell_mm
   }
 
-  resolution.highest_pitch(CellSize.of(cell_mm) else fail Problem.bad_cell_size)
+  resolution.highest_pitch(CellSize.of(cell_mm) else fail Problem.bad_cell_size, usual_speed)
 }
 
-// Sets up a study, just before the clap. It keeps nothing that the scene points to.
+// Sets up a study in air at 20 °C, just before the clap. It keeps nothing that the scene points to.
 export fn Study.new(scene: Scene, settings: Settings) -> Study fails Problem {
-  spec cell = settings.cell_mm
+  // So all that's claimed of `new_with_temperature` holds here too.
+  claim same as new_at_20_celsius
 
-  // A pitch is refused as too high exactly when its wavelength covers fewer than 20 cells.
+  Study.new_with_temperature(scene, settings, usual_celsius)
+}
+
+spec fn new_at_20_celsius(scene: Scene, settings: Settings) -> Study fails Problem {
+  Study.new_with_temperature(scene, settings, 20)
+}
+
+// Sets up a study in the same way, in air from -20 to 50 °C. Colder air has shorter waves, so its
+// highest pitch is lower. The ticks per second and the clap's tick are the same in any air.
+export fn Study.new_with_temperature(scene: Scene, settings: Settings, celsius: Int) -> Study
+    fails Problem {
+  spec cell = settings.cell_mm
+  spec mm_per_second = 343_000 + 600 * (celsius - 20)
+
+  claim (fails :bad_temperature) == not -20 <= celsius <= 50
+  spec is_in_range = -20 <= celsius <= 50 and 1 <= cell <= 17_150
+
+  // A cell is refused as too wide exactly when even 1 Hz wouldn't cover 20 of them.
+  claim (fails :cell_too_wide(_)) == (is_in_range and 20 * cell > mm_per_second)
+  claim if fails :cell_too_wide(widest) { 20 * widest <= mm_per_second < 20 * (widest + 1) }
+
+  // Otherwise, a pitch is refused as too high exactly when its wavelength covers fewer than 20.
   claim (fails :pitch_too_high(_))
-    == (1 <= cell <= 17_150 and settings.pitch_hz * 20 * cell > 343_000)
+    == (is_in_range and 20 * cell <= mm_per_second < settings.pitch_hz * 20 * cell)
 
   // The pitch that's offered instead is the highest that wouldn't be.
   claim if fails :pitch_too_high(highest) {
-    highest >= 1 and highest * 20 * cell <= 343_000 < (highest + 1) * 20 * cell
+    highest >= 1 and highest * 20 * cell <= mm_per_second < (highest + 1) * 20 * cell
   }
 
   // Any other pitch from 1 Hz up is accepted, unless the scene doesn't suit the grid.
-  spec makes_sense = cell >= 1
+  spec makes_sense = is_in_range
     and 1 <= settings.pitch_hz
-    and settings.pitch_hz * 20 * cell <= 343_000
+    and settings.pitch_hz * 20 * cell <= mm_per_second
     and scene.is_valid()
   claim makes_sense
     == (succeeds
@@ -148,17 +170,20 @@ export fn Study.new(scene: Scene, settings: Settings) -> Study fails Problem {
     result.grid.cell_mm == cell and result.pulse.pitch == settings.pitch_hz
   }
 
-  claim if succeeds { result.is_of(scene) }
+  claim if succeeds { result.is_of(scene) and result.speed == mm_per_second }
 
   // It can be played from the first tick by which it has listened for long enough.
   claim if succeeds {
     (first, rate) = (result.first_playable_tick, result.ticks_per_second())
-    is_long_enough(first, scene, settings.pitch_hz, rate, 343_000)
-      and not is_long_enough(first - 1, scene, settings.pitch_hz, rate, 343_000)
+    is_long_enough(first, scene, settings.pitch_hz, rate, mm_per_second)
+      and not is_long_enough(first - 1, scene, settings.pitch_hz, rate, mm_per_second)
   }
 
+  speed = speed_at(Celsius.of(celsius) else fail :bad_temperature)
   cell_mm = CellSize.of(settings.cell_mm) else fail :bad_cell_size
-  highest_hz = resolution.highest_pitch(cell_mm)
+  widest_mm = resolution.widest_cell_mm(speed)
+  if cell_mm > widest_mm { fail :cell_too_wide(widest_mm) }
+  highest_hz = resolution.highest_pitch(cell_mm, speed)
   if settings.pitch_hz > highest_hz { fail :pitch_too_high(highest_hz) }
   if settings.pitch_hz < 1 { fail :pitch_not_positive }
   scene.validate()
@@ -179,7 +204,6 @@ export fn Study.new(scene: Scene, settings: Settings) -> Study fails Problem {
     seats.push(air_cell(grid, walled, seat) else fail :seat_in_stone(index))
   }
 
-  speed = usual_speed
   pulse = Pulse.new(settings.pitch_hz, cell_mm, speed)
   rate = resolution.ticks_per_second(cell_mm)
   Study {
@@ -221,6 +245,13 @@ proof fn is_air_unless_in_stone(
 
 // Returns the samples' rate, which is the same for every study with this size of cell.
 export fn Study.ticks_per_second(self) -> Int { resolution.ticks_per_second(@grid.cell_mm) }
+
+// Returns how fast sound goes in both theaters, in meters a second.
+export fn Study.speed_of_sound(self) -> F64 {
+  claim every staging: Staging { identical(result, F64(@setup(staging).speed) / 1000.0) }
+
+  meters_per_second(@speed)
+}
 
 // Returns the tick at which the clap peaks at its source. Count a sound's time of travel from here.
 export fn Study.clap_tick(self) -> Int { @pulse.peak_tick() }

@@ -488,3 +488,76 @@ test "any scene is either refused or can be run" (
   expect study.advance(20) == 20
   expect study.compare(0, speech) succeeds
 }
+
+// ---- The air's temperature ----
+
+fn run_at(
+  celsius: Int,
+  ticks: Int,
+  settings: Settings = Settings { ..coarse, pitch_hz: 150 },
+) -> Study {
+  var study = Study.new_with_temperature(small_theater(), settings, celsius)
+  _ = study.advance(ticks)
+  study
+}
+
+test "the temperature sets the speed, and leaves the ticks and the band alone" {
+  (celsius, speed) = each((20, 343.0), (7, 335.2), (0, 331.0), (-20, 319.0), (50, 361.0))
+  study = run_at(celsius, 0, Settings { ..coarse, cell_mm: 25, pitch_hz: 400 })
+  expect study.speed_of_sound() == speed
+  expect study.ticks_per_second() == 19_600 and study.clap_tick() == 82
+  expect study.band() == Band { lowest_hz: 50.0, highest_hz: 800.0 }
+}
+
+test "a temperature that's out of range is refused with the range, before any other fault" {
+  celsius = each(-21, 51, Int.min_value(), Int.max_value())
+  settings = Settings { ..coarse, cell_mm: each(100, 0) }
+  expect Study.new_with_temperature(small_theater(), settings, celsius) fails :bad_temperature
+  expect explain(:bad_temperature) == "the temperature must be from -20 to 50 degrees Celsius"
+}
+
+test "a study that's given no temperature is one at 20 °C" {
+  (given, usual) = (run_at(20, 120, coarse), run(small_theater(), 120))
+  expect usual.speed_of_sound() == 343.0
+  for staging in Staging.all {
+    expect given.samples(0, staging) == usual.samples(0, staging)
+  }
+}
+
+test "the highest pitch goes by the wavelength in the study's air" {
+  (celsius, highest) = each((-20, 159), (0, 165), (19, 171), (50, 180))
+  settings = Settings { ..coarse, pitch_hz: highest + 1 }
+  expect Study.new_with_temperature(small_theater(), settings, celsius) fails :pitch_too_high(
+    highest
+  )
+  expect run_at(celsius, 0, Settings { ..coarse, pitch_hz: highest }) succeeds
+}
+
+test "a cell that can carry no pitch in cold air is refused with one that can" {
+  scene = Scene {
+    profile: [corner(0, 0), corner(90_000, 0)],
+    wall: Wall { left_x_mm: 0, right_x_mm: 20_000, top_y_mm: 40_000, absorption: 0.0 },
+    source: at(50_000, 0),
+    seats: [],
+  }
+
+  (celsius, widest) = each((-20, 15_950), (19, 17_120))
+  settings = Settings { ..coarse, cell_mm: each(widest + 1, 17_150), pitch_hz: 1 }
+  expect Study.new_with_temperature(scene, settings, celsius) fails :cell_too_wide(widest)
+  expect Study.new_with_temperature(
+    scene,
+    Settings { ..settings, cell_mm: widest },
+    celsius,
+  ) succeeds
+  expect explain(:cell_too_wide(widest))
+    == "in air this cold, a cell can be at most {widest} mm wide"
+}
+
+test "in any air, the picture shows what a listener hears, however the run is divided" {
+  celsius = each(-20, 50)
+  var study = run_at(celsius, 37)
+  _ = study.advance(48)
+  samples = study.samples(0, :with_wall)
+  expect samples == run_at(celsius, 85).samples(0, :with_wall)
+  expect study.spot(at(4550, 1250), :with_wall) == :air(samples[84])
+}

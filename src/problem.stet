@@ -2,6 +2,7 @@
 
 import ./playing { max_rate, max_sample }
 import ./resolution
+import ./speed { max_celsius, min_celsius }
 
 // The size of a grid, in cells.
 pub data GridSize { columns: Int, rows: Int }
@@ -46,6 +47,10 @@ pub type Problem =
   | bad_sample(Size)
   // The study hasn't listened for long enough to play. This is the first tick that will do.
   | too_early(Int)
+  // The temperature isn't from -20 to 50 °C.
+  | bad_temperature
+  // In air this cold, the cells couldn't carry even 1 Hz. This is the widest that can, in mm.
+  | cell_too_wide(Int)
 
 pub Problem is Shown {
   fn text(self) -> Text {
@@ -76,6 +81,9 @@ pub Problem is Shown {
       :rate_too_high => "the recording has more than {max_rate} samples a second"
       :bad_sample(index) => "sample {index} isn't a number from -{max_sample} to {max_sample}"
       :too_early(tick) => "it's too early to play, until the study has reached tick {tick}"
+      :bad_temperature =>
+        "the temperature must be from {min_celsius} to {max_celsius} degrees Celsius"
+      :cell_too_wide(widest) => "in air this cold, a cell can be at most {widest} mm wide"
     }
   }
 }

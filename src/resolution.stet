@@ -6,27 +6,34 @@ import ./speed { Speed, usual_speed }
 // its pitch, and this leaves that octave the usual 10 cells.
 const cells_per_wavelength = 20
 
-// Larger cells couldn't carry even 1 Hz.
+// Larger cells couldn't carry even 1 Hz at 20 °C.
 pub const max_cell_mm = usual_speed / cells_per_wavelength
 
 pub type CellSize = Int where 1 <= it <= max_cell_mm
-pub type Pitch = Int where 1 <= it <= max_cell_mm
+
+// The smallest cells carry the highest, in the warmest air.
+pub type Pitch = Int where 1 <= it <= 18_050
 
 // Ticks in a second. The smallest cells need the most.
 pub type Rate = Int where 1 <= it <= 490_000
 
-// Returns the highest pitch, in hertz, that cells of this size can carry.
-pub fn highest_pitch(cell_mm: CellSize) -> Pitch {
-  // Its wavelength covers 20 cells, and that of the next pitch up doesn't.
-  claim result * 20 * cell_mm <= 343_000 < (result + 1) * 20 * cell_mm
+// Returns the width of the widest cell that can carry 1 Hz.
+pub fn widest_cell_mm(speed: Speed) -> Int { speed / cells_per_wavelength }
 
-  usual_speed / (cells_per_wavelength * cell_mm)
+// Returns the highest pitch, in hertz, that cells of this size can carry.
+pub fn highest_pitch(cell_mm: CellSize, speed: Speed) -> Pitch {
+  proved require cell_mm <= widest_cell_mm(speed)
+
+  // Its wavelength covers 20 cells, and that of the next pitch up doesn't.
+  claim result * 20 * cell_mm <= speed < (result + 1) * 20 * cell_mm
+
+  speed / (cells_per_wavelength * cell_mm)
 }
 
 // Returns the lowest whole rate at which sound crosses at most 0.7 of a cell in a tick, at 20 °C.
 // Other air has the same rate, so that runs can be laid over each other.
 pub fn ticks_per_second(cell_mm: CellSize) -> Rate {
-  // Waves on a square grid grow without end if they cross more than 1/√2 of a cell in a tick.
+  // Waves on a plain grid grow without end if they cross more than 1/√2 of a cell in a tick.
   claim 2 * 343_000 * 343_000 < (result * cell_mm) * (result * cell_mm)
 
   (usual_speed * 10).ceil_div(7 * cell_mm)

@@ -1,9 +1,16 @@
-// How fast sound goes.
+// How fast sound goes in air of each temperature.
+
+pub const min_celsius = -20
+pub const max_celsius = 50
+pub type Celsius = Int where min_celsius <= it <= max_celsius
 
 // In millimeters a second.
 pub type Speed = Int where 319_000 <= it <= 361_000
 
-// In dry air at 20 °C.
+// The air of a caller who gives no temperature.
+pub const usual_celsius = 20
 pub const usual_speed = 343_000
+
+pub fn speed_at(celsius: Celsius) -> Speed { usual_speed + 600 * (celsius - usual_celsius) }
 
 pub fn meters_per_second(speed: Speed) -> F64 { F64(speed) / 1000.0 }
