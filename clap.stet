@@ -107,14 +107,14 @@ export fn highest_pitch(cell_mm: Int) -> Int fails Problem {
 
 // Sets up a study in air at 20 °C, just before the clap. It keeps nothing that the scene points to.
 export fn Study.new(scene: Scene, settings: Settings) -> Study fails Problem {
-  // So all that's claimed of `new_with_temperature` holds here too.
-  claim same as new_at_20_celsius
+  // It's just what giving 20 would be, so all that's claimed of that call holds here too.
+  claim if Study.new_with_temperature(scene, settings, 20) returns study {
+    succeeds and identical(result, study)
+  }
+
+  claim if Study.new_with_temperature(scene, settings, 20) fails problem { fails problem }
 
   Study.new_with_temperature(scene, settings, usual_celsius)
-}
-
-spec fn new_at_20_celsius(scene: Scene, settings: Settings) -> Study fails Problem {
-  Study.new_with_temperature(scene, settings, 20)
 }
 
 // Sets up a study in the same way, in air from -20 to 50 °C. Colder air has shorter waves, so its
