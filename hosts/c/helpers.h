@@ -18,14 +18,17 @@
 
 enum { WITHOUT_WALL = clap_Staging_without_wall, WITH_WALL = clap_Staging_with_wall };
 enum { SLICE = clap_Spreading_slice, ON_SITE = clap_Spreading_on_site };
+enum { NO_TEMPERATURE = -1000 };
 
 static inline bool is_near(double found, double expected, double tolerance) {
   return fabs(found - expected) <= tolerance;
 }
 
-static inline clap_Study begin(const clap_Scene *scene, int cell_mm, int pitch_hz) {
+static inline clap_Study begin(const clap_Scene *scene, int cell_mm, int pitch_hz, int celsius) {
   clap_Settings settings = {.cell_mm = cell_mm, .pitch_hz = pitch_hz, .max_cells = 10000000};
-  clap_StudyOrProblem made = clap_Study_new(scene, &settings);
+  clap_StudyOrProblem made = celsius == NO_TEMPERATURE
+                               ? clap_Study_new(scene, &settings)
+                               : clap_Study_new_with_temperature(scene, &settings, celsius);
   EXPECT(made.kind == clap_StudyOrProblem_ok);
   return made.ok;
 }
@@ -105,33 +108,33 @@ static inline void expect_refusal(clap_F32ListOrProblem played, int kind, const 
 
 // Level, rigid ground, with a wall 6 m behind the source and seat 0 8 m in front of it. There are
 // 19,600 ticks in a second. Seat 1 is at the source.
-static inline clap_Study begin_yard(void) {
+static inline clap_Study begin_yard(int celsius, double wall_absorption) {
   clap_Corner ground[] = {{.x_mm = 0}, {.x_mm = 20000}};
   clap_Point seats[] = {{.x_mm = 15000, .y_mm = 10}, {.x_mm = 7000, .y_mm = 10}};
   clap_Scene scene = {
     .profile = {ground, 2},
-    .wall = {.left_x_mm = 0, .right_x_mm = 1000, .top_y_mm = 12000},
+    .wall = {.left_x_mm = 0, .right_x_mm = 1000, .top_y_mm = 12000, .absorption = wall_absorption},
     .source = seats[1],
     .seats = {seats, 2},
   };
-  return begin(&scene, 25, 400);
+  return begin(&scene, 25, 400, celsius);
 }
 
-// The example's theater. Seat 0 is in row 12. The seat in row 23 is the highest thing.
-static inline clap_Study begin_theater(void) {
+// The example's theater. The seats are in rows 12, 23 and 1, and the second is the highest thing.
+static inline clap_Study begin_theater(int celsius) {
   clap_Corner profile[50] = {{.absorption = 0.1}};
   for (int i = 1; i < 50; i++) {
     profile[i] = (clap_Corner){20000 + (i - 1) / 2 * 800, i / 2 * 400, 0.02};
   }
 
-  clap_Point seats[] = {{.x_mm = 29100, .y_mm = 5600}, {.x_mm = 37900, .y_mm = 10000}};
+  clap_Point seats[] = {{29100, 5600}, {37900, 10000}, {20300, 1200}};
   clap_Scene scene = {
     .profile = {profile, 50},
     .wall = {.left_x_mm = 1000, .right_x_mm = 2000, .top_y_mm = 8000, .absorption = 0.02},
     .source = {.x_mm = 12000, .y_mm = 1600},
-    .seats = {seats, 2},
+    .seats = {seats, 3},
   };
-  return begin(&scene, 25, 686);
+  return begin(&scene, 25, 686, celsius);
 }
 
 static inline bool is_echo(clap_Echo echo, double delay_ms, double strength_db) {

@@ -123,7 +123,7 @@ static void test_a_minute_takes_seconds(Ear ear) {
 }
 
 static void test_playing_changed_nothing(clap_Study *yard) {
-  clap_Study unplayed = begin_yard();
+  clap_Study unplayed = begin_yard(NO_TEMPERATURE, 0);
   advance_to(&unplayed, 6880);
   advance_to(yard, 6880);
   for (int seat = 0; seat < 2; seat++) {
@@ -137,7 +137,7 @@ static void test_playing_changed_nothing(clap_Study *yard) {
 }
 
 static void test_yard(void) {
-  clap_Study yard = begin_yard();
+  clap_Study yard = begin_yard(NO_TEMPERATURE, 0);
   test_refusals(&yard);
   advance_to(&yard, 5880);
   for (clap_Spreading spreading = 0; spreading < 2; spreading++) {
@@ -159,7 +159,7 @@ static void test_yard(void) {
 // ---- The example's theater ----
 
 static void test_theater(void) {
-  clap_Study theater = begin_theater();
+  clap_Study theater = begin_theater(NO_TEMPERATURE);
   clap_F32ListOrProblem refused = try_to_play(&theater, 0, NULL, 0, 48000);
   EXPECT(refused.kind == clap_F32ListOrProblem_failed);
   EXPECT(refused.failed.kind == clap_Problem_too_early && refused.failed.too_early == 6480);
@@ -220,7 +220,7 @@ static void test_open_air(int cell_mm, int pitch_hz, double furthest_m, int more
     .wall = {.left_x_mm = -2 * cell_mm, .right_x_mm = -cell_mm, .top_y_mm = cell_mm},
     .seats = {seats, SEATS},
   };
-  clap_Study study = begin(&scene, cell_mm, pitch_hz);
+  clap_Study study = begin(&scene, cell_mm, pitch_hz, NO_TEMPERATURE);
   listen(&study, pitch_hz, more_periods);
   for (int seat = 0; seat < SEATS; seat++) {
     double x = seats[seat].x_mm / 1000.0, y = seats[seat].y_mm / 1000.0;
@@ -274,7 +274,7 @@ static void test_pit(void) {
     .source = seats[0],
     .seats = {seats, 3},
   };
-  clap_Study study = begin(&scene, 100, 140);
+  clap_Study study = begin(&scene, 100, 140, NO_TEMPERATURE);
   listen(&study, 140, 1000);
   expect_nothing_shrill(&study, 140, 3);
   clap_drop_Study(&study);
@@ -293,7 +293,7 @@ static void test_soft_shaft(void) {
     .source = {800, 0},
     .seats = {seats, 5},
   };
-  clap_Study study = begin(&scene, 100, 171);
+  clap_Study study = begin(&scene, 100, 171, NO_TEMPERATURE);
   listen(&study, 171, 0);
   expect_nothing_shrill(&study, 171, 3);
   clap_drop_Study(&study);
@@ -323,7 +323,7 @@ static void test_drawn_scene(void) {
     .source = seats[0],
     .seats = {seats, TREADS},
   };
-  clap_Study study = begin(&scene, cell_mm, pitch_hz);
+  clap_Study study = begin(&scene, cell_mm, pitch_hz, NO_TEMPERATURE);
   listen(&study, pitch_hz, rand() % 20);
   expect_nothing_shrill(&study, pitch_hz, TREADS);
   clap_drop_Study(&study);

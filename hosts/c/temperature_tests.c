@@ -1,0 +1,216 @@
+// Tests cold and warm air on scenes of real size. It's in C so that it runs on optimized code.
+#include "helpers.h"
+
+static const clap_Criteria usual = {
+  .echo_strength_db = -15, .echo_separation_ms = 30, .early_ms = 30,
+};
+
+// ---- The yard ----
+
+// What seat 0 hears with the wall.
+typedef struct {
+  int64_t first_tick, echo_tick;
+  double peak, echo_db;
+} Heard;
+
+static Heard hear(const clap_Study *yard, clap_Spreading spreading) {
+  clap_Comparison compared = compare(yard, spreading, usual);
+  clap_Hearing bare = compared.without_wall, walled = compared.with_wall;
+  EXPECT(walled.first_arrival.is_some && walled.echoes.size == 1);
+  EXPECT(bare.first_arrival.is_some && bare.echoes.size == 0);
+  EXPECT(bare.first_arrival.value.tick == walled.first_arrival.value.tick);
+  Heard heard = {
+    .first_tick = walled.first_arrival.value.tick,
+    .echo_tick = walled.echoes.data[0].tick,
+    .peak = walled.first_arrival.value.peak,
+    .echo_db = walled.echoes.data[0].strength_db,
+  };
+  clap_drop_Comparison(&compared);
+  return heard;
+}
+
+static void expect_ticks(const clap_Study *yard, int first_tick, int echo_tick, int tolerance) {
+  Heard heard = hear(yard, SLICE);
+  EXPECT(is_near(heard.first_tick, first_tick, tolerance));
+  EXPECT(is_near(heard.echo_tick, echo_tick, tolerance));
+}
+
+static void expect_levels(Heard heard, double peak, double echo_db) {
+  EXPECT(is_near(heard.peak, peak, peak / 100) && is_near(heard.echo_db, echo_db, 0.2));
+}
+
+static size_t count_echoes_after_36_ms(const clap_Study *yard) {
+  clap_Criteria criteria = usual;
+  criteria.echo_separation_ms = 36;
+  clap_Comparison compared = compare(yard, SLICE, criteria);
+  size_t count = compared.with_wall.echoes.size;
+  clap_drop_Comparison(&compared);
+  return count;
+}
+
+// Returns the yard at tick 5,880, having checked on the way when it can first be played.
+static clap_Study run_yard(int celsius, double speed, int first_playable) {
+  clap_Study yard = begin_yard(celsius, 0);
+  EXPECT(clap_Study_speed_of_sound(&yard) == speed);
+
+  char reason[100];
+  sprintf(reason, "it's too early to play, until the study has reached tick %d", first_playable);
+  advance_to(&yard, first_playable - 1);
+  expect_refusal(try_to_play(&yard, 0, NULL, 0, 48000), clap_Problem_too_early, reason);
+  advance_to(&yard, first_playable);
+  clap_F32List click = play_click((Ear){&yard, 0, WITH_WALL, SLICE}, 48000);
+  clap_drop_F32List(&click);
+
+  advance_to(&yard, 5880);
+  return yard;
+}
+
+static void test_soft_wall(const clap_Study *rigid, int celsius) {
+  clap_Study soft = begin_yard(celsius, 0.75);
+  advance_to(&soft, 5880);
+  EXPECT(is_near(hear(rigid, SLICE).echo_db - hear(&soft, SLICE).echo_db, 6.0, 0.2));
+  clap_drop_Study(&soft);
+}
+
+static void test_playing(const clap_Study *yard, double direct_ms, double echo_ms) {
+  for (clap_Spreading spreading = 0; spreading < 2; spreading++) {
+    clap_F32List heard = play_click((Ear){yard, 0, WITH_WALL, spreading}, 48000);
+    EXPECT(heard.size == 14401);
+    EXPECT(is_near(place_of_largest(heard, 0, heard.size) / 48.0, direct_ms, 0.5));
+    EXPECT(is_near(place_of_largest(heard, 45 * 48, heard.size) / 48.0, echo_ms, 0.5));
+    clap_drop_F32List(&heard);
+
+    for (int hz = 50; hz <= 800; hz *= 4) {
+      double height = height_of_tone((Ear){yard, 0, WITHOUT_WALL, spreading}, hz, 48000);
+      EXPECT(is_near(decibels(height / (spreading == SLICE ? 0.707 : 0.25)), 0, 1));
+    }
+  }
+}
+
+static void test_mild_air(void) {
+  clap_Study yard = run_yard(20, 343, 5128);
+  expect_ticks(&yard, 534, 1222, 0);
+  EXPECT(count_echoes_after_36_ms(&yard) == 0);
+  test_soft_wall(&yard, 20);
+  clap_drop_Study(&yard);
+}
+
+static void test_freezing_air(void) {
+  clap_Study yard = run_yard(0, 331, 5260);
+  expect_ticks(&yard, 551, 1264, 1);
+  EXPECT(count_echoes_after_36_ms(&yard) == 1);
+  clap_drop_Study(&yard);
+}
+
+static void test_coldest_air(void) {
+  clap_Study yard = run_yard(-20, 319, 5403);
+  expect_ticks(&yard, 569, 1309, 1);
+  expect_levels(hear(&yard, SLICE), 0.691, -4.4);
+  expect_levels(hear(&yard, ON_SITE), 0.246, -8.4);
+  test_soft_wall(&yard, -20);
+  test_playing(&yard, 29.3, 67.0);
+  clap_drop_Study(&yard);
+}
+
+// The sound goes 8 m and 20.025 m. So it's 22.8 and 57.1 ticks sooner than at 20 °C, and as loud.
+static void test_warmest_air(void) {
+  clap_Study yard = run_yard(50, 361, 4945);
+  expect_ticks(&yard, 511, 1165, 1);
+  expect_levels(hear(&yard, SLICE), 0.696, -4.26);
+  expect_levels(hear(&yard, ON_SITE), 0.248, -8.28);
+  test_soft_wall(&yard, 50);
+  test_playing(&yard, 26.3, 59.7);
+  clap_drop_Study(&yard);
+}
+
+// ---- Every temperature ----
+
+// Seat 0 is 10 m along the ground, so a degree moves its sound by about a tick. The grid is stepped
+// in another way in warm air, and there mustn't be a jump where that begins.
+static void test_each_degree(void) {
+  clap_Corner ground[] = {{.x_mm = 0}, {.x_mm = 11000}};
+  clap_Scene scene = {
+    .profile = {ground, 2},
+    .wall = {.left_x_mm = 0, .right_x_mm = 25, .top_y_mm = 25},
+    .source = {.x_mm = 1000},
+    .seats = {&(clap_Point){.x_mm = 11000}, 1},
+  };
+  for (int celsius = -20; celsius <= 50; celsius++) {
+    clap_Study study = begin(&scene, 25, 400, celsius);
+    advance_to(&study, 1500);
+
+    // At 20 °C, a peak that has spread is 4.5 ticks ahead of the wavelet's middle.
+    double tick = clap_Study_clap_tick(&study) + 19600 * 10 / (331 + 0.6 * celsius) - 4.5;
+    clap_Comparison compared = compare(&study, SLICE, usual);
+    clap_Hearing both[] = {compared.without_wall, compared.with_wall};
+    for (int i = 0; i < 2; i++) {
+      EXPECT(both[i].first_arrival.is_some && both[i].echoes.size == 0);
+      EXPECT(is_near(both[i].first_arrival.value.tick, tick, 1));
+    }
+    clap_drop_Comparison(&compared);
+    clap_drop_Study(&study);
+  }
+}
+
+// ---- The example's theater ----
+
+static bool is_same_sound(const float *a, size_t a_size, const float *b, size_t b_size) {
+  return a_size == b_size && memcmp(a, b, a_size * sizeof(float)) == 0;
+}
+
+static void expect_same_hearing(clap_Hearing a, clap_Hearing b) {
+  EXPECT(a.first_arrival.is_some && b.first_arrival.is_some);
+  EXPECT(a.first_arrival.value.tick == b.first_arrival.value.tick);
+  EXPECT(a.first_arrival.value.peak == b.first_arrival.value.peak);
+  EXPECT(a.balance.is_some && b.balance.is_some);
+  EXPECT(a.balance.value.clarity_db == b.balance.value.clarity_db);
+  EXPECT(a.echoes.size == b.echoes.size);
+  for (size_t i = 0; i < a.echoes.size; i++) {
+    EXPECT(a.echoes.data[i].tick == b.echoes.data[i].tick);
+    EXPECT(a.echoes.data[i].strength_db == b.echoes.data[i].strength_db);
+  }
+}
+
+static void expect_same_at_seat(const clap_Study *a, const clap_Study *b, int seat) {
+  for (clap_Spreading spreading = 0; spreading < 2; spreading++) {
+    clap_Comparison first = clap_Study_compare_with_spreading(a, seat, spreading, &usual).ok;
+    clap_Comparison second = clap_Study_compare_with_spreading(b, seat, spreading, &usual).ok;
+    expect_same_hearing(first.without_wall, second.without_wall);
+    expect_same_hearing(first.with_wall, second.with_wall);
+    clap_drop_Comparison(&first);
+    clap_drop_Comparison(&second);
+  }
+
+  for (clap_Staging staging = 0; staging < 2; staging++) {
+    clap_F32Slice first = clap_Study_samples(a, seat, staging).ok;
+    clap_F32Slice second = clap_Study_samples(b, seat, staging).ok;
+    EXPECT(first.size == 7840 && is_same_sound(first.data, first.size, second.data, second.size));
+    for (clap_Spreading spreading = 0; spreading < 2; spreading++) {
+      clap_F32List one = play_click((Ear){a, seat, staging, spreading}, 48000);
+      clap_F32List other = play_click((Ear){b, seat, staging, spreading}, 48000);
+      EXPECT(is_same_sound(one.data, one.size, other.data, other.size));
+      clap_drop_F32List(&one);
+      clap_drop_F32List(&other);
+    }
+  }
+}
+
+static void test_20_given_or_not(void) {
+  clap_Study given = begin_theater(20), not_given = begin_theater(NO_TEMPERATURE);
+  advance_to(&given, 7840);
+  advance_to(&not_given, 7840);
+  for (int seat = 0; seat < 3; seat++) expect_same_at_seat(&given, &not_given, seat);
+  test_theater_comparison(&given);
+  clap_drop_Study(&given);
+  clap_drop_Study(&not_given);
+}
+
+int main(void) {
+  test_mild_air();
+  test_freezing_air();
+  test_coldest_air();
+  test_warmest_air();
+  test_each_degree();
+  test_20_given_or_not();
+  puts("The temperature tests passed.");
+}
