@@ -1,12 +1,12 @@
 // A real sky has no edge, so what a seat hears mustn't depend on where the grid ends. This runs
 // each scene on its own grid and on a roomier one. It's in C so that it runs on optimized code.
-#include <math.h>
-#include <stdio.h>
-#include <stdlib.h>
+//
+// Usage: sky_tests [CELSIUS]
+#include "helpers.h"
 
-#include "clap.h"
+enum { CELL_MM = 10, SEATS = 4, MORE_ROOM_MM = 40 * CELL_MM };
 
-enum { CELL_MM = 10, HIGHEST_HZ = 1715, SEATS = 4, MORE_ROOM_MM = 40 * CELL_MM };
+static int celsius = 20;
 
 // Ground with a low wall and a step in its middle. The source is the highest thing, and there's a
 // seat in each corner, so all of them are as near the grid's edge as they can be.
@@ -35,11 +35,11 @@ static clap_Study run(Yard yard, int room_mm) {
     .seats = {seats, SEATS + 1},
   };
   clap_Settings settings = {.cell_mm = CELL_MM, .pitch_hz = yard.pitch_hz, .max_cells = 1000000};
-  clap_StudyOrProblem made = clap_Study_new(&scene, &settings);
+  clap_StudyOrProblem made = clap_Study_new_with_temperature(&scene, &settings, celsius);
   if (made.kind != clap_StudyOrProblem_ok) abort();
 
   // There's time for the clap to cross the scene and return, and to ring for a while.
-  double seconds = 2.0 * (width + height) / 343000 + 6.0 / yard.pitch_hz;
+  double seconds = 2.0 * (width + height) / mm_per_second(celsius) + 6.0 / yard.pitch_hz;
   int64_t ticks = seconds * clap_Study_ticks_per_second(&made.ok);
   if (clap_Study_advance(&made.ok, ticks).kind != clap_IntOrProblem_ok) abort();
   return made.ok;
@@ -89,17 +89,19 @@ static Yard draw_yard(int pitch_hz) {
   return yard;
 }
 
-int main(void) {
+int main(int argc, char **argv) {
+  if (argc > 1) celsius = atoi(argv[1]);
+  int highest_hz = mm_per_second(celsius) / (20 * CELL_MM);
   int failures = 0;
 
   // These go from 20 to 2,600 cells to a wavelength. Past that, rounding alone nears the limit.
   for (int octave = 0; octave < 8; octave++) {
-    for (int i = 0; i < 5; i++) failures += !has_open_sky(draw_yard(HIGHEST_HZ >> octave), 1e-4);
+    for (int i = 0; i < 5; i++) failures += !has_open_sky(draw_yard(highest_hz >> octave), 1e-4);
   }
 
   // What helps the border with deep sound can weaken it for sound that has grazed it a long way.
-  Yard wide = {.pitch_hz = HIGHEST_HZ, .width_mm = 16000, .height_mm = 640};
-  Yard tall = {.pitch_hz = HIGHEST_HZ, .width_mm = 200, .height_mm = 12000};
+  Yard wide = {.pitch_hz = highest_hz, .width_mm = 16000, .height_mm = 640};
+  Yard tall = {.pitch_hz = highest_hz, .width_mm = 200, .height_mm = 12000};
   failures += !has_open_sky(wide, 1e-5) + !has_open_sky(tall, 1e-5);
 
   if (failures > 0) return 1;

@@ -140,7 +140,7 @@ static void test_each_degree(void) {
     advance_to(&study, 1500);
 
     // At 20 °C, a peak that has spread is 4.5 ticks ahead of the wavelet's middle.
-    double tick = clap_Study_clap_tick(&study) + 19600 * 10 / (331 + 0.6 * celsius) - 4.5;
+    double tick = clap_Study_clap_tick(&study) + 19600 * 10000.0 / mm_per_second(celsius) - 4.5;
     clap_Comparison compared = compare(&study, SLICE, usual);
     clap_Hearing both[] = {compared.without_wall, compared.with_wall};
     for (int i = 0; i < 2; i++) {
@@ -150,6 +150,39 @@ static void test_each_degree(void) {
     clap_drop_Comparison(&compared);
     clap_drop_Study(&study);
   }
+}
+
+// Slots one cell wide, in stone that absorbs, are where waves would first grow in warm air. Growth
+// could be slow, so this listens for 40,000 ticks. A rigid slot may still ring faintly by then.
+static void test_sound_never_grows(int celsius) {
+  enum { TREADS = 24, CELL_MM = 100, TICKS = 40000 };
+  clap_Corner profile[2 * TREADS];
+  clap_Point seats[TREADS];
+  for (int tread = 0, x = 0; tread < TREADS; tread++) {
+    int y = tread == 0 ? 0 : CELL_MM * (rand() % 20) * (tread % 2 ? -1 : 1);
+    seats[tread] = (clap_Point){x, y};
+    profile[2 * tread] = (clap_Corner){x, y, (double[]){0, 0.02, 0.5, 1}[rand() % 4]};
+    x += CELL_MM * (1 + rand() % 4 / 3);
+    profile[2 * tread + 1] = (clap_Corner){x, y, (double[]){0, 0.02, 0.5, 1}[rand() % 4]};
+  }
+
+  seats[0] = seats[1];
+  clap_Scene scene = {
+    .profile = {profile, 2 * TREADS},
+    .wall = {.left_x_mm = 0, .right_x_mm = CELL_MM, .top_y_mm = 10 * CELL_MM, .absorption = 1},
+    .source = seats[0],
+    .seats = {seats, TREADS},
+  };
+  clap_Study study = begin(&scene, CELL_MM, 159 >> rand() % 3, celsius);
+  advance_to(&study, TICKS);
+  for (int choice = 0; choice < 2 * TREADS; choice++) {
+    clap_F32Slice samples = clap_Study_samples(&study, choice / 2, choice % 2).ok;
+    double loudest = 0;
+    for (int i = 0; i < TICKS / 10; i++) loudest = fmax(loudest, fabsf(samples.data[i]));
+    EXPECT(0 < loudest && loudest < 100);
+    for (int i = TICKS / 2; i < TICKS; i++) EXPECT(fabsf(samples.data[i]) < loudest / 2);
+  }
+  clap_drop_Study(&study);
 }
 
 // ---- The example's theater ----
@@ -211,6 +244,8 @@ int main(void) {
   test_coldest_air();
   test_warmest_air();
   test_each_degree();
+  for (int celsius = 50; celsius > 20; celsius -= 3) test_sound_never_grows(celsius);
+  test_sound_never_grows(-20);
   test_20_given_or_not();
   puts("The temperature tests passed.");
 }

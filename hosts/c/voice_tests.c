@@ -1,4 +1,6 @@
 // Tests spreading and playing on scenes of real size. It's in C so that it runs on optimized code.
+//
+// Usage: voice_tests [CELSIUS]
 #include <complex.h>
 #include <math.h>
 #include <stdio.h>
@@ -184,6 +186,12 @@ static void test_theater(void) {
 
 enum { SAMPLES_PER_PERIOD = 10 };
 
+static int celsius = 20;
+
+static int highest_hz(int cell_mm) { return mm_per_second(celsius) / (20 * cell_mm); }
+
+static int widest_cell_mm(void) { return fmin(mm_per_second(celsius) / 20, 17150); }
+
 // Runs a study until it can be played, and then for this many more periods.
 static void listen(clap_Study *study, int pitch_hz, int periods) {
   clap_F32ListOrProblem refused = try_to_play(study, 0, NULL, 0, 192000);
@@ -204,7 +212,7 @@ static double gain_at(clap_F32List click, double frequency) {
 // are at four bearings, from the least distance at which levels have to hold.
 static void test_open_air(int cell_mm, int pitch_hz, double furthest_m, int more_periods) {
   enum { SEATS = 32 };
-  double cell = cell_mm / 1000.0, wavelength = 343.0 / pitch_hz;
+  double cell = cell_mm / 1000.0, wavelength = mm_per_second(celsius) / 1000.0 / pitch_hz;
   double nearest = fmax(2, wavelength / 2) + cell;
   clap_Point seats[SEATS];
   for (int seat = 0; seat < SEATS; seat++) {
@@ -220,7 +228,7 @@ static void test_open_air(int cell_mm, int pitch_hz, double furthest_m, int more
     .wall = {.left_x_mm = -2 * cell_mm, .right_x_mm = -cell_mm, .top_y_mm = cell_mm},
     .seats = {seats, SEATS},
   };
-  clap_Study study = begin(&scene, cell_mm, pitch_hz, NO_TEMPERATURE);
+  clap_Study study = begin(&scene, cell_mm, pitch_hz, celsius);
   listen(&study, pitch_hz, more_periods);
   for (int seat = 0; seat < SEATS; seat++) {
     double x = seats[seat].x_mm / 1000.0, y = seats[seat].y_mm / 1000.0;
@@ -274,7 +282,7 @@ static void test_pit(void) {
     .source = seats[0],
     .seats = {seats, 3},
   };
-  clap_Study study = begin(&scene, 100, 140, NO_TEMPERATURE);
+  clap_Study study = begin(&scene, 100, 140, celsius);
   listen(&study, 140, 1000);
   expect_nothing_shrill(&study, 140, 3);
   clap_drop_Study(&study);
@@ -293,9 +301,10 @@ static void test_soft_shaft(void) {
     .source = {800, 0},
     .seats = {seats, 5},
   };
-  clap_Study study = begin(&scene, 100, 171, NO_TEMPERATURE);
-  listen(&study, 171, 0);
-  expect_nothing_shrill(&study, 171, 3);
+  int pitch_hz = highest_hz(100);
+  clap_Study study = begin(&scene, 100, pitch_hz, celsius);
+  listen(&study, pitch_hz, 0);
+  expect_nothing_shrill(&study, pitch_hz, 3);
   clap_drop_Study(&study);
 }
 
@@ -303,8 +312,8 @@ static void test_soft_shaft(void) {
 // on the ground, often in deep shadow.
 static void test_drawn_scene(void) {
   enum { TREADS = 8 };
-  int cell_mm = (int[]){1, 10, 100, 1000, 17150}[rand() % 5];
-  int pitch_hz = ceil(17150 / cell_mm * exp2(-(rand() % 12) / 4.0));
+  int cell_mm = (int[]){1, 10, 100, 1000, widest_cell_mm()}[rand() % 5];
+  int pitch_hz = ceil(highest_hz(cell_mm) * exp2(-(rand() % 12) / 4.0));
   clap_Corner profile[2 * TREADS];
   clap_Point seats[TREADS];
   for (int tread = 0, x = 0; tread < TREADS; tread++) {
@@ -323,20 +332,25 @@ static void test_drawn_scene(void) {
     .source = seats[0],
     .seats = {seats, TREADS},
   };
-  clap_Study study = begin(&scene, cell_mm, pitch_hz, NO_TEMPERATURE);
+  clap_Study study = begin(&scene, cell_mm, pitch_hz, celsius);
   listen(&study, pitch_hz, rand() % 20);
   expect_nothing_shrill(&study, pitch_hz, TREADS);
   clap_drop_Study(&study);
 }
 
-int main(void) {
-  test_yard();
-  test_theater();
-  test_open_air(10, 1715, 3, 0);
-  test_open_air(100, 171, 20, 0);
-  test_open_air(200, 85, 8, 3000);
+int main(int argc, char **argv) {
+  if (argc > 1) {
+    celsius = atoi(argv[1]);
+  } else {
+    test_yard();
+    test_theater();
+  }
+
+  test_open_air(10, highest_hz(10), 3, 0);
+  test_open_air(100, highest_hz(100), 20, 0);
+  test_open_air(200, highest_hz(200), 8, 3000);
   test_open_air(200, 20, 30, 0);
-  test_open_air(17150, 1, 3500, 0);
+  test_open_air(widest_cell_mm(), 1, 3500, 0);
   test_pit();
   test_soft_shaft();
   for (int scene = 0; scene < 30; scene++) test_drawn_scene();
