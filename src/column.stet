@@ -34,11 +34,18 @@ pub type Column {
   claim @floor < @pressure.size - border_cells and @top.has_rows(border_cells)
   claim if @side is some(side) { side.has_rows(@pressure.size - @floor) }
   // The gain is the square of the share of a cell that sound crosses in a tick. Above a half, waves
-  // would grow without end, unless the blend is over gain × (2 × gain - 1) / (4 - 4 × gain). That's
-  // what the worst place needs, which is the foot of a slot one cell wide in stone that absorbs.
-  // This line stays just on the safe side of that curve, since blending blurs sound that goes up.
+  // would grow without end, but for the blend. It's kept small, since it blurs sound that goes up.
   claim 0.0 <= @blend <= 0.0275 and 0.0 < F64(@gain) < 0.495 + 1.8 * F64(@blend)
+  claim is_stable(F64(@gain), F64(@blend))
   claim @tread.is_passive(@gain) and every face in @riser { face.is_passive(@gain) }
+
+// Says that no wave can grow, which takes gain × stiffness < 4 × mass for every pattern of
+// pressure. The faces to the sides add at most 4 to its stiffness. Those above and below add some
+// s, and the blend makes its mass at least 1 + blend × s. The worst pattern clings to a tread that
+// absorbs, which adds stiffness and no mass, and this is the condition for that one.
+spec fn is_stable(gain: F64, blend: F64) -> Bool {
+  gain * (2.0 * gain - 1.0) < 4.0 * blend * (1.0 - gain)
+}
 
 // What stepping leaves alone, and what decides whether two columns can stand side by side.
 pub spec data Shape { rows: Int, floor: Int, riser_faces: Int, is_border: Bool }
