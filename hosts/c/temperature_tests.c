@@ -79,11 +79,15 @@ static void test_playing(const clap_Study *yard, double direct_ms, double echo_m
     EXPECT(is_near(place_of_largest(heard, 0, heard.size) / 48.0, direct_ms, 0.5));
     EXPECT(is_near(place_of_largest(heard, 45 * 48, heard.size) / 48.0, echo_ms, 0.5));
     clap_drop_F32List(&heard);
+  }
 
-    for (int hz = 50; hz <= 800; hz *= 4) {
-      double height = height_of_tone((Ear){yard, 0, WITHOUT_WALL, spreading}, hz, 48000);
-      EXPECT(is_near(decibels(height / (spreading == SLICE ? 0.707 : 0.25)), 0, 1));
-    }
+  for (int hz = 50; hz <= 800; hz *= 4) {
+    double slice = height_of_tone((Ear){yard, 0, WITHOUT_WALL, SLICE}, hz, 48000);
+    double site = height_of_tone((Ear){yard, 0, WITHOUT_WALL, ON_SITE}, hz, 48000);
+    EXPECT(is_near(decibels(slice / 0.707), 0, 1) && is_near(decibels(site / 0.25), 0, 1));
+
+    // Spreading at 343 m/s would still be within 1 dB, but it would be 0.2 dB or more off here.
+    EXPECT(is_near(decibels(site / slice * sqrt(8)), 0, 0.1));
   }
 }
 
