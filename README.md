@@ -83,6 +83,24 @@ Between calls of `clap_Study_advance`, `clap_Study_samples` lends a seat's sampl
 Running out of memory ends the process, unless the call is inside `clap_TRY`, and then the study is
 lost.
 
+## Give the air's temperature
+`clap_Study_new` has air at 20 °C. For other air, put this in its place above, with whole degrees
+Celsius from -20 to 50.
+```c
+  clap_StudyOrProblem made = clap_Study_new_with_temperature(&scene, &settings, -5);
+  if (made.kind == clap_StudyOrProblem_failed) return refuse(&made.failed);
+
+  printf("Sound goes %.1f m/s\n", clap_Study_speed_of_sound(&made.ok));  // 328.0
+```
+Sound goes 343 m/s at 20 °C, and 0.6 m/s faster for each degree more. The ticks per second and the
+clap's tick are the same in any air, so you can lay runs over each other. From 23 °C up, a run takes
+about 1.6 times as long, since it takes more work to keep the waves stable at that tick rate.
+
+**Cold air lowers the highest pitch,** since its waves are shorter. On 25 mm cells it's 638 Hz at
+-20 °C, 686 at 20 °C and 722 at 50 °C. `clap_highest_pitch` and the table below are for 20 °C, and a
+refusal names the highest for your air. To compare runs, give them all a pitch that the coldest
+allows.
+
 ## Play a recording
 Give `clap_Study_play` a seat, a theater, a spreading and one channel of samples. Playing is refused
 until the study has listened for long enough to have the wall's echo, and the refusal names the tick
@@ -125,7 +143,8 @@ You hear only the band that `clap_Study_band` gives, from an eighth of the pitch
   So nothing is focused, nothing comes from the sides, and the wall is as wide as the world.
 - **The grid blurs a clap as it travels.** At the highest pitch, a peak that has gone 2,000 cells on
   the level is about 2 dB low and two thirds of a period late. At half that pitch, it's 0.7 dB low.
-  To check a result, run the same pitch on smaller cells.
+  At their own highest pitches, it's 2.5 dB low at -20 °C, and 1.9 at 50 °C. Warm air blurs sound
+  that goes straight up more, by up to 3.7 dB. To check a result, run the same pitch on smaller cells.
 - **A slope becomes a staircase of cells,** whose steps scatter sound. At the highest pitch, a smooth
   slope has given echoes as strong as -26 dB, held clarity down to 19 dB, and made sound that ran
   20 m along it 4 dB too loud. Smaller cells help. Give a floor that's nearly level as level.
@@ -141,14 +160,18 @@ You hear only the band that `clap_Study_band` gives, from an eighth of the pitch
 - **A played click has a faint swell before and after it,** which is the band's lower edge.
 
 ## What's proved
-These hold for every scene, setting and sequence of calls. None says that the samples are what a real
-theater would give, which is only tested.
-- **Pitch.** It's refused as too high exactly when its wavelength covers fewer than 20 cells, and the
-  refusal names the highest pitch that isn't.
-- **Other refusals.** A valid scene at a usable pitch is refused only if its grid has more than
-  `max_cells`, its wall is less than a cell thick or somewhere less than a cell high, or the middle
-  of the source's cell or a seat's is in stone. Nothing proves that the grid is no larger than it
-  needs to be.
+These hold for every scene, setting, temperature and sequence of calls. None says that the samples
+are what a real theater would give, which is only tested.
+- **Temperature.** It's refused exactly when it isn't from -20 to 50. The speed that you're told is
+  343 m/s plus 0.6 for each degree over 20. Both theaters are stepped for that speed, and it's the one
+  in the comparison on site and in the time to listen. Giving none is just the same as giving 20.
+- **Pitch.** It's refused as too high exactly when its wavelength in the study's air covers fewer than
+  20 cells, and the refusal names the highest pitch that isn't. If cold air leaves no such pitch,
+  the cell is refused instead, naming the widest that has one.
+- **Other refusals.** A valid scene at a usable temperature, cell size and pitch is refused only if
+  its grid has more than `max_cells`, its wall is less than a cell thick or somewhere less than a
+  cell high, or the middle of the source's cell or a seat's is in stone. Nothing proves that the grid
+  is no larger than it needs to be.
 - **Samples.** Each seat has exactly one for each tick that has passed, in both theaters. It's the
   pressure in the cell that holds that seat, as one plain recurrence (src/model.stet) gives it. So on
   the same grid, neither the other seats nor the way that a run is divided changes a bit of it. The
@@ -172,9 +195,11 @@ theater would give, which is only tested.
 - **The wall.** Without it, a cell is stone exactly when its middle is below the profile. The other
   theater differs only in the wall's cells and their faces, which have the wall's absorption.
 - **The conditions for stability.** Outside the absorbing border, each column is stepped with a gain
-  that matches 343 m/s at the tick rate, and is below the limit past which waves grow. Each face of
-  stone is stepped with factors that can only take energy, to within a millionth. That the sound
-  then stays bounded, with its rounding and the border, is only tested.
+  that matches the study's speed at the tick rate, and is below the limit past which waves grow. In
+  warm air, each cell blends a little of its inflow with those above and below, which raises that
+  limit. There's no blending at 20 °C or below. Each face of stone is stepped with factors that can
+  only take energy, to within a millionth. The limit itself was worked out by hand, and that the
+  sound then stays bounded, with its rounding and the border, is only tested.
 - **No call panics.** No index, sum or conversion can fail. The process can still end if memory runs
   out, or if C passes what the header rules out, such as a staging that isn't one of the two.
 
@@ -182,9 +207,13 @@ theater would give, which is only tested.
 - The samples' values, against exact solutions for open air, absorbing ground, a cliff and the shadow
   of a step. Over a few meters they agree to 5% at the highest pitch, or 8% in the shadow, and to 1%
   on cells a fifth as wide. Open air is also tried on cells from 1 mm to 17 m, and at lower pitches.
+- That sound arrives at the speed that you're told, to a tick over 10 m at each degree. The exact
+  solutions for open air, ground and a cliff are also tried in cold and warm air, and the sky, the
+  played levels and the 60 dB rule at -20 and 50 °C.
+- That the temperature leaves the clap's tick and loudness alone.
 - That the sky sends back less than 0.01% of a seat's peak, with 20 to 2,600 cells to a wavelength.
   So a high seat or wall, which makes the grid larger, changes other samples by no more than that.
-- That sound dies away.
+- That sound dies away, in warm air too, and in the narrow slots where it would first grow.
 - That what's played is from the right seat and theater, on time, and within 1 dB of its level
   across the band, with either spreading. Over rigid ground, on cells from 10 mm to 17 m, the worst
   that was found is 0.7 dB. The band's two edges are only tested too.
@@ -196,5 +225,5 @@ theater would give, which is only tested.
 - Which of the profile's absorptions each face of stone gets, and how a slope's is shared out.
 - The clap's shape, pitch and loudness, and `clap_Study_clap_tick`.
 - Which reason is given for a scene that isn't valid, and which criteria are refused.
-- The C programs. test/hosts.sh runs each one in hosts/c against the built library, and needs
+- The C programs. The scripts in test/ run each one in hosts/c against the built library, and need
   Python 3 to give the example its recordings.
