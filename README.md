@@ -160,11 +160,13 @@ You hear only the band that `clap_Study_band` gives, from an eighth of the pitch
 - **A played click has a faint swell before and after it,** which is the band's lower edge.
 
 ## What's proved
-These hold for every scene, setting, temperature and sequence of calls. None says that the samples
-are what a real theater would give, which is only tested.
+These hold for every scene, setting, temperature and sequence of calls. None says that the sound is
+what a real theater would give. That it arrives on time, is as loud as it should be and dies away is
+only tested, both in a seat's samples and in what's played.
 - **Temperature.** It's refused exactly when it isn't from -20 to 50. The speed that you're told is
-  343 m/s plus 0.6 for each degree over 20. Both theaters are stepped for that speed, and it's the one
-  in the comparison on site and in the time to listen. Giving none is just the same as giving 20.
+  343 m/s at 20 °C, and 0.6 more or less for each degree above or below. That same speed goes into
+  the waves in both theaters, the comparison on site and the time to listen before playing. Giving
+  no temperature is just the same as giving 20.
 - **Pitch.** It's refused as too high exactly when its wavelength in the study's air covers fewer than
   20 cells, and the refusal names the highest pitch that isn't. If cold air leaves no such pitch,
   the cell is refused instead, naming the widest that has one.
@@ -173,13 +175,14 @@ are what a real theater would give, which is only tested.
   cell high, or the middle of the source's cell or a seat's is in stone. Nothing proves that the grid
   is no larger than it needs to be.
 - **Samples.** Each seat has exactly one for each tick that has passed, in both theaters. It's the
-  pressure in the cell that holds that seat, as one plain recurrence (src/model.stet) gives it. So on
-  the same grid, neither the other seats nor the way that a run is divided changes a bit of it. The
-  picture shows the same pressures.
-- **Echoes.** A distinct peak is the largest sample within one period of the pitch on each side. It
-  counts if it's above 0.00001, and once the period after it has been recorded. The first arrival is
-  the earliest one. The echoes are exactly the later ones that exceed both the chosen strength and
-  the chosen separation, once each and in order, with the delay and strength that the samples show.
+  pressure in the cell that holds that seat, and the picture shows the same pressures. How you divide
+  a run into calls doesn't change a bit of it. Nor do the other seats, so long as the grid stays the
+  same. A high seat can make it larger.
+- **Echoes.** A distinct peak is the largest sample, ignoring its sign, within one period of the pitch
+  on each side. It counts if it's above 0.00001, and once the period after it has been recorded. The
+  first arrival is the earliest one. The echoes are exactly the later ones that exceed both the
+  chosen strength and the chosen separation, once each and in order, with the delay and strength
+  that the samples show.
 - **Balance.** Each sample counts once: as late if it's `early_ms` or more after the first arrival,
   and otherwise as early. There's a balance as soon as there's a first arrival and a late sample. The
   clarity, and the change that the wall makes, are worked out from those energies.
@@ -190,16 +193,14 @@ are what a real theater would give, which is only tested.
   sample is out of range, or there hasn't been time for sound to travel twice the sum of the scene's
   width and height, plus 30 periods. The reason is true, and names the lowest rate, the first bad
   sample or the first tick that will do. Otherwise the result is as long as the recording plus the
-  time listened, rounded up. Playing can't change the study, which it only reads. What the result
-  sounds like is only tested.
+  time listened, rounded up. Playing can't change the study, which it only reads.
 - **The wall.** Without it, a cell is stone exactly when its middle is below the profile. The other
   theater differs only in the wall's cells and their faces, which have the wall's absorption.
-- **The conditions for stability.** Outside the absorbing border, each column is stepped with a gain
-  that matches the study's speed at the tick rate, and is below the limit past which waves grow. In
-  warm air, each cell blends a little of its inflow with those above and below, which raises that
-  limit. There's no blending at 20 °C or below. Each face of stone is stepped with factors that can
-  only take energy, to within a millionth. The limit itself was worked out by hand, and that the
-  sound then stays bounded, with its rounding and the border, is only tested.
+- **The conditions for stability.** At every temperature, the numbers that move the air and the faces
+  of stone on by a tick are within limits meant to keep waves from growing, to a millionth. Those
+  limits were worked out by hand, and leave out the sky and the rounding in each tick. So it isn't
+  proved that sound never grows. The extra smoothing that warm air needs is never used at 20 °C or
+  below.
 - **No call panics.** No index, sum or conversion can fail. The process can still end if memory runs
   out, or if C passes what the header rules out, such as a staging that isn't one of the two.
 
