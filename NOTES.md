@@ -1,15 +1,7 @@
 # Notes
 
 ## Open questions
-The ticket on temperature left these open, so they were decided here. The owner may want them
-otherwise.
-
-- **Does the highest pitch change with the air?** Yes. The ticket doesn't list it, but rule 1 goes by
-  the cells to a wavelength, and cold air shortens the waves. On 25 mm cells it's 638 Hz at -20 °C,
-  686 at 20 °C and 722 at 50 °C. So a pitch that works at 20 °C can be refused in a frost.
-  `clap_highest_pitch` takes no temperature, and still answers for 20 °C.
-- **What if the air is so cold that a cell can't carry even 1 Hz?** There's no pitch to offer, so the
-  cell is refused, naming the widest that will do. That only happens to cells over 15,950 mm.
+There are none.
 
 ## Rules that must always hold
 1. A pitch that's too high for the grid is refused, and I'm told the highest one that will work.
@@ -39,6 +31,10 @@ otherwise.
 - A clap's pitch is the middle of a short, broad pulse, which still has strength an octave higher.
   That octave needs 10 cells to a wavelength in the study's air, so the pitch itself needs 20. No
   pitch is refused for being too low for the grid.
+- So the highest pitch changes with the air, and one that works at 20 °C can be refused in a frost.
+  `clap_highest_pitch` takes no temperature, and answers for 20 °C.
+- If the air is so cold that a cell can't carry even 1 Hz, there's no pitch to offer. The cell is
+  refused instead, naming the widest that will do. That only happens to cells over 15,950 mm.
 - Absorption is the share of energy that a surface takes from sound that hits it head on, at every
   pitch. Published tables average over all angles, which for stone is about twice as much.
 - A profile can have upright risers, but no overhangs. A slope is a staircase of whole cells.
