@@ -1,14 +1,9 @@
 #!/bin/sh
-# Runs the C tests of cold and warm air. It has its own build, since it runs beside hosts.sh.
+# Runs the C tests of cold and warm air.
 set -eu
 
 out=dist/temperature
-stet build --lib c clap.stet -o $out
-
-compile() {
-  cc -O2 -Wall -Wextra -Werror -iquote $out "hosts/c/$1.c" $out/clap_rt.c $out/libclap.a \
-    -pthread -lm -o "$out/$1"
-}
+. hosts/c/build.sh
 
 compile temperature_tests
 compile sky_tests

@@ -1,0 +1,107 @@
+// Tests far seats over level, rigid ground, against figures from the exact solution.
+//
+// Usage: far_seat_tests [slow]
+#include "helpers.h"
+
+static const clap_Criteria any_echo = {.echo_strength_db = -30, .early_ms = 50};
+static const clap_Criteria speech = {
+  .echo_strength_db = -12, .echo_separation_ms = 30, .early_ms = 50,
+};
+
+typedef struct {
+  int width_mm;
+  clap_Wall wall;
+  clap_Point source;
+} Field;
+
+// Returns a study that has run for 200 ms.
+static clap_Study run(Field field, clap_PointSlice seats, int cell_mm, int pitch_hz, int celsius) {
+  clap_Corner ground[] = {{.x_mm = 0}, {.x_mm = field.width_mm}};
+  clap_Scene scene = {{ground, 2}, field.wall, field.source, seats};
+  clap_Study study = begin(&scene, cell_mm, pitch_hz, celsius);
+  advance_to(&study, clap_Study_ticks_per_second(&study) / 5);
+  return study;
+}
+
+static clap_Comparison compare_at(const clap_Study *study, int seat, clap_Criteria criteria) {
+  clap_ComparisonOrProblem made = clap_Study_compare(study, seat, &criteria);
+  EXPECT(made.kind == clap_ComparisonOrProblem_ok);
+  return made.ok;
+}
+
+static void expect_lone_peak(const clap_Study *study, int seat, double peak) {
+  clap_Comparison compared = compare_at(study, seat, any_echo);
+  clap_Hearing bare = compared.without_wall;
+  EXPECT(bare.first_arrival.is_some && bare.echoes.size == 0);
+  EXPECT(is_near(decibels(bare.first_arrival.value.peak / peak), 0, 2));
+  clap_drop_Comparison(&compared);
+}
+
+// ---- A wall 10 m behind the source ----
+
+typedef struct {
+  double peak, delay_ms, strength_db;
+} Exact;
+
+static void test_wall(int top_mm, clap_Point seat, int cell_mm, int pitch_hz, Exact exact) {
+  Field field = {42000, {.right_x_mm = 1000, .top_y_mm = top_mm}, {11000, 1600}};
+  clap_Study study = run(field, (clap_PointSlice){&seat, 1}, cell_mm, pitch_hz, 20);
+  expect_lone_peak(&study, 0, exact.peak);
+
+  clap_Comparison compared = compare_at(&study, 0, speech);
+  clap_EchoList echoes = compared.with_wall.echoes;
+  EXPECT(echoes.size == 1 && is_near(echoes.data[0].strength_db, exact.strength_db, 2));
+  EXPECT(is_near(echoes.data[0].delay_ms, exact.delay_ms, 1000.0 / pitch_hz));
+  clap_drop_Comparison(&compared);
+  clap_drop_Study(&study);
+}
+
+// ---- Bare ground ----
+
+static const Field long_field = {61000, {.right_x_mm = 500, .top_y_mm = 1000}, {1000, 1600}};
+
+static void test_bare_ground(clap_Point seat, int pitch_hz, int celsius, double peak) {
+  clap_Study study = run(long_field, (clap_PointSlice){&seat, 1}, 25, pitch_hz, celsius);
+  expect_lone_peak(&study, 0, peak);
+  clap_drop_Study(&study);
+}
+
+// Only the near, high seats hear the ground's reflection apart from the direct sound.
+static void test_84_seats(void) {
+  enum { HEIGHTS = 7, SEATS = 12 * HEIGHTS };
+  clap_Point seats[SEATS];
+  for (int seat = 0; seat < SEATS; seat++) {
+    seats[seat] = (clap_Point){6000 + seat / HEIGHTS * 5000, 800 + seat % HEIGHTS * 400};
+  }
+
+  clap_Study study = run(long_field, (clap_PointSlice){seats, SEATS}, 25, 343, 20);
+  for (int seat = 0; seat < SEATS; seat++) {
+    clap_Comparison compared = compare_at(&study, seat, any_echo);
+    clap_EchoList echoes = compared.without_wall.echoes;
+    EXPECT(echoes.size == (seats[seat].x_mm == 6000 && seats[seat].y_mm >= 2000));
+    if (echoes.size == 1) {
+      EXPECT(is_near(echoes.data[0].delay_ms, 4, 1.5));
+      EXPECT(is_near(echoes.data[0].strength_db, -1, 2));
+    }
+    clap_drop_Comparison(&compared);
+  }
+
+  expect_lone_peak(&study, 5 * HEIGHTS + 3, 0.258);
+  expect_lone_peak(&study, 7 * HEIGHTS + 6, 0.189);
+  clap_drop_Study(&study);
+}
+
+int main(int count, char **words) {
+  if (count > 1 && strcmp(words[1], "slow") == 0) {
+    test_wall(6000, (clap_Point){41000, 1200}, 10, 1715, (Exact){0.164, 58, -4.7});
+    test_wall(6000, (clap_Point){41000, 1200}, 10, 686, (Exact){0.219, 58, 0.7});
+  } else {
+    test_bare_ground((clap_Point){41000, 3200}, 686, 20, 0.117);
+    test_bare_ground((clap_Point){41000, 3200}, 638, -20, 0.117);
+    test_bare_ground((clap_Point){36000, 2400}, 722, 50, 0.113);
+    test_wall(14000, (clap_Point){36000, 3200}, 25, 686, (Exact){0.214, 57, -6.5});
+    test_wall(14000, (clap_Point){36000, 3200}, 25, 343, (Exact){0.132, 59, 3.6});
+    test_84_seats();
+  }
+  puts("The far seats' tests passed.");
+}

@@ -1,0 +1,9 @@
+#!/bin/sh
+# Runs the tests that take too long for the gate. Run it from the package's folder.
+set -eu
+
+out=dist/slow
+. hosts/c/build.sh
+
+compile far_seat_tests
+$out/far_seat_tests slow
