@@ -7,3 +7,6 @@ out=dist/slow
 
 compile far_seat_tests
 $out/far_seat_tests slow
+
+compile level_tests
+$out/level_tests slow

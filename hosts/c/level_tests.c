@@ -1,0 +1,212 @@
+// Compares what seats are told over level ground with the exact solution, which is the clap and its
+// images in the ground and the wall. The seats are drawn, and the pitch is as high as it may be.
+//
+// Usage: level_tests [slow]
+#include <complex.h>
+
+#include "helpers.h"
+
+enum { CELL_MM = 10, SEATS = 60 };
+
+// Lengths are in cells. The wall is rigid, with its face at x = 0, and as high as the field.
+typedef struct {
+  int width, height, source_x, source_y, celsius;
+  double absorption;
+} Field;
+
+// ---- The exact solution ----
+
+typedef struct {
+  double speed, rate, frequency, admittance;
+} Air;
+
+// Adds the clap from a source that's `across` and `up` meters away, by summing its past over the
+// Green's function. An image in the ground is weakened as Cagniard and de Hoop's method gives.
+static void add_clap(double *samples, int size, Air air, double across, double up, bool is_image) {
+  enum { STEPS = 60 };
+  double meters = hypot(across, up), travel = meters / air.speed, length = 3 / air.frequency;
+  double scale = sqrt(air.frequency / air.speed) / 0.4978;
+  for (int tick = travel * air.rate; tick < fmin(size, (travel + 4 * length) * air.rate); tick++) {
+    double since = (tick + 1) / air.rate - travel;
+    double from = sqrt(fmax(since - length, 0)), step = (sqrt(since) - from) / STEPS;
+    for (int i = 0; i < STEPS; i++) {
+      double lag = pow(from + (i + 0.5) * step, 2), spread = sqrt(lag + 2 * travel);
+      double complex sine = up * (lag + travel) + I * across * sqrt(lag) * spread;
+      sine /= travel * meters;
+      double share = is_image ? creal((sine - air.admittance) / (sine + air.admittance)) : 1;
+      double phase = M_PI * ((since - lag) * air.frequency - 1.5);
+      double push = (4 * pow(phase, 3) - 6 * phase) * exp(-phase * phase);
+      samples[tick] += scale * share * push * step / spread;
+    }
+  }
+}
+
+static double meters_of(double cells) { return cells * CELL_MM / 1000; }
+
+// Returns the size of each sample that a seat should have. The caller frees them.
+static double *exact_sizes(Ear ear, Field field, int pitch_hz, clap_Point seat) {
+  const clap_Study *study = ear.study;
+  double reflection = sqrt(1 - field.absorption);
+  Air air = {
+    .speed = mm_per_second(field.celsius) / 1000.0,
+    .rate = clap_Study_ticks_per_second(study),
+    .frequency = pitch_hz / sqrt(1.25),
+    .admittance = (1 - reflection) / (1 + reflection),
+  };
+  int size = clap_Study_ticks(study), x = seat.x_mm / CELL_MM, y = seat.y_mm / CELL_MM;
+  double *samples = calloc(size, sizeof(double));
+  EXPECT(samples != NULL);
+  for (int path = 0; path < (ear.staging == WITH_WALL ? 4 : 2); path++) {
+    int across = path / 2 ? x + field.source_x + 1 : x - field.source_x;
+    int up = path % 2 ? y + field.source_y + 1 : y - field.source_y;
+    add_clap(samples, size, air, meters_of(across), meters_of(up), path % 2);
+  }
+
+  for (int tick = 0; tick < size; tick++) {
+    double meters = (tick - clap_Study_clap_tick(study)) * air.speed / air.rate;
+    samples[tick] = fabs(samples[tick]) / (ear.spreading == ON_SITE ? sqrt(fmax(meters, 1)) : 1);
+  }
+  return samples;
+}
+
+// ---- Judging a hearing ----
+
+typedef struct {
+  const double *sizes;
+  int period;
+} Exact;
+
+static int largest_near(Exact exact, int tick, int reach) {
+  int place = tick;
+  for (int i = fmax(tick - reach, 0); i <= tick + reach; i++) {
+    if (exact.sizes[i] > exact.sizes[place]) place = i;
+  }
+  return place;
+}
+
+// Two sounds about a period apart count as one or as two by a hair, so either is allowed if a
+// twentieth of a period, or a decibel, would decide it. These two say what's left.
+static bool may_be_distinct(Exact exact, int tick) {
+  double rival = exact.sizes[largest_near(exact, tick, exact.period * 19 / 20)];
+  return exact.sizes[tick] > 0 && decibels(rival / exact.sizes[tick]) < 1;
+}
+
+static bool must_be_distinct(Exact exact, int tick) {
+  for (int gap = -exact.period * 21 / 20; gap <= exact.period * 21 / 20; gap++) {
+    double lead = abs(gap) < exact.period / 4 ? 1 : pow(10, 1 / 20.0);
+    if (tick + gap >= 0 && exact.sizes[tick + gap] * lead > exact.sizes[tick]) return false;
+  }
+  return true;
+}
+
+// Returns what's wrong with the sounds that are listed before `until`, or NULL.
+static const char *fault_in(clap_Hearing heard, Exact exact, int until) {
+  if (!heard.first_arrival.is_some) return "nothing is heard";
+
+  int first = largest_near(exact, heard.first_arrival.value.tick, exact.period / 4);
+  double peak = exact.sizes[first];
+  if (first >= until) return NULL;
+  if (!may_be_distinct(exact, first)) return "the first arrival is at the wrong time";
+  if (!is_near(decibels(heard.first_arrival.value.peak / peak), 0, 2)) return "the peak is wrong";
+
+  for (size_t i = 0; i < heard.echoes.size && heard.echoes.data[i].tick < until; i++) {
+    int tick = largest_near(exact, heard.echoes.data[i].tick, exact.period / 4);
+    if (!may_be_distinct(exact, tick)) return "an echo is false";
+    if (!is_near(heard.echoes.data[i].strength_db, decibels(exact.sizes[tick] / peak), 2)) {
+      return "an echo's strength is wrong";
+    }
+  }
+
+  for (int tick = 0; tick < until; tick++) {
+    if (exact.sizes[tick] < peak / 100 || !must_be_distinct(exact, tick)) continue;
+    bool is_listed = tick == first;
+    for (size_t i = 0; i < heard.echoes.size; i++) {
+      is_listed |= is_near(heard.echoes.data[i].tick, tick, exact.period / 4);
+    }
+    if (!is_listed) return "a sound is left out";
+  }
+  return NULL;
+}
+
+// ---- The fields ----
+
+static clap_Study begin_field(Field field, const clap_Point *seats, int pitch_hz) {
+  clap_Corner ground[] = {
+    {-4 * CELL_MM, 0, field.absorption}, {field.width * CELL_MM, 0, field.absorption},
+  };
+  clap_Scene scene = {
+    .profile = {ground, 2},
+    .wall = {.left_x_mm = -4 * CELL_MM, .top_y_mm = field.height * CELL_MM},
+    .source = {field.source_x * CELL_MM, field.source_y * CELL_MM},
+    .seats = {seats, SEATS},
+  };
+  return begin(&scene, CELL_MM, pitch_hz, field.celsius);
+}
+
+// Returns how many hearings are wrong.
+static int test_field(Field field) {
+  // Most of the seats are in the far half.
+  clap_Point seats[SEATS];
+  for (int seat = 0; seat < SEATS; seat++) {
+    seats[seat].x_mm = CELL_MM * (int)(field.width * sqrt(drand48()));
+    seats[seat].y_mm = CELL_MM * (int)(field.height * drand48());
+  }
+
+  int pitch_hz = mm_per_second(field.celsius) / (20 * CELL_MM);
+  clap_Study study = begin_field(field, seats, pitch_hz);
+  double rate = clap_Study_ticks_per_second(&study);
+  double ticks_per_cell = rate * CELL_MM / mm_per_second(field.celsius);
+  int period = ceil(rate / pitch_hz), faults = 0;
+  double longest = hypot(field.width + field.source_x, field.height + field.source_y);
+  advance_to(&study, longest * ticks_per_cell + 12 * period);
+
+  for (int choice = 0; choice < 4 * SEATS; choice++) {
+    Ear ear = {&study, choice / 4, choice / 2 % 2, choice % 2};
+    clap_Point seat = seats[ear.seat];
+
+    // The images leave out what the wall's top scatters, so that's where judging stops.
+    int until = clap_Study_ticks(&study) - 2 * period;
+    if (ear.staging == WITH_WALL) {
+      double over = hypot(field.source_x, field.height - field.source_y) +
+                    hypot(seat.x_mm / CELL_MM, field.height - seat.y_mm / CELL_MM);
+      until = fmin(until, over * ticks_per_cell - period);
+    }
+
+    clap_Criteria faint = {.echo_strength_db = -60, .early_ms = 50};
+    clap_ComparisonOrProblem made =
+      clap_Study_compare_with_spreading(&study, ear.seat, ear.spreading, &faint);
+    EXPECT(made.kind == clap_ComparisonOrProblem_ok);
+    double *sizes = exact_sizes(ear, field, pitch_hz, seat);
+    clap_Hearing heard = ear.staging == WITH_WALL ? made.ok.with_wall : made.ok.without_wall;
+    const char *fault = fault_in(heard, (Exact){sizes, period}, until);
+    if (fault && faults++ == 0) {
+      fprintf(stderr, "%d by %d cells, %d °C, %d Hz: at (%d, %d) mm, %s\n", field.width,
+              field.height, field.celsius, pitch_hz, seat.x_mm, seat.y_mm, fault);
+    }
+    free(sizes);
+    clap_drop_Comparison(&made.ok);
+  }
+
+  clap_drop_Study(&study);
+  return faults;
+}
+
+int main(int count, char **words) {
+  int faults = 0;
+  srand48(1);
+  if (count > 1 && strcmp(words[1], "slow") == 0) {
+    faults += test_field((Field){6000, 500, 200, 160, -20, 0});
+    faults += test_field((Field){6000, 700, 100, 350, 20, 1});
+  } else {
+    faults += test_field((Field){2400, 350, 60, 70, -20, 0});
+    faults += test_field((Field){1600, 400, 90, 160, 20, 1});
+    faults += test_field((Field){1000, 1000, 200, 15, 20, 0.3});
+    faults += test_field((Field){200, 1900, 40, 6, 50, 0});
+  }
+
+  if (faults > 0) {
+    fprintf(stderr, "%d hearings are wrong\n", faults);
+    return 1;
+  }
+  puts("The tests of level ground passed.");
+}
