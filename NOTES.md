@@ -18,7 +18,7 @@ There are none.
    for rounding.
 10. Playing changes nothing in the study.
 11. Sound travels at the speed that the study tells me, in both theaters.
-12. At 20 °C, given or not, every answer is exactly what it was before a temperature could be given.
+12. Giving 20 °C is exactly the same as giving no temperature.
 
 ## Other rules
 - The air's temperature is a whole number of degrees Celsius from -20 to 50, and is 20 if none is

@@ -15,15 +15,15 @@ That reports on three seats in a theater of 24 rows, as below. It also writes a 
 seat with and without the wall, and wave.ppm, a picture of the wave in both theaters.
 ```text
 Row 12
-  without the wall: first arrival at 52 ms, clarity 31.2 dB
-  with the wall: first arrival at 52 ms, clarity 0.3 dB
-    echo 59 ms later, at -2.7 dB
-    echo 66 ms later, at -8.0 dB
-    echo 71 ms later, at -11.8 dB
+  without the wall: first arrival at 51 ms, clarity 31.4 dB
+  with the wall: first arrival at 51 ms, clarity 0.4 dB
+    echo 58 ms later, at -3.5 dB
+    echo 66 ms later, at -8.4 dB
+    echo 106 ms later, at -11.5 dB
   the wall changes loudness by +2.8 dB and clarity by -30.9 dB
 ```
-It takes about 4 s, on cells of 25 mm at 686 Hz. `./theater 10` reaches 1,715 Hz, and takes about a
-minute and 150 MB.
+It takes about 8 s, on cells of 25 mm at 686 Hz. `./theater 10` reaches 1,715 Hz, and takes about two
+minutes and 200 MB.
 
 To hear an actor, give it a 16-bit mono WAV file, as in `./theater 10 actor.wav`. It then also
 writes voice-row-12-with-wall.wav and the like, for each seat in both theaters. They're on site, and
@@ -93,8 +93,7 @@ Celsius from -20 to 50.
   printf("Sound goes %.1f m/s\n", clap_Study_speed_of_sound(&made.ok));  // 328.0
 ```
 Sound goes 343 m/s at 20 °C, and 0.6 m/s faster for each degree more. The ticks per second and the
-clap's tick are the same in any air, so you can lay runs over each other. From 23 °C up, a run takes
-about 1.6 times as long, since it takes more work to keep the waves stable at that tick rate.
+clap's tick are the same in any air, so you can lay runs over each other.
 
 **Cold air lowers the highest pitch,** since its waves are shorter. On 25 mm cells it's 638 Hz at
 -20 °C, 686 at 20 °C and 722 at 50 °C. `clap_highest_pitch` and the table below are for 20 °C, and a
@@ -138,13 +137,11 @@ You hear only the band that `clap_Study_band` gives, from an eighth of the pitch
 - **The grid is a slice, in two dimensions.** There, sound falls 3 dB as the distance doubles, and
   on site it falls 6, so a slice makes late echoes too strong. `clap_Study_play` and
   `clap_Study_compare_with_spreading` let you choose either. `clap_Study_compare`, a seat's samples
-  and the picture are always a slice. On site, row 12 above has two echoes, at -6.0 and -11.6 dB.
+  and the picture are always a slice. On site, row 12 above has one echo, at -6.8 dB.
 - **On site doesn't model the bowl's curve.** It only weakens each sound by how far it has traveled.
   So nothing is focused, nothing comes from the sides, and the wall is as wide as the world.
-- **The grid blurs a clap as it travels.** At the highest pitch, a peak that has gone 2,000 cells on
-  the level is about 2 dB low and two thirds of a period late. At half that pitch, it's 0.7 dB low.
-  At their own highest pitches, it's 2.5 dB low at -20 °C, and 1.9 at 50 °C. Warm air blurs sound
-  that goes straight up more, by up to 3.7 dB. To check a result, run the same pitch on smaller cells.
+- **The grid blurs a clap as it travels,** but at the highest pitch that takes some 6,000 cells on
+  the level, or 2,000 straight up. To check a result, run the same pitch on smaller cells.
 - **A slope becomes a staircase of cells,** whose steps scatter sound. At the highest pitch, a smooth
   slope has given echoes as strong as -26 dB, held clarity down to 19 dB, and made sound that ran
   20 m along it 4 dB too loud. Smaller cells help. Give a floor that's nearly level as level.
@@ -199,8 +196,7 @@ only tested, both in a seat's samples and in what's played.
 - **The conditions for stability.** At every temperature, the numbers that move the air and the faces
   of stone on by a tick are within limits meant to keep waves from growing, to a millionth. Those
   limits were worked out by hand, and leave out the sky and the rounding in each tick. So it isn't
-  proved that sound never grows. The extra smoothing that warm air needs is never used at 20 °C or
-  below.
+  proved that sound never grows.
 - **No call panics.** No index, sum or conversion can fail. The process can still end if memory runs
   out, or if C passes what the header rules out, such as a staging that isn't one of the two.
 

@@ -27,7 +27,7 @@ pub data Settings {
   // The pitch at which the clap is strongest. It covers about an octave on each side.
   pitch_hz: Int,
   // The most cells that the grid may have, so that a slip in a length can't fill the memory. Each
-  // takes about 26 bytes.
+  // takes about 34 bytes.
   max_cells: Int,
 }
 

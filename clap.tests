@@ -336,6 +336,7 @@ test "a clap is strongest at the pitch that was asked for, and is heard once" {
 // The ground is far less than a wavelength away, so it has no echo of its own. The grid is tall and
 // narrow, or long and low, and the source and the seat are in its upper corners.
 test "a deep clap over bare, level ground has no echo" {
+  set_time_limit(120s)
   (pitch_hz, width_mm, height_mm) = each((50, 40, 950), (20, 950, 20))
   scene = Scene {
     profile: [corner(0, 0), corner(i32(width_mm), 0)],

@@ -4,6 +4,7 @@ import ./column { Column }
 import ./grid { Cell, Grid }
 import ./model { Setup, pushed, stepped }
 import ./pulse { Pulse }
+import ./resolution
 import ./speed { Speed }
 import ./terrain { Terrain }
 
@@ -11,7 +12,7 @@ pub data Listener { cell: Cell, samples: List<F32> }
 
 pub type Air {
   pub readonly setup: ProofOnly<Setup>,
-  // The first and the last are never stepped, and only give the others a neighbor.
+  // The first and the last two are never stepped, and only give the others their neighbors.
   columns: List<Column>,
   pulse: Pulse,
   pub readonly source: Cell,
@@ -37,6 +38,7 @@ pub fn Air.new(
   seats: [Cell],
 ) -> Air {
   proved require terrain.fits(grid) and grid.has(source) and every seat in seats { grid.has(seat) }
+  proved require resolution.carries(grid.cell_mm, pulse.pitch, speed)
   claim identical(result.setup, Setup { grid, terrain, speed, pulse, source })
   claim result.seats() == seats
   claim result.ticks == 0 and result.listeners.size == seats.size
@@ -45,7 +47,7 @@ pub fn Air.new(
     setup: proof_only(Setup { grid, terrain, speed, pulse, source }),
     columns: List.filled_by(
       grid.columns,
-      x => Column.new(grid, x, terrain.stacks[x], pulse.cycles_per_tick, speed),
+      x => Column.new(grid, x, terrain.stacks[x], pulse, speed),
     ),
     pulse,
     source,
@@ -71,40 +73,43 @@ pub fn Air.advance(edit self, ticks: Size) {
 }
 
 // Takes `depth` ticks in one pass from left to right, since a grid is too large for the cache. As
-// the front column takes its first tick, the one behind it takes its second, and so on. So each
-// column sees its neighbors just as it would if there were a pass for each tick.
+// the front column takes its first tick, the one that's two behind it takes its second, and so on.
+// So each column sees its neighbors just as it would if there were a pass for each tick.
 fn Air.sweep(edit self, depth: Size) {
-  proved require @ticks + depth <= 1 << 56
+  proved require @ticks + depth <= 1 << 56 and depth <= max_sweep_ticks
   claim identical(@setup, old @setup) and @seats() == old @seats()
   claim @ticks == old @ticks + depth and @listeners.size == old @listeners.size
 
   width = @columns.size
-  for front in 0..width + depth {
+  for front in 0..width + 2 * depth {
     invariant @columns.size == width and @seats() == old @seats()
     invariant every x, column in @columns {
-      identical(column, @setup.column_after(@ticks + (front - x).clamp(0, depth), x))
+      identical(column, @setup.column_after(@ticks + taken_by(front, x, depth), x))
     }
 
     invariant every listener in @listeners {
       @setup.is_heard_in(listener.cell, listener.samples)
-        and listener.samples.size == @ticks + (front - listener.cell.column).clamp(0, depth)
+        and listener.samples.size == @ticks + taken_by(front, listener.cell.column, depth)
     }
 
     for lag in 0..depth {
       invariant every x, column in @columns {
-        taken = (front - x).clamp(0, depth) + if 0 <= front - x < lag { 1 } else { 0 }
+        taken = taken_by(front, x, depth) + if is_due(front, x, lag) { 1 } else { 0 }
         identical(column, @setup.column_after(@ticks + taken, x))
       }
 
-      x = front - lag
-      if 0 < x < width - 1 { @columns[x].step(@columns[x - 1], @columns[x + 1]) }
+      x = front - 2 * lag
+      if 0 < x < width - 2 {
+        @columns[x].step(@columns[x - 1], @columns[x + 1], @columns[x + 2])
+      }
+
       if x == @source.column {
         @columns[x].add_pressure(@source.row, @pulse.at(@ticks + lag))
       }
     }
 
     for edit listener in @listeners {
-      if 0 <= front - listener.cell.column < depth {
+      if is_due(front, listener.cell.column, depth) {
         listener.samples.push(@columns[listener.cell.column].pressure[listener.cell.row])
       }
     }
@@ -112,6 +117,16 @@ fn Air.sweep(edit self, depth: Size) {
 
   @ticks += depth
 }
+
+// Says whether a column takes one of a sweep's first `ticks` ticks while the front is here.
+fn is_due(front: Int, x: Size, ticks: Size) -> Bool {
+  proved require front >= 0
+
+  0 <= front - x < 2 * ticks and (front - x) % 2 == 0
+}
+
+// Returns how many of a sweep's ticks a column has taken by the time that the front gets here.
+spec fn taken_by(front: Int, x: Int, depth: Int) -> Int { ((front - x + 1) / 2).clamp(0, depth) }
 
 // Returns none if the cell is stone.
 pub fn Air.pressure_in(self, cell: Cell) -> F32? {

@@ -125,8 +125,8 @@ test "a clap is as prompt and as loud on the smallest and largest cells, and at 
   expect error(heard[0], exact_at(F64(width) / 1000.0, ticks, pitch, rate)) < 0.03
 }
 
-// The grid slows the highest pitches a little, most of all along its axes. That's the error that
-// the other tests allow for, which is about 1% for each meter.
+// The grid makes the highest pitches a little too loud. That's the error that the other tests allow
+// for, which is about 1%.
 test "cells a fifth as wide leave about a twenty-fifth of the error" {
   profile = [corner(0, 0), corner(3100, 0)]
   (source, seat) = (at(50, 3050), at(3050, 3050))
@@ -276,7 +276,10 @@ test "in warm air, sound dies away and stays away, whatever the stone" {
 
 // The plain way to take a tick: every column, then the source, and then the listeners.
 fn Air.plain_tick(edit self) {
-  for x in 1..@columns.size - 1 { @columns[x].step(@columns[x - 1], @columns[x + 1]) }
+  for x in 1..@columns.size - 2 {
+    @columns[x].step(@columns[x - 1], @columns[x + 1], @columns[x + 2])
+  }
+
   @columns[@source.column].add_pressure(@source.row, @pulse.at(@ticks))
   for edit listener in @listeners {
     listener.samples.push(@columns[listener.cell.column].pressure[listener.cell.row])

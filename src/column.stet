@@ -1,16 +1,15 @@
 // Steps one column of air by one tick. Pressure is kept at the middle of each cell, and the flow
 // through each face is kept half a tick earlier (Yee's staggered grid). A flow's unit is the
 // pressure that it moves in a tick.
-//
-// In warm air, sound crosses more of a cell in a tick than that grid can bear, and the tick can't
-// be shortened. The only waves that would grow are about two cells long both ways. So there, each
-// cell passes a little of its inflow to the cells above and below it, which slows just such waves.
 
+import cpu/simd512
 import ./floats { flushed }
 import ./grid { Count, Grid, border_cells }
+import ./pulse { Pulse }
 import ./resolution
 import ./sky { Border }
 import ./speed { Speed }
+import ./stencil { Stencil }
 import ./terrain { Admittance, Stack }
 
 pub type Column {
@@ -21,31 +20,20 @@ pub type Column {
   pub readonly rightward: List<F32>,
   // The flow through each cell's lower face, and then through the grid's top, which stays 0.
   upward: List<F32>,
-  // How much a difference in pressure adds to a flow between two cells of air.
-  gain: F32,
-  // The share of a cell's inflow that goes to the air above it, and again to the air below it.
-  blend: F32,
+  // The fall in pressure across each cell's right face, as the last tick began. The next column
+  // needs it once this one's pressure has moved on. It's 0 where there's stone on either side.
+  falls: List<F32>,
+  stencil: Stencil,
   tread: Surface,
   riser: List<Surface>,
   top: Border,
   side: Border?,
 }
   claim @rightward.size == @pressure.size and @upward.size == @pressure.size + 1
-  claim @floor < @pressure.size - border_cells and @top.has_rows(border_cells)
+  claim @falls.size == @pressure.size
+  claim 1 <= @floor < @pressure.size - border_cells and @top.has_rows(border_cells)
   claim if @side is some(side) { side.has_rows(@pressure.size - @floor) }
-  // The gain is the square of the share of a cell that sound crosses in a tick. Above a half, waves
-  // would grow without end, but for the blend. It's kept small, since it blurs sound that goes up.
-  claim 0.0 <= @blend <= 0.0275 and 0.0 < F64(@gain) < 0.495 + 1.8 * F64(@blend)
-  claim is_stable(F64(@gain), F64(@blend))
-  claim @tread.is_passive(@gain) and every face in @riser { face.is_passive(@gain) }
-
-// Says that no wave can grow, which takes gain × stiffness < 4 × mass for every pattern of
-// pressure. The faces to the sides add at most 4 to its stiffness. Those above and below add some
-// s, and the blend makes its mass at least 1 + blend × s. The worst pattern clings to a tread that
-// absorbs, which adds stiffness and no mass, and this is the condition for that one.
-spec fn is_stable(gain: F64, blend: F64) -> Bool {
-  gain * (2.0 * gain - 1.0) < 4.0 * blend * (1.0 - gain)
-}
+  claim @tread.is_passive(@stencil.gain) and every face in @riser { face.is_passive(@stencil.gain) }
 
 // What stepping leaves alone, and what decides whether two columns can stand side by side.
 pub spec data Shape { rows: Int, floor: Int, riser_faces: Int, is_border: Bool }
@@ -99,14 +87,9 @@ fn Surface.next_flow(self, flow: F32, push: F32) -> F32 {
 }
 
 // Returns the grid's column number `x`, with still air in it.
-pub fn Column.new(
-  grid: Grid,
-  x: Count,
-  stack: Stack,
-  cycles_per_tick: F64,
-  speed: Speed,
-) -> Column {
-  proved require x < grid.columns and stack.floor < grid.rows - border_cells
+pub fn Column.new(grid: Grid, x: Count, stack: Stack, pulse: Pulse, speed: Speed) -> Column {
+  proved require x < grid.columns and 1 <= stack.floor < grid.rows - border_cells
+  proved require resolution.carries(grid.cell_mm, pulse.pitch, speed)
   claim result.shape() == Shape {
     rows: grid.rows,
     floor: stack.floor,
@@ -116,10 +99,7 @@ pub fn Column.new(
 
   // Waves go at that speed, at the tick rate that the caller is told.
   spec crossed = F64(speed) / F64(resolution.ticks_per_second(grid.cell_mm) * grid.cell_mm)
-  claim (F64(result.gain) - crossed * crossed).abs() <= 1e-7
-
-  // Air that's no warmer than 20 °C is stepped on the plain grid.
-  claim if speed <= 343_000 { result.blend == 0.0 }
+  claim (F64(result.stencil.gain) - crossed * crossed).abs() <= 1e-7
 
   // Each face has its own stone's admittance.
   claim result.tread.yields(stack.tread, crossed)
@@ -131,27 +111,51 @@ pub fn Column.new(
     pressure: List.filled(grid.rows, F32(0)),
     rightward: List.filled(grid.rows, F32(0)),
     upward: List.filled(grid.rows + 1, F32(0)),
-    gain: F32(courant * courant),
-    blend: F32(max(courant * courant - 0.494, 0.0) / 1.8),
+    falls: List.filled(grid.rows, F32(0)),
+    stencil: Stencil.new(grid.cell_mm, pulse.pitch, speed),
     tread: Surface.new(stack.tread, courant),
     riser: stack.riser.map(admittance => Surface.new(admittance, courant)),
-    top: Border.top(courant, cycles_per_tick),
-    side: Border.side(grid, x, stack.floor, courant, cycles_per_tick),
+    top: Border.top(courant, pulse.cycles_per_tick),
+    side: Border.side(grid, x, stack.floor, courant, pulse.cycles_per_tick),
   }
 }
 
+// Returns the fall in pressure across a cell's right face, or 0 if there's stone on either side.
+spec fn Column.fall_right(self, right: Column, row: Int) -> F32 {
+  require right.pressure.size == @pressure.size, 0 <= row < @pressure.size
+
+  if row < max(@floor, right.floor) { 0.0 } else { @pressure[row] - right.pressure[row] }
+}
+
+// Returns the same across its lower face.
+spec fn Column.fall_up(self, row: Int) -> F32 {
+  require 0 <= row < @pressure.size
+
+  if row <= @floor { 0.0 } else { @pressure[row - 1] - @pressure[row] }
+}
+
 // Says that outside the borders, each flow to the right has gained from the fall in pressure across
-// its face: by the column's own gain in the air, and by its surface's at a riser.
-spec fn Column.has_flowed_right(self, before: Column, right: Column) -> Bool {
+// its face: by the column's stencil in the air, and by its surface's gain at a riser.
+spec fn Column.has_flowed_right(
+  self,
+  before: Column,
+  left: Column,
+  right: Column,
+  beyond: Column,
+) -> Bool {
   (foot, open) = (min(@floor, right.floor), max(@floor, right.floor))
   @shape() == before.shape()
     and @shape().adjoins(right.shape())
+    and left.pressure.size == @pressure.size
+    and beyond.pressure.size == @pressure.size
     and every row in foot..@pressure.size {
       (flow, fall) = (before.rightward[row], before.pressure[row] - right.pressure[row])
       if row < open {
         identical(@rightward[row], before.riser[row - foot].next_flow(flow, fall))
       } else {
-        @side is not none or identical(@rightward[row], flow + before.gain * fall)
+        push = before.stencil.push_right(left.falls[row], fall, right.fall_right(beyond, row))
+        identical(@falls[row], fall)
+          and (@side is not none or identical(@rightward[row], flow + push))
       }
     }
 }
@@ -164,8 +168,8 @@ spec fn Column.has_flowed_up(self, before: Column) -> Bool {
       before.tread.next_flow(before.upward[@floor], -before.pressure[@floor]),
     )
     and every row in @floor + 1..@pressure.size - border_cells {
-      fall = before.pressure[row - 1] - before.pressure[row]
-      identical(@upward[row], before.upward[row] + before.gain * fall)
+      (below, own, above) = (before.fall_up(row - 1), before.fall_up(row), before.fall_up(row + 1))
+      identical(@upward[row], before.upward[row] + before.stencil.push_up(below, own, above))
     }
 }
 
@@ -175,53 +179,56 @@ spec fn Column.inflow(self, left: Column, row: Int) -> F32 {
   (left.rightward[row] - @rightward[row]) + (@upward[row] - @upward[row + 1])
 }
 
-// Says that outside the borders, each cell has gained just what has now flowed into it.
+// Says that outside the borders, each cell has gained what has now flowed into it, but for the
+// share that it has traded with the air above and below.
 spec fn Column.has_filled(self, before: Column, left: Column) -> Bool {
   @shape() == before.shape()
     and left.pressure.size == @pressure.size
-    and every row in @floor..@pressure.size - border_cells {
-      @side is not none
-        or identical(@pressure[row], flushed(before.pressure[row] + @inflow(left, row)))
-    }
-}
-
-// Says the same, but that each cell has traded a share of its inflow with the air above and below.
-spec fn Column.has_blended(self, before: Column, left: Column) -> Bool {
-  @shape() == before.shape()
-    and left.pressure.size == @pressure.size
     and every row in @floor..@pressure.size - border_cells - 1 {
-      below = flushed(0.0 + @inflow(left, max(row - 1, @floor)))
-      own = flushed(0.0 + @inflow(left, row))
-      above = flushed(0.0 + @inflow(left, row + 1))
-      @side is not none
-        or identical(@pressure[row], blended(before.pressure[row], below, own, above, before.blend))
+      below = @inflow(left, max(row - 1, @floor))
+      gained = before.stencil.blended(below, @inflow(left, row), @inflow(left, row + 1))
+      @side is not none or identical(@pressure[row], flushed(before.pressure[row] + gained))
     }
 }
 
-// Moves on by a tick. `left` has to have taken this tick already, and `right` not yet.
-pub fn Column.step(edit self, left: Column, right: Column) {
+// Moves on by a tick. `left` has to have taken this tick already, and the next two columns not yet.
+pub fn Column.step(edit self, left: Column, right: Column, beyond: Column) {
   proved require left.shape().adjoins(@shape()) and @shape().adjoins(right.shape())
-  claim @shape() == old @shape() and identical(@gain, old @gain) and identical(@blend, old @blend)
+  proved require right.shape().adjoins(beyond.shape())
+  claim @shape() == old @shape() and identical(@stencil, old @stencil)
   claim identical(@tread, old @tread) and identical(@riser, old @riser)
-  claim @has_flowed_right(old self, right) and @has_flowed_up(old self)
-  claim if @blend == 0.0 { @has_filled(old self, left) } else { @has_blended(old self, left) }
+  claim @has_flowed_right(old self, left, right, beyond) and @has_flowed_up(old self)
+  claim @has_filled(old self, left)
 
-  @step_rightward(right)
+  @step_rightward(left, right, beyond)
   @step_upward()
-  if @blend == 0.0 { @step_pressure(left) } else { @step_pressure_blended(left) }
+  @step_pressure(left)
 }
 
+// Lets air into a cell. It's shared out as any inflow is, so a source and a seat can change places.
 pub fn Column.add_pressure(edit self, row: Size, pressure: F32) {
-  proved require row < @pressure.size
+  proved require row < @pressure.size - 1
   claim identical(self, Column { ..old self, pressure: @pressure })
-  claim identical(@pressure[..], (old @pressure).with_item_at(row, (old @pressure)[row] + pressure))
+  spec passed = (old @stencil).blend * pressure
+  claim every at, now in @pressure {
+    was = (old @pressure)[at]
+    if at == row {
+      identical(now, was + (pressure - if row > @floor { passed + passed } else { passed }))
+    } else {
+      identical(now, if at == row + 1 or @floor <= at == row - 1 { was + passed } else { was })
+    }
+  }
 
-  @pressure[row] += pressure
+  share = @stencil.blend * pressure
+  @pressure[row] += pressure - if row > @floor { share + share } else { share }
+  @pressure[row + 1] += share
+  if row > @floor { @pressure[row - 1] += share }
 }
 
-fn Column.step_rightward(edit self, right: Column) {
+fn Column.step_rightward(edit self, left: Column, right: Column, beyond: Column) {
   proved require @shape().adjoins(right.shape())
-  claim @has_flowed_right(old self, right)
+  proved require left.pressure.size == @pressure.size and beyond.pressure.size == @pressure.size
+  claim @has_flowed_right(old self, left, right, beyond)
 
   foot = min(@floor, right.floor)
   for height, surface in @riser {
@@ -229,10 +236,29 @@ fn Column.step_rightward(edit self, right: Column) {
     @rightward[row] = surface.next_flow(@rightward[row], @pressure[row] - right.pressure[row])
   }
 
+  // Up to `clear`, there's stone beyond the next column, and so no fall into it.
   open = max(@floor, right.floor)
-  accelerate(edit @rightward[open..], @pressure[open..], right.pressure[open..], @gain)
+  clear = max(open, beyond.floor)
+  for row in open..clear {
+    @falls[row] = @pressure[row] - right.pressure[row]
+    @rightward[row] += @stencil.push_right(left.falls[row], @falls[row], 0.0)
+  }
+
+  accelerate_right(
+    edit @rightward[clear..],
+    edit @falls[clear..],
+    left.falls[clear..],
+    @pressure[clear..],
+    right.pressure[clear..],
+    beyond.pressure[clear..],
+    @stencil,
+  )
+
   if edit @side is some(side) {
-    side.faces.correct(edit @rightward[open..], @pressure[open..], right.pressure[open..], @gain)
+    side.faces.correct(edit @rightward[open..], i => {
+      row = open + i
+      @stencil.push_right(left.falls[row], @falls[row], right.pressure[row] - beyond.pressure[row])
+    })
   }
 }
 
@@ -241,73 +267,90 @@ fn Column.step_upward(edit self) {
 
   (floor, rows) = (@floor, @pressure.size)
   @upward[floor] = @tread.next_flow(@upward[floor], -@pressure[floor])
-  accelerate(
-    edit @upward[floor + 1..rows],
-    @pressure[floor..rows - 1],
-    @pressure[floor + 1..],
-    @gain,
-  )
+  accelerate_up(edit @upward[floor + 1..rows], @pressure[floor..], @stencil)
 
+  // Speeding up still air gives the pushes themselves. The first is only there as a neighbor.
   sky = rows - border_cells
-  @top.faces.correct(edit @upward[sky..rows], @pressure[sky - 1..rows - 1], @pressure[sky..], @gain)
+  var pushes = [F32(0); border_cells + 1]
+  accelerate_up(edit pushes[..], @pressure[sky - 2..], @stencil)
+  @top.faces.correct(edit @upward[sky..rows], i => pushes[i + 1])
 }
 
 fn Column.step_pressure(edit self, left: Column) {
   proved require left.pressure.size == @pressure.size
   claim @has_filled(old self, left)
 
-  (floor, rows) = (@floor, @pressure.size)
-  sky = rows - border_cells
-  @top.cells.correct(edit @pressure[sky..], @upward[sky..rows], @upward[sky + 1..], 1.0)
+  // The borders' corrections have to be blended too, or the sky would no longer match the air.
+  (floor, sky) = (@floor, @pressure.size - border_cells)
+  var inflow = inflows(left.rightward[floor..], @rightward[floor..], @upward[floor..])
+  @top.cells.correct(edit inflow[sky - floor..], i => @upward[sky + i] - @upward[sky + i + 1])
   if edit @side is some(side) {
-    side.cells.correct(edit @pressure[floor..], left.rightward[floor..], @rightward[floor..], 1.0)
+    side.cells.correct(edit inflow[..], i => left.rightward[floor + i] - @rightward[floor + i])
   }
 
-  compress(edit @pressure[floor..], left.rightward[floor..], @rightward[floor..], @upward[floor..])
+  compress(edit @pressure[floor..], inflow, @stencil)
 }
 
-fn Column.step_pressure_blended(edit self, left: Column) {
-  proved require left.pressure.size == @pressure.size
-  claim @has_blended(old self, left)
+// Speeds up each flow from `own` to `right`, and keeps the fall in pressure across its face.
+simd fn accelerate_right(
+  edit flows: [F32],
+  edit falls: [F32],
+  behind: [F32],
+  own: [F32],
+  right: [F32],
+  beyond: [F32],
+  stencil: Stencil,
+) {
+  require falls.size == flows.size, behind.size == flows.size, own.size == flows.size
+  require right.size == flows.size, beyond.size == flows.size
 
-  // Stepping a pressure of 0 gives each cell's inflow. That includes the borders' corrections,
-  // which have to be blended too, or the sky would no longer match the air.
-  (floor, rows) = (@floor, @pressure.size)
-  before = replace(edit @pressure, List.filled(rows, F32(0)))
-  @step_pressure(left)
-  inflow = replace(edit @pressure, before)
-  add_blended(edit @pressure[floor..], inflow[floor..], @blend)
-}
-
-// Speeds up each flow by the fall in pressure across its face.
-simd fn accelerate(edit flows: [F32], behind: [F32], ahead: [F32], gain: F32) {
-  require behind.size == flows.size, ahead.size == flows.size
-
-  for i in 0..flows.size { flows[i] += gain * (behind[i] - ahead[i]) }
-}
-
-// Adds what flows into each cell, and takes away what flows out.
-simd fn compress(edit pressure: [F32], left: [F32], right: [F32], upward: [F32]) {
-  require left.size == pressure.size, right.size == pressure.size, upward.size == pressure.size + 1
-
-  for i in 0..pressure.size {
-    pressure[i] = flushed(pressure[i] + ((left[i] - right[i]) + (upward[i] - upward[i + 1])))
+  simd512.enable()
+  for i in 0..flows.size {
+    fall = own[i] - right[i]
+    flows[i] += stencil.push_right(behind[i], fall, right[i] - beyond[i])
+    falls[i] = fall
   }
+}
+
+// Speeds up the flow between each cell and the next. There's no fall through either end.
+simd fn accelerate_up(edit flows: [F32], pressure: [F32], stencil: Stencil) {
+  require pressure.size == flows.size + 1, flows.size >= 2
+
+  simd512.enable()
+  last = flows.size - 1
+  flows[0] += stencil.push_up(0.0, fall(pressure, 0), fall(pressure, 1))
+  for i in 1..last {
+    flows[i] += stencil.push_up(fall(pressure, i - 1), fall(pressure, i), fall(pressure, i + 1))
+  }
+
+  flows[last] += stencil.push_up(fall(pressure, last - 1), fall(pressure, last), 0.0)
+}
+
+inline fn fall(pressure: [F32], i: Size) -> F32 {
+  proved require i + 1 < pressure.size
+
+  pressure[i] - pressure[i + 1]
+}
+
+// Returns what flows into each cell, less what flows out.
+simd fn inflows(left: [F32], right: [F32], upward: [F32]) -> List<F32> {
+  require left.size == right.size, upward.size == right.size + 1
+
+  simd512.enable()
+  List.filled_by(right.size, i => (left[i] - right[i]) + (upward[i] - upward[i + 1]))
 }
 
 // Adds each cell's inflow, less what it trades with its neighbors. None is traded through the ends.
-simd fn add_blended(edit pressure: [F32], inflow: [F32], blend: F32) {
+simd fn compress(edit pressure: [F32], inflow: [F32], stencil: Stencil) {
   require inflow.size == pressure.size, pressure.size >= 2
 
+  simd512.enable()
   last = pressure.size - 1
-  pressure[0] = blended(pressure[0], inflow[0], inflow[0], inflow[1], blend)
+  pressure[0] = flushed(pressure[0] + stencil.blended(inflow[0], inflow[0], inflow[1]))
   for i in 1..last {
-    pressure[i] = blended(pressure[i], inflow[i - 1], inflow[i], inflow[i + 1], blend)
+    pressure[i] = flushed(pressure[i] + stencil.blended(inflow[i - 1], inflow[i], inflow[i + 1]))
   }
 
-  pressure[last] = blended(pressure[last], inflow[last - 1], inflow[last], inflow[last], blend)
-}
-
-inline fn blended(pressure: F32, below: F32, own: F32, above: F32, blend: F32) -> F32 {
-  flushed(pressure + (own + blend * ((below - own) + (above - own))))
+  top = stencil.blended(inflow[last - 1], inflow[last], inflow[last])
+  pressure[last] = flushed(pressure[last] + top)
 }

@@ -4,13 +4,18 @@
 import ./column { Column, Shape }
 import ./grid { Cell, Grid, border_cells }
 import ./pulse { Pulse }
+import ./resolution
 import ./speed { Speed }
 import ./terrain { Terrain }
 
 // All that the sound depends on.
 pub data Setup { grid: Grid, terrain: Terrain, speed: Speed, pulse: Pulse, source: Cell }
 
-pub spec fn Setup.is_valid(self) -> Bool { @terrain.fits(@grid) and @grid.has(@source) }
+pub spec fn Setup.is_valid(self) -> Bool {
+  @terrain.fits(@grid)
+    and @grid.has(@source)
+    and resolution.carries(@grid.cell_mm, @pulse.pitch, @speed)
+}
 
 pub spec fn Setup.shape_at(self, x: Int) -> Shape {
   require @is_valid(), 0 <= x < @grid.columns
@@ -30,14 +35,15 @@ pub spec fn Setup.column_after(self, ticks: Int, x: Int) -> Column {
   decreases (ticks, x)
   claim result.shape() == @shape_at(x)
 
-  if ticks == 0 or x == 0 or x == @grid.columns - 1 {
-    return Column.new(@grid, x, @terrain.stacks[x], @pulse.cycles_per_tick, @speed)
+  if ticks == 0 or x == 0 or x >= @grid.columns - 2 {
+    return Column.new(@grid, x, @terrain.stacks[x], @pulse, @speed)
   }
 
   next = stepped(
     @column_after(ticks - 1, x),
     @column_after(ticks, x - 1),
     @column_after(ticks - 1, x + 1),
+    @column_after(ticks - 1, x + 2),
   )
 
   if x == @source.column { pushed(next, @source.row, @pulse.at(ticks - 1)) } else { next }
@@ -50,19 +56,20 @@ pub spec fn Setup.is_heard_in(self, cell: Cell, samples: [F32]) -> Bool {
   }
 }
 
-pub fn stepped(column: Column, left: Column, right: Column) -> Column {
+pub fn stepped(column: Column, left: Column, right: Column, beyond: Column) -> Column {
   proved require left.shape().adjoins(column.shape()) and column.shape().adjoins(right.shape())
+  proved require right.shape().adjoins(beyond.shape())
   claim never panics
   claim terminates
   claim result.shape() == column.shape()
 
   var next = copy column
-  next.step(left, right)
+  next.step(left, right, beyond)
   next
 }
 
 pub fn pushed(column: Column, row: Size, pressure: F32) -> Column {
-  proved require row < column.pressure.size
+  proved require row < column.pressure.size - 1
   claim never panics
   claim terminates
   claim result.shape() == column.shape()

@@ -17,6 +17,9 @@ pub type Pitch = Int where 1 <= it <= 18_050
 // Ticks in a second. The smallest cells need the most.
 pub type Rate = Int where 1 <= it <= 490_000
 
+// Says that a pitch's wavelength covers 20 cells.
+pub spec fn carries(cell_mm: Int, pitch: Int, speed: Int) -> Bool { pitch * 20 * cell_mm <= speed }
+
 // Returns the width of the widest cell that can carry 1 Hz.
 pub fn widest_cell_mm(speed: Speed) -> Int { speed / cells_per_wavelength }
 
@@ -42,7 +45,6 @@ pub fn ticks_per_second(cell_mm: CellSize) -> Rate {
 // Returns the Courant number, which is the share of a cell that sound crosses in a tick.
 pub fn courant(cell_mm: CellSize, speed: Speed) -> F64 {
   claim 0.62 <= result <= 0.737
-  claim if speed <= 343_000 { result <= 0.701 }
 
   F64(speed) / F64(ticks_per_second(cell_mm) * cell_mm)
 }

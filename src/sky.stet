@@ -87,21 +87,13 @@ fn Absorber.new(dampings: [Damping]) -> Absorber {
   }
 }
 
-// Adds the border's correction to values that are also gaining `scale * (behind - ahead)` in this
-// tick.
-pub simd fn Absorber.correct(
-  edit self,
-  edit values: [F32],
-  behind: [F32],
-  ahead: [F32],
-  scale: F32,
-) {
-  require behind.size == values.size, ahead.size == values.size
+// Adds the border's correction to values, each of which is also gaining `change` in this tick.
+pub simd fn Absorber.correct(edit self, edit values: [F32], change: pure fn(Size) -> F32) {
   require @keep.size == values.size, @gain.size == values.size, @memory.size == values.size
   claim @size() == old @size()
 
   for i in 0..values.size {
-    @memory[i] = flushed(@keep[i] * @memory[i] + @gain[i] * (behind[i] - ahead[i]))
-    values[i] += scale * @memory[i]
+    @memory[i] = flushed(@keep[i] * @memory[i] + @gain[i] * change(i))
+    values[i] += @memory[i]
   }
 }

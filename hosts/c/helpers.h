@@ -147,17 +147,17 @@ static inline bool is_echo(clap_Echo echo, double delay_ms, double strength_db) 
 static inline void test_theater_comparison(const clap_Study *theater) {
   clap_Criteria speech = {.echo_strength_db = -12, .echo_separation_ms = 30, .early_ms = 50};
   clap_Comparison site = compare(theater, ON_SITE, speech);
-  EXPECT(is_near(site.without_wall.balance.value.clarity_db, 34.2, 0.1));
-  EXPECT(is_near(site.with_wall.balance.value.clarity_db, 4.5, 0.1));
+  EXPECT(is_near(site.without_wall.balance.value.clarity_db, 34.4, 0.1));
+  EXPECT(is_near(site.with_wall.balance.value.clarity_db, 4.6, 0.1));
   clap_EchoList echoes = site.with_wall.echoes;
-  EXPECT(echoes.size == 2 && is_echo(echoes.data[0], 59, -6) && is_echo(echoes.data[1], 66, -11.6));
+  EXPECT(echoes.size == 1 && is_echo(echoes.data[0], 58, -6.8));
   clap_drop_Comparison(&site);
 
   clap_Comparison slice = compare(theater, SLICE, speech);
-  EXPECT(is_near(slice.without_wall.balance.value.clarity_db, 31.2, 0.05));
-  EXPECT(is_near(slice.with_wall.balance.value.clarity_db, 0.3, 0.05));
+  EXPECT(is_near(slice.without_wall.balance.value.clarity_db, 31.4, 0.05));
+  EXPECT(is_near(slice.with_wall.balance.value.clarity_db, 0.45, 0.05));
   echoes = slice.with_wall.echoes;
-  EXPECT(echoes.size == 3 && is_echo(echoes.data[0], 59, -2.7) && is_echo(echoes.data[1], 66, -8));
-  EXPECT(is_echo(echoes.data[2], 71, -11.8));
+  EXPECT(echoes.size == 3 && is_echo(echoes.data[0], 58, -3.5));
+  EXPECT(is_echo(echoes.data[1], 66, -8.4) && is_echo(echoes.data[2], 105.5, -11.5));
   clap_drop_Comparison(&slice);
 }

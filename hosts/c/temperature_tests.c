@@ -93,7 +93,7 @@ static void test_playing(const clap_Study *yard, double direct_ms, double echo_m
 
 static void test_mild_air(void) {
   clap_Study yard = run_yard(20, 343, 5128);
-  expect_ticks(&yard, 534, 1222, 0);
+  expect_ticks(&yard, 533, 1221, 0);
   EXPECT(count_echoes_after_36_ms(&yard) == 0);
   test_soft_wall(&yard, 20);
   clap_drop_Study(&yard);
@@ -101,16 +101,16 @@ static void test_mild_air(void) {
 
 static void test_freezing_air(void) {
   clap_Study yard = run_yard(0, 331, 5260);
-  expect_ticks(&yard, 551, 1264, 1);
+  expect_ticks(&yard, 550, 1262, 1);
   EXPECT(count_echoes_after_36_ms(&yard) == 1);
   clap_drop_Study(&yard);
 }
 
 static void test_coldest_air(void) {
   clap_Study yard = run_yard(-20, 319, 5403);
-  expect_ticks(&yard, 569, 1309, 1);
-  expect_levels(hear(&yard, SLICE), 0.691, -4.4);
-  expect_levels(hear(&yard, ON_SITE), 0.246, -8.4);
+  expect_ticks(&yard, 568, 1307, 1);
+  expect_levels(hear(&yard, SLICE), 0.707, -3.99);
+  expect_levels(hear(&yard, ON_SITE), 0.251, -8.0);
   test_soft_wall(&yard, -20);
   test_playing(&yard, 29.3, 67.0);
   clap_drop_Study(&yard);
@@ -119,9 +119,9 @@ static void test_coldest_air(void) {
 // The sound goes 8 m and 20.025 m. So it's 22.8 and 57.1 ticks sooner than at 20 °C, and as loud.
 static void test_warmest_air(void) {
   clap_Study yard = run_yard(50, 361, 4945);
-  expect_ticks(&yard, 511, 1165, 1);
-  expect_levels(hear(&yard, SLICE), 0.696, -4.26);
-  expect_levels(hear(&yard, ON_SITE), 0.248, -8.28);
+  expect_ticks(&yard, 511, 1164, 1);
+  expect_levels(hear(&yard, SLICE), 0.706, -3.99);
+  expect_levels(hear(&yard, ON_SITE), 0.251, -8.0);
   test_soft_wall(&yard, 50);
   test_playing(&yard, 26.3, 59.7);
   clap_drop_Study(&yard);
@@ -129,8 +129,7 @@ static void test_warmest_air(void) {
 
 // ---- Every temperature ----
 
-// Seat 0 is 10 m along the ground, so a degree moves its sound by about a tick. The grid is stepped
-// in another way in warm air, and there mustn't be a jump where that begins.
+// Seat 0 is 10 m along the ground, so a degree moves its sound by about a tick.
 static void test_each_degree(void) {
   clap_Corner ground[] = {{.x_mm = 0}, {.x_mm = 11000}};
   clap_Scene scene = {
@@ -143,8 +142,8 @@ static void test_each_degree(void) {
     clap_Study study = begin(&scene, 25, 400, celsius);
     advance_to(&study, 1500);
 
-    // At 20 °C, a peak that has spread is 4.5 ticks ahead of the wavelet's middle.
-    double tick = clap_Study_clap_tick(&study) + 19600 * 10000.0 / mm_per_second(celsius) - 4.5;
+    // A peak that has spread is 5.8 ticks ahead of the wavelet's middle.
+    double tick = clap_Study_clap_tick(&study) + 19600 * 10000.0 / mm_per_second(celsius) - 5.8;
     clap_Comparison compared = compare(&study, SLICE, usual);
     clap_Hearing both[] = {compared.without_wall, compared.with_wall};
     for (int i = 0; i < 2; i++) {

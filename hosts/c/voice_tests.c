@@ -17,10 +17,10 @@ static void test_yard_comparison(const clap_Study *yard, clap_Spreading spreadin
   clap_Criteria criteria = {.echo_strength_db = -15, .echo_separation_ms = 30, .early_ms = 30};
   clap_Comparison compared = compare(yard, spreading, criteria);
   clap_Hearing heard = compared.with_wall;
-  EXPECT(heard.first_arrival.is_some && heard.first_arrival.value.tick == 534);
-  EXPECT(heard.echoes.size == 1 && heard.echoes.data[0].tick == 1222);
-  EXPECT(is_near(heard.first_arrival.value.peak, is_slice ? 0.696 : 0.248, 0.0005));
-  EXPECT(is_near(heard.echoes.data[0].strength_db, is_slice ? -4.26 : -8.28, 0.005));
+  EXPECT(heard.first_arrival.is_some && heard.first_arrival.value.tick == 533);
+  EXPECT(heard.echoes.size == 1 && heard.echoes.data[0].tick == 1221);
+  EXPECT(is_near(heard.first_arrival.value.peak, is_slice ? 0.707 : 0.252, 0.0005));
+  EXPECT(is_near(heard.echoes.data[0].strength_db, is_slice ? -3.97 : -8.00, 0.005));
   EXPECT(heard.balance.is_some);
   EXPECT(is_near(heard.balance.value.clarity_db, is_slice ? 3.96 : 7.96, 0.005));
   clap_drop_Comparison(&compared);
