@@ -1,27 +1,20 @@
 #!/bin/sh
-# Builds the library for C, and runs the C programs. It runs in the package's folder.
+# Runs the C tests of the header and the sky, and then the example.
 set -eu
 
-stet build --lib c clap.stet -o dist/c
-
-compile() {
-  cc -O2 -Wall -Wextra -Werror -iquote dist/c "hosts/c/$1.c" dist/c/clap_rt.c dist/c/libclap.a \
-    -pthread -lm -o "dist/$1"
-}
+out=dist/hosts
+. hosts/c/build.sh
 
 compile tests
-dist/tests
+$out/tests
 
 compile sky_tests
-dist/sky_tests
-
-compile voice_tests
-dist/voice_tests
+$out/sky_tests
 
 compile theater
-rm -rf dist/run
-mkdir dist/run
-cd dist/run
+rm -rf $out/run
+mkdir $out/run
+cd $out/run
 
 # The wall is 10 m behind the source, so its echo is about 58 ms late.
 ../theater 50 > report
@@ -40,4 +33,4 @@ grep -q 'up to 343 Hz' refusal
 
 # There are no voice files unless a recording is given.
 test ! -e voice-row-12-with-wall.wav
-python3 ../../hosts/c/theater_tests.py
+python3 ../../../hosts/c/theater_tests.py

@@ -1,4 +1,4 @@
-"""Gives recordings to the example, and reads what it writes. It runs in dist/run."""
+"""Gives recordings to the example, and reads what it writes. It runs in dist/hosts/run."""
 import math
 import struct
 import subprocess
