@@ -183,6 +183,7 @@ only tested, both in a seat's samples and in what's played.
 - **Balance.** Each sample counts once: as late if it's `early_ms` or more after the first arrival,
   and otherwise as early. There's a balance as soon as there's a first arrival and a late sample. The
   clarity, and the change that the wall makes, are worked out from those energies.
+  `clap_Study_balances` gives these by the same rules, without the echoes.
 - **Spreading.** To compare on site, each sample is divided by the square root of the meters that
   sound has traveled since the clap's tick, if that's over 1. All that's said above of echoes and
   balance then holds of those samples. Choosing the slice gives just what `clap_Study_compare` does.

@@ -8,7 +8,9 @@ import parallel
 import ./src/air { Air }
 import ./src/convolution { convolve }
 import ./src/grid { Cell, Grid, middle_around }
-import ./src/hearing { Comparison, Criteria, Hearing, has_the_right_change, is_what_was_heard }
+import ./src/hearing {
+  Balances, Comparison, Criteria, Hearing, is_the_balance_of, is_the_change, is_what_was_heard,
+}
 import ./src/model { Setup }
 import ./src/playing { Band, Recording, is_long_enough }
 import ./src/problem { Problem }
@@ -17,7 +19,7 @@ import ./src/resolution { CellSize }
 import ./src/response { Heard, impulse_response }
 import ./src/scene { Point, Scene }
 import ./src/speed { Celsius, Speed, meters_per_second, speed_at, usual_celsius, usual_speed }
-import ./src/spreading { Spreading, on_site }
+import ./src/spreading { Spreading, is_on_site, on_site }
 import ./src/terrain { Terrain, clears, is_ground, surface_at }
 
 // How finely to work.
@@ -313,24 +315,14 @@ pub proof fn a_seat_hears_what_it_would_alone(
 // Returns what a seat has heard so far, with and without the wall, in a slice. It can be asked at
 // any time, and again with other criteria.
 export fn Study.compare(self, seat: Int, criteria: Criteria) -> Comparison fails Problem {
-  claim succeeds == (0 <= seat < @seat_count() and criteria.is_valid())
-
-  claim if succeeds {
-    (bare, walled) = (@samples(seat, :without_wall), @samples(seat, :with_wall))
-    rate = @ticks_per_second()
-    one_period = rate.ceil_div(@pulse.pitch)
-    is_what_was_heard(result.without_wall, bare, rate, one_period, criteria)
-      and is_what_was_heard(result.with_wall, walled, rate, one_period, criteria)
-      and has_the_right_change(result)
+  // It's just what choosing the slice would be, so all that's claimed of that call holds here too.
+  claim if @compare_with_spreading(seat, :slice, criteria) returns comparison {
+    succeeds and identical(result, comparison)
   }
 
-  if not criteria.is_valid() { fail :bad_criteria }
+  claim if @compare_with_spreading(seat, :slice, criteria) fails problem { fails problem }
 
-  (rate, reach) = (@ticks_per_second(), @pulse.period_ticks)
-  Comparison.new(
-    Hearing.new(@samples(seat, :without_wall), rate, reach, criteria),
-    Hearing.new(@samples(seat, :with_wall), rate, reach, criteria),
-  )
+  @compare_with_spreading(seat, :slice, criteria)
 }
 
 // Compares in the same way, with the spreading that's chosen. On site, each sample is first divided
@@ -342,27 +334,63 @@ export fn Study.compare_with_spreading(
   criteria: Criteria,
 ) -> Comparison fails Problem {
   claim succeeds == (0 <= seat < @seat_count() and criteria.is_valid())
-  claim if succeeds and spreading == :slice { identical(result, @compare(seat, criteria)) }
-  claim if succeeds and spreading == :on_site {
+  claim if succeeds {
+    bare = @spread(@samples(seat, :without_wall), spreading)
+    walled = @spread(@samples(seat, :with_wall), spreading)
     rate = @ticks_per_second()
-    bare = on_site(@samples(seat, :without_wall), @clap_tick(), rate, @speed)
-    walled = on_site(@samples(seat, :with_wall), @clap_tick(), rate, @speed)
     one_period = rate.ceil_div(@pulse.pitch)
     is_what_was_heard(result.without_wall, bare, rate, one_period, criteria)
       and is_what_was_heard(result.with_wall, walled, rate, one_period, criteria)
-      and has_the_right_change(result)
+      and is_the_change(result.change, result.without_wall.balance, result.with_wall.balance)
   }
 
-  if spreading == :slice { return @compare(seat, criteria) }
+  @hear(seat, spreading, criteria)
+}
+
+// Returns just the balance of early and late sound in each theater, and the change that the wall
+// makes. They're what a comparison with this `early_ms` would have.
+export fn Study.balances(self, seat: Int, spreading: Spreading, early_ms: F64) -> Balances
+    fails Problem {
+  claim succeeds == (0 <= seat < @seat_count() and early_ms.is_finite() and early_ms > 0.0)
+  claim if succeeds {
+    bare = @spread(@samples(seat, :without_wall), spreading)
+    walled = @spread(@samples(seat, :with_wall), spreading)
+    rate = @ticks_per_second()
+    one_period = rate.ceil_div(@pulse.pitch)
+    is_the_balance_of(result.without_wall, bare, rate, one_period, early_ms)
+      and is_the_balance_of(result.with_wall, walled, rate, one_period, early_ms)
+      and is_the_change(result.change, result.without_wall, result.with_wall)
+  }
+
+  criteria = Criteria { echo_strength_db: 0.0, echo_separation_ms: 0.0, early_ms }
+  Comparison { without_wall, with_wall, change } = @hear(seat, spreading, criteria)
+  Balances { without_wall: without_wall.balance, with_wall: with_wall.balance, change }
+}
+
+fn Study.hear(self, seat: Int, spreading: Spreading, criteria: Criteria) -> Comparison
+    fails Problem {
   if not criteria.is_valid() { fail :bad_criteria }
 
   (rate, reach) = (@ticks_per_second(), @pulse.period_ticks)
-  bare = on_site(@samples(seat, :without_wall), @clap_tick(), rate, @speed)
-  walled = on_site(@samples(seat, :with_wall), @clap_tick(), rate, @speed)
+  bare = @spread(@samples(seat, :without_wall), spreading)
+  walled = @spread(@samples(seat, :with_wall), spreading)
   Comparison.new(
     Hearing.new(bare, rate, reach, criteria),
     Hearing.new(walled, rate, reach, criteria),
   )
+}
+
+fn Study.spread(self, samples: [F32], spreading: Spreading) -> List<F32> {
+  claim if spreading == :slice {
+    identical(result[..], samples)
+  } else {
+    is_on_site(result, samples, @clap_tick(), @ticks_per_second(), @speed)
+  }
+
+  match spreading {
+    :slice => copy samples
+    :on_site => on_site(samples, @clap_tick(), @ticks_per_second(), @speed)
+  }
 }
 
 // Returns the band, from an eighth of the pitch to twice the pitch. There, what's played has its

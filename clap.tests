@@ -164,6 +164,19 @@ test "a comparison with either spreading is allowed at any time, and refused as 
   expect study.compare_with_spreading(0, spreading, never_early) fails :bad_criteria
 }
 
+test "the balances are those of a comparison, and are refused as it is" {
+  (study, spreading) = (yard(0.0), each(Spreading.all))
+  Comparison { without_wall, with_wall, change } =
+    study.compare_with_spreading(0, spreading, speech)
+  expect change is not none
+  expect study.balances(0, spreading, speech.early_ms)
+    == Balances { without_wall: without_wall.balance, with_wall: with_wall.balance, change }
+  expect study.balances(1, spreading, 20.0) fails :no_such_seat
+  for early_ms in [0.0, F64.nan(), F64.infinity()] {
+    expect study.balances(0, spreading, early_ms) fails :bad_criteria
+  }
+}
+
 // The wall's echo goes twice the source's distance further, and a period is 2,006 mm. At
 // 1,250 mm the echo is within a period of the direct sound's second swing, which is larger.
 test "an echo is listed if it's between one and two periods from a stronger sound" {

@@ -81,6 +81,22 @@ spec fn has_the_right_balance(hearing: Hearing, samples: [F32], rate: Int, early
   is_the_right_balance(hearing.balance, samples, first.tick, rate, early_ms)
 }
 
+// Says the same of a balance by itself, by finding the first arrival in the samples.
+pub spec fn is_the_balance_of(
+  answer: Balance?,
+  samples: [F32],
+  rate: Int,
+  reach: Int,
+  early_ms: F64,
+) -> Bool {
+  (answer is none and every tick in 0..samples.size { not is_distinct(samples, tick, reach) })
+    or any first in 0..samples.size {
+      is_distinct(samples, first, reach)
+        and (every tick in 0..first { not is_distinct(samples, tick, reach) })
+        and is_the_right_balance(answer, samples, first, rate, early_ms)
+    }
+}
+
 pub spec fn is_what_was_heard(
   hearing: Hearing,
   samples: [F32],
@@ -116,6 +132,15 @@ pub data Comparison {
   change: Change?,
 }
 
+// Each theater's balance, which is a comparison without its arrivals.
+pub data Balances {
+  // Each is none until the early time is over.
+  without_wall: Balance?,
+  with_wall: Balance?,
+  // This is none unless both have a balance.
+  change: Change?,
+}
+
 // What the wall adds. Each is negative if the wall takes away.
 pub data Change {
   // To the energy of all the sound, early and late.
@@ -124,10 +149,10 @@ pub data Change {
 }
 
 // Says that the change is from the balance without the wall to the one with it.
-pub spec fn has_the_right_change(comparison: Comparison) -> Bool {
-  bare = comparison.without_wall.balance else return comparison.change is none
-  walled = comparison.with_wall.balance else return comparison.change is none
-  change = comparison.change else return false
+pub spec fn is_the_change(answer: Change?, without_wall: Balance?, with_wall: Balance?) -> Bool {
+  bare = without_wall else return answer is none
+  walled = with_wall else return answer is none
+  change = answer else return false
   gained = (walled.early_energy + walled.late_energy) / (bare.early_energy + bare.late_energy)
   identical(change.loudness_db, 10.0 * gained.log10())
     and if walled.clarity_db == bare.clarity_db {
@@ -139,7 +164,7 @@ pub spec fn has_the_right_change(comparison: Comparison) -> Bool {
 
 pub fn Comparison.new(take without_wall: Hearing, take with_wall: Hearing) -> Comparison {
   claim identical(result.without_wall, without_wall) and identical(result.with_wall, with_wall)
-  claim has_the_right_change(result)
+  claim is_the_change(result.change, without_wall.balance, with_wall.balance)
 
   change = change_between(without_wall, with_wall)
   Comparison { without_wall, with_wall, change }
