@@ -1,7 +1,11 @@
 # Notes
 
 ## Open questions
-There are none.
+- **Is the ground's own reflection a false echo, when it's almost exactly a period behind?** There the
+  exact answer turns from one sound into two, so no grid can always agree with it. It's taken as
+  right either way, within a twentieth of a period or a decibel of the turn.
+- **What does a refused comparison name, if even 1 Hz would blur?** The widest cell at which 1 Hz
+  wouldn't, as in cold air. That takes a way of over 100 km.
 
 ## Rules that must always hold
 1. A pitch that's too high for the grid is refused, and I'm told the highest one that will work.
@@ -19,6 +23,9 @@ There are none.
 10. Playing changes nothing in the study.
 11. Sound travels at the speed that the study tells me, in both theaters.
 12. Giving 20 °C is exactly the same as giving no temperature.
+13. Over level ground, a comparison that I'm given has no false echo, and its strengths are right to
+    2 dB.
+14. A refused comparison names a pitch that works.
 
 ## Other rules
 - The air's temperature is a whole number of degrees Celsius from -20 to 50, and is 20 if none is
@@ -54,6 +61,10 @@ There are none.
 - A peak that's 100 dB or more below the clap at a meter counts as silence.
 - Early sound is everything until `early_ms` after the first arrival's peak. A sample at exactly
   that time is late, so an echo's peak is late if `early_ms` is its own `delay_ms`.
+- A comparison is refused at every seat if the clap would blur on its way to any of them. That's
+  checked after the seat and the criteria, and holds from tick 0. The balances, samples, picture and
+  playing are never refused for it.
+- The exact answer, in rule 13, is that for the source, seats and stone as they lie on the cells.
 - Sound spreads as in a slice, by 3 dB as the distance doubles, or as on site, by 6. Either can be
   chosen to play or to compare, and a caller that doesn't choose gets the slice. A seat's own
   samples and the picture are always a slice. In neither does the bowl's curve focus anything.

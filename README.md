@@ -83,6 +83,24 @@ Between calls of `clap_Study_advance`, `clap_Study_samples` lends a seat's sampl
 Running out of memory ends the process, unless the call is inside `clap_TRY`, and then the study is
 lost.
 
+## Find the highest pitch that can be compared
+The grid blurs a clap as it travels, which would give a far seat false echoes. So a comparison is
+refused if the pitch is too high for the scene, and the refusal names the highest that works in that
+air. You can ask as soon as the study is made, before it's run.
+```c
+  clap_IntOrProblem highest = clap_Study_highest_pitch_to_compare(&made.ok);
+  if (highest.kind == clap_IntOrProblem_failed) return refuse(&highest.failed);
+
+  printf("Echoes can be listed up to %d Hz\n", (int)highest.ok);  // 686
+```
+The cells' highest pitch will do if the longest way to a seat is up to 6,400 cells, which is 160 m on
+25 mm cells and 64 m on 10 mm. Twice as far takes a pitch 13% lower. The way may be direct or over
+the wall's top, with a bounce off the lowest ground, and where it climbs more than it goes across,
+the excess counts three times.
+
+At any pitch, you still have the samples, the picture and playing. `clap_Study_balances` gives the
+clarity in each theater, and the change that the wall makes.
+
 ## Give the air's temperature
 `clap_Study_new` has air at 20 °C. For other air, put this in its place above, with whole degrees
 Celsius from -20 to 50.
@@ -140,8 +158,9 @@ You hear only the band that `clap_Study_band` gives, from an eighth of the pitch
   and the picture are always a slice. On site, row 12 above has one echo, at -6.8 dB.
 - **On site doesn't model the bowl's curve.** It only weakens each sound by how far it has traveled.
   So nothing is focused, nothing comes from the sides, and the wall is as wide as the world.
-- **The grid blurs a clap as it travels,** but at the highest pitch that takes some 6,000 cells on
-  the level, or 2,000 straight up. To check a result, run the same pitch on smaller cells.
+- **The grid blurs a clap as it travels.** In a comparison that you're given, a peak that has come
+  directly or from the wall is within about 1 dB. Sound that has gone back and forth many times can
+  be blurred more. To check a result, run the same pitch on smaller cells.
 - **A slope becomes a staircase of cells,** whose steps scatter sound. At the highest pitch, a smooth
   slope has given echoes as strong as -26 dB, held clarity down to 19 dB, and made sound that ran
   20 m along it 4 dB too loud. Smaller cells help. Give a floor that's nearly level as level.
@@ -180,6 +199,12 @@ only tested, both in a seat's samples and in what's played.
   first arrival is the earliest one. The echoes are exactly the later ones that exceed both the
   chosen strength and the chosen separation, once each and in order, with the delay and strength
   that the samples show.
+- **When a comparison is refused.** For a seat and criteria that make sense, it's refused exactly when
+  the fifth power of the cells to a wavelength is less than 500 times the cells on the longest way.
+  It names the highest pitch for which that isn't so, and a study of that scene at that pitch or
+  lower isn't refused a comparison. If there's no such pitch, it names a cell that has one. The
+  balances are never refused for their pitch. Measuring the way is only tested, and so is that this
+  rule keeps the echoes right.
 - **Balance.** Each sample counts once: as late if it's `early_ms` or more after the first arrival,
   and otherwise as early. There's a balance as soon as there's a first arrival and a late sample. The
   clarity, and the change that the wall makes, are worked out from those energies.
@@ -205,6 +230,9 @@ only tested, both in a seat's samples and in what's played.
 - The samples' values, against exact solutions for open air, absorbing ground, a cliff and the shadow
   of a step. Over a few meters they agree to 5% at the highest pitch, or 8% in the shadow, and to 1%
   on cells a fifth as wide. Open air is also tried on cells from 1 mm to 17 m, and at lower pitches.
+- That over level ground no echo is false or left out, and each strength is right to 2 dB. That's
+  tried against the exact solution at hundreds of seats, over rigid and soft ground, at the highest
+  pitch that can be compared. The longest of those, 10,000 cells, are in slow/all.sh.
 - That sound arrives at the speed that you're told, to a tick over 10 m at each degree. The exact
   solutions for open air, ground and a cliff are also tried in cold and warm air, and the sky, the
   played levels and the 60 dB rule at -20 and 50 °C.

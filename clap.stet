@@ -6,6 +6,7 @@ must not panic
 
 import parallel
 import ./src/air { Air }
+import ./src/blur { Way, is_sharp }
 import ./src/convolution { convolve }
 import ./src/grid { Cell, Grid, middle_around }
 import ./src/hearing {
@@ -15,7 +16,7 @@ import ./src/model { Setup }
 import ./src/playing { Band, Recording, is_long_enough }
 import ./src/problem { Problem }
 import ./src/pulse { Pulse }
-import ./src/resolution { CellSize }
+import ./src/resolution { CellSize, carries }
 import ./src/response { Heard, impulse_response }
 import ./src/scene { Point, Scene }
 import ./src/speed { Celsius, Speed, meters_per_second, speed_at, usual_celsius, usual_speed }
@@ -52,6 +53,7 @@ pub type Study {
   without_wall: Air,
   with_wall: Air,
   first_playable_tick: Int,
+  longest_way: Way,
 }
   claim @with_wall.ticks == @without_wall.ticks
   claim @with_wall.seats() == @without_wall.seats()
@@ -174,6 +176,9 @@ export fn Study.new_with_temperature(scene: Scene, settings: Settings, celsius: 
 
   claim if succeeds { result.is_of(scene) and result.speed == mm_per_second }
 
+  // Whether it can be compared goes by the seat with the longest way, whatever the pitch.
+  claim if succeeds { result.longest_way == blur.longest_way(scene) }
+
   // It can be played from the first tick by which it has listened for long enough.
   claim if succeeds {
     (first, rate) = (result.first_playable_tick, result.ticks_per_second())
@@ -215,6 +220,7 @@ export fn Study.new_with_temperature(scene: Scene, settings: Settings, celsius: 
     without_wall: Air.new(grid, bare, speed, pulse, source, seats),
     with_wall: Air.new(grid, walled, speed, pulse, source, seats),
     first_playable_tick: playing.first_playable_tick(scene, pulse.pitch, rate, speed),
+    longest_way: blur.longest_way(scene),
   }
 }
 
@@ -275,7 +281,7 @@ export fn Study.advance(edit self, ticks: Int) -> Int fails Problem {
   claim if succeeds { @ticks() == old @ticks() + ticks } else { identical(self, old self) }
   claim @seat_count() == old @seat_count() and @seats() == old @seats()
   claim every staging: Staging { identical(@setup(staging), (old self).setup(staging)) }
-  claim @first_playable_tick == old @first_playable_tick
+  claim @first_playable_tick == old @first_playable_tick and @longest_way == old @longest_way
 
   if not 0 <= ticks <= max_ticks - @ticks() { fail :bad_tick_count }
   _ = parallel.both_complete(() => @without_wall.advance(ticks), () => @with_wall.advance(ticks))
@@ -312,8 +318,31 @@ pub proof fn a_seat_hears_what_it_would_alone(
   }
 }
 
+// Says that these cells, in this air, carry a pitch and keep it sharp all the way to every seat.
+spec fn Study.can_compare_at(self, pitch: Int) -> Bool {
+  carries(@grid.cell_mm, pitch, @speed) and is_sharp(@longest_way, @grid.cell_mm, pitch, @speed)
+}
+
+// Returns the highest pitch at which this scene can be compared, on these cells and in this air.
+// It doesn't depend on the study's own pitch, and can be asked before the study is run.
+export fn Study.highest_pitch_to_compare(self) -> Int fails Problem {
+  claim succeeds == @can_compare_at(1)
+  claim if succeeds {
+    every pitch in 1..18_051 { @can_compare_at(pitch) == (pitch <= result) }
+  }
+
+  claim if succeeds { 1 <= result <= 18_050 }
+  claim if fails {
+    fails :cell_too_wide_to_compare(widest) and is_sharp(@longest_way, widest, 1, @speed)
+  }
+
+  blur.highest_pitch(@longest_way, @grid.cell_mm, @speed)
+    else fail :cell_too_wide_to_compare(blur.widest_cell_mm(@longest_way, @speed))
+}
+
 // Returns what a seat has heard so far, with and without the wall, in a slice. It can be asked at
-// any time, and again with other criteria.
+// any time, and again with other criteria. It's refused if the study's pitch is above
+// `highest_pitch_to_compare`.
 export fn Study.compare(self, seat: Int, criteria: Criteria) -> Comparison fails Problem {
   // It's just what choosing the slice would be, so all that's claimed of that call holds here too.
   claim if @compare_with_spreading(seat, :slice, criteria) returns comparison {
@@ -333,7 +362,18 @@ export fn Study.compare_with_spreading(
   spreading: Spreading,
   criteria: Criteria,
 ) -> Comparison fails Problem {
-  claim succeeds == (0 <= seat < @seat_count() and criteria.is_valid())
+  spec makes_sense = 0 <= seat < @seat_count() and criteria.is_valid()
+  claim succeeds == (makes_sense and @can_compare_at(@pulse.pitch))
+
+  // If it's only the pitch that's refused, the highest that works is named, if there is one.
+  claim if makes_sense and fails {
+    if @can_compare_at(1) {
+      fails :pitch_too_high_to_compare(highest) and highest == @highest_pitch_to_compare()
+    } else {
+      fails :cell_too_wide_to_compare(_)
+    }
+  }
+
   claim if succeeds {
     bare = @spread(@samples(seat, :without_wall), spreading)
     walled = @spread(@samples(seat, :with_wall), spreading)
@@ -344,11 +384,31 @@ export fn Study.compare_with_spreading(
       and is_the_change(result.change, result.without_wall.balance, result.with_wall.balance)
   }
 
-  @hear(seat, spreading, criteria)
+  comparison = @hear(seat, spreading, criteria)
+  if not blur.stays_sharp(@longest_way, @grid.cell_mm, @pulse.pitch, @speed) {
+    fail :pitch_too_high_to_compare(@highest_pitch_to_compare())
+  }
+
+  comparison
+}
+
+// A pitch that's named works: a study of the same scene, cells and air can be compared at it, or at
+// any that's lower.
+pub proof fn the_named_pitch_works(scene: Scene, settings: Settings, celsius: Int, pitch_hz: Int) {
+  claim if Study.new_with_temperature(scene, settings, celsius) returns refused
+      and refused.highest_pitch_to_compare() returns highest
+      and pitch_hz <= highest
+      and Study.new_with_temperature(
+        scene,
+        Settings { ..settings, pitch_hz },
+        celsius,
+      ) returns study {
+    study.can_compare_at(study.pulse.pitch)
+  }
 }
 
 // Returns just the balance of early and late sound in each theater, and the change that the wall
-// makes. They're what a comparison with this `early_ms` would have.
+// makes. They're what a comparison with this `early_ms` would have, but no pitch is too high.
 export fn Study.balances(self, seat: Int, spreading: Spreading, early_ms: F64) -> Balances
     fails Problem {
   claim succeeds == (0 <= seat < @seat_count() and early_ms.is_finite() and early_ms > 0.0)

@@ -177,6 +177,51 @@ test "the balances are those of a comparison, and are refused as it is" {
   }
 }
 
+// By way of the wall, the far seat is 7,000 cells from the source.
+fn far_study(pitch_hz: Int, celsius: Int, cell_mm: Int = 100) -> Study {
+  cell = i32(cell_mm)
+  scene = Scene {
+    profile: [corner(0, 0), corner(3500 * cell, 0)],
+    wall: Wall { left_x_mm: 0, right_x_mm: cell, top_y_mm: 10 * cell, absorption: 0.0 },
+    source: at(3500 * cell, 0),
+    seats: [at(10 * cell, 0), at(3500 * cell, 0)],
+  }
+
+  Study.new_with_temperature(scene, Settings { cell_mm, pitch_hz, max_cells: 2_000_000 }, celsius)
+}
+
+test "a comparison that the cells would blur is refused before the run, with a pitch that works" {
+  (celsius, highest) = each((-20, 156), (20, 168), (50, 177))
+  (refused, accepted) = (far_study(highest + 1, celsius), far_study(highest, celsius))
+  expect refused.highest_pitch_to_compare() == highest
+  expect accepted.highest_pitch_to_compare() == highest
+  for seat in 0..2 {
+    expect refused.compare(seat, speech) fails :pitch_too_high_to_compare(highest)
+    for spreading in Spreading.all {
+      expect refused.compare_with_spreading(
+        seat, spreading, speech,
+      ) fails :pitch_too_high_to_compare(highest)
+      expect accepted.compare_with_spreading(seat, spreading, speech) succeeds
+      expect refused.balances(seat, spreading, 50.0) succeeds
+    }
+  }
+
+  expect refused.compare(2, speech) fails :no_such_seat
+  expect refused.compare(0, Criteria { ..speech, early_ms: 0.0 }) fails :bad_criteria
+}
+
+test "a near scene can be compared at the highest pitch that its cells carry" {
+  expect run(small_theater(), 0).highest_pitch_to_compare() == 171
+}
+
+test "cells that would blur even 1 Hz are refused with a width that wouldn't" {
+  study = far_study(1, 20, 17_150)
+  expect study.highest_pitch_to_compare() fails :cell_too_wide_to_compare(16_770)
+  expect study.compare(0, speech) fails :cell_too_wide_to_compare(16_770)
+  expect explain(:cell_too_wide_to_compare(16_770))
+    == "to compare this scene, even at 1 Hz, a cell can be at most 16770 mm wide"
+}
+
 // The wall's echo goes twice the source's distance further, and a period is 2,006 mm. At
 // 1,250 mm the echo is within a period of the direct sound's second swing, which is larger.
 test "an echo is listed if it's between one and two periods from a stronger sound" {

@@ -51,6 +51,11 @@ pub type Problem =
   | bad_temperature
   // In air this cold, the cells couldn't carry even 1 Hz. This is the widest that can, in mm.
   | cell_too_wide(Int)
+  // At this pitch, the cells would blur the clap before it reached every seat, and give false
+  // echoes. This is the highest at which the scene can be compared, in hertz.
+  | pitch_too_high_to_compare(Int)
+  // They would blur even 1 Hz. This is the widest cell that wouldn't, in mm.
+  | cell_too_wide_to_compare(Int)
 
 pub Problem is Shown {
   fn text(self) -> Text {
@@ -84,6 +89,10 @@ pub Problem is Shown {
       :bad_temperature =>
         "the temperature must be from {min_celsius} to {max_celsius} degrees Celsius"
       :cell_too_wide(widest) => "in air this cold, a cell can be at most {widest} mm wide"
+      :pitch_too_high_to_compare(highest) =>
+        "these cells would blur the echoes, and can compare this scene at up to {highest} Hz"
+      :cell_too_wide_to_compare(widest) =>
+        "to compare this scene, even at 1 Hz, a cell can be at most {widest} mm wide"
     }
   }
 }

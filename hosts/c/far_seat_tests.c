@@ -91,6 +91,31 @@ static void test_84_seats(void) {
   clap_drop_Study(&study);
 }
 
+// ---- A scene that's too long for its pitch ----
+
+// The far seat is 7,000 cells away, and isn't waited for. The near one is 2 m away on the ground.
+static void test_refused_comparison(void) {
+  clap_Corner ground[] = {{.x_mm = 0}, {.x_mm = 175000}};
+  clap_Point seats[] = {{.x_mm = 3000}, {.x_mm = 175000}};
+  clap_Scene scene = {{ground, 2}, {.right_x_mm = 25, .top_y_mm = 25}, {.x_mm = 1000}, {seats, 2}};
+  clap_Study study = begin(&scene, 25, 686, 20);
+  clap_IntOrProblem highest = clap_Study_highest_pitch_to_compare(&study);
+  EXPECT(highest.kind == clap_IntOrProblem_ok && highest.ok == 673);
+
+  advance_to(&study, 250);
+  clap_ComparisonOrProblem compared = clap_Study_compare(&study, 0, &speech);
+  EXPECT(compared.kind == clap_ComparisonOrProblem_failed);
+  expect_reason(compared.failed, clap_Problem_pitch_too_high_to_compare,
+                "these cells would blur the echoes, and can compare this scene at up to 673 Hz");
+
+  clap_BalancesOrProblem weighed = clap_Study_balances(&study, 0, SLICE, 1);
+  EXPECT(weighed.kind == clap_BalancesOrProblem_ok && weighed.ok.change.is_some);
+  EXPECT(weighed.ok.without_wall.value.clarity_db > 10);
+  EXPECT(clap_Study_samples(&study, 0, WITH_WALL).ok.size == 250);
+  EXPECT(clap_Study_spot(&study, &seats[0], WITH_WALL).kind == clap_Spot_air);
+  clap_drop_Study(&study);
+}
+
 int main(int count, char **words) {
   if (count > 1 && strcmp(words[1], "slow") == 0) {
     test_wall(6000, (clap_Point){41000, 1200}, 10, 1715, (Exact){0.164, 58, -4.7});
@@ -102,6 +127,7 @@ int main(int count, char **words) {
     test_wall(14000, (clap_Point){36000, 3200}, 25, 686, (Exact){0.214, 57, -6.5});
     test_wall(14000, (clap_Point){36000, 3200}, 25, 343, (Exact){0.132, 59, 3.6});
     test_84_seats();
+    test_refused_comparison();
   }
   puts("The far seats' tests passed.");
 }

@@ -99,11 +99,16 @@ static inline double height_of_tone(Ear ear, double hz, int rate) {
   return sqrt(2 * energy / (rate / 2));
 }
 
-static inline void expect_refusal(clap_F32ListOrProblem played, int kind, const char *reason) {
-  EXPECT(played.kind == clap_F32ListOrProblem_failed && played.failed.kind == kind);
-  clap_Text text = clap_explain(&played.failed);
+static inline void expect_reason(clap_Problem problem, int kind, const char *reason) {
+  clap_Text text = clap_explain(&problem);
+  EXPECT(problem.kind == kind);
   EXPECT(text.size == strlen(reason) && memcmp(text.data, reason, text.size) == 0);
   clap_drop_Text(&text);
+}
+
+static inline void expect_refusal(clap_F32ListOrProblem played, int kind, const char *reason) {
+  EXPECT(played.kind == clap_F32ListOrProblem_failed);
+  expect_reason(played.failed, kind, reason);
 }
 
 // ---- Scenes ----

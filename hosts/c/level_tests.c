@@ -130,6 +130,8 @@ static const char *fault_in(clap_Hearing heard, Exact exact, int until) {
 
 // ---- The fields ----
 
+static const clap_Criteria faint = {.echo_strength_db = -60, .early_ms = 50};
+
 static clap_Study begin_field(Field field, const clap_Point *seats, int pitch_hz) {
   clap_Corner ground[] = {
     {-4 * CELL_MM, 0, field.absorption}, {field.width * CELL_MM, 0, field.absorption},
@@ -143,6 +145,23 @@ static clap_Study begin_field(Field field, const clap_Point *seats, int pitch_hz
   return begin(&scene, CELL_MM, pitch_hz, field.celsius);
 }
 
+// Returns the highest pitch that the cells carry, or else the one that its refusal names.
+static int highest_pitch_for(Field field, const clap_Point *seats) {
+  int pitch_hz = mm_per_second(field.celsius) / (20 * CELL_MM);
+  clap_Study study = begin_field(field, seats, pitch_hz);
+  clap_ComparisonOrProblem made = clap_Study_compare(&study, 0, &faint);
+  if (made.kind == clap_ComparisonOrProblem_ok) {
+    clap_drop_Comparison(&made.ok);
+  } else {
+    EXPECT(made.failed.kind == clap_Problem_pitch_too_high_to_compare);
+    pitch_hz = made.failed.pitch_too_high_to_compare;
+  }
+
+  EXPECT(clap_Study_highest_pitch_to_compare(&study).ok == pitch_hz);
+  clap_drop_Study(&study);
+  return pitch_hz;
+}
+
 // Returns how many hearings are wrong.
 static int test_field(Field field) {
   // Most of the seats are in the far half.
@@ -152,7 +171,7 @@ static int test_field(Field field) {
     seats[seat].y_mm = CELL_MM * (int)(field.height * drand48());
   }
 
-  int pitch_hz = mm_per_second(field.celsius) / (20 * CELL_MM);
+  int pitch_hz = highest_pitch_for(field, seats);
   clap_Study study = begin_field(field, seats, pitch_hz);
   double rate = clap_Study_ticks_per_second(&study);
   double ticks_per_cell = rate * CELL_MM / mm_per_second(field.celsius);
@@ -172,7 +191,6 @@ static int test_field(Field field) {
       until = fmin(until, over * ticks_per_cell - period);
     }
 
-    clap_Criteria faint = {.echo_strength_db = -60, .early_ms = 50};
     clap_ComparisonOrProblem made =
       clap_Study_compare_with_spreading(&study, ear.seat, ear.spreading, &faint);
     EXPECT(made.kind == clap_ComparisonOrProblem_ok);
@@ -196,7 +214,7 @@ int main(int count, char **words) {
   srand48(1);
   if (count > 1 && strcmp(words[1], "slow") == 0) {
     faults += test_field((Field){6000, 500, 200, 160, -20, 0});
-    faults += test_field((Field){6000, 700, 100, 350, 20, 1});
+    faults += test_field((Field){10000, 700, 300, 350, 20, 1});
   } else {
     faults += test_field((Field){2400, 350, 60, 70, -20, 0});
     faults += test_field((Field){1600, 400, 90, 160, 20, 1});
