@@ -23,7 +23,8 @@ Row 12
   the wall changes loudness by +2.8 dB and clarity by -30.9 dB
 ```
 It takes about 8 s, on cells of 25 mm at 686 Hz. `./theater 10` reaches 1,715 Hz, and takes about two
-minutes and 200 MB.
+minutes and 200 MB. On cells under 8 mm, it lowers the pitch to the highest that can be compared. If
+you give a higher one, as in `./theater 5 3430`, it does all but report the arrivals.
 
 To hear an actor, give it a 16-bit mono WAV file, as in `./theater 10 actor.wav`. It then also
 writes voice-row-12-with-wall.wav and the like, for each seat in both theaters. They're on site, and

@@ -89,20 +89,28 @@ static void print_hearing(const clap_Study *study, const char *name, const clap_
   }
 }
 
-static void print_seat(const clap_Study *study, int seat) {
-  clap_Criteria speech = {.echo_strength_db = -12, .echo_separation_ms = 30, .early_ms = 50};
+static const clap_Criteria speech = {
+  .echo_strength_db = -12, .echo_separation_ms = 30, .early_ms = 50,
+};
+
+static void print_echoes(const clap_Study *study, int seat) {
   clap_ComparisonOrProblem compared = clap_Study_compare(study, seat, &speech);
   if (compared.kind == clap_ComparisonOrProblem_failed) refuse(&compared.failed);
 
-  printf("Row %d\n", seat_rows[seat]);
   print_hearing(study, "without", &compared.ok.without_wall);
   print_hearing(study, "with", &compared.ok.with_wall);
-  if (compared.ok.change.is_some) {
-    clap_Change change = compared.ok.change.value;
-    printf("  the wall changes loudness by %+.1f dB and clarity by %+.1f dB\n", change.loudness_db,
-           change.clarity_db);
-  }
   clap_drop_Comparison(&compared.ok);
+}
+
+static void print_change(const clap_Study *study, int seat) {
+  clap_BalancesOrProblem weighed =
+    clap_Study_balances(study, seat, clap_Spreading_slice, speech.early_ms);
+  if (weighed.kind == clap_BalancesOrProblem_failed) refuse(&weighed.failed);
+  if (!weighed.ok.change.is_some) return;
+
+  clap_Change change = weighed.ok.change.value;
+  printf("  the wall changes loudness by %+.1f dB and clarity by %+.1f dB\n", change.loudness_db,
+         change.clarity_db);
 }
 
 // ---- Sound and picture ----
@@ -306,7 +314,20 @@ int main(int count, char **words) {
   if (highest.kind == clap_IntOrProblem_failed) refuse(&highest.failed);
   settings.pitch_hz = count > 2 ? number_from(words[2]) : highest.ok;
 
+  // Cells under 8 mm would blur the echoes at their highest pitch, so it's lowered unless it was
+  // asked for.
   clap_Study study = begin(&settings);
+  highest = clap_Study_highest_pitch_to_compare(&study);
+  if (highest.kind == clap_IntOrProblem_failed) refuse(&highest.failed);
+  if (count <= 2 && settings.pitch_hz > highest.ok) {
+    settings.pitch_hz = highest.ok;
+    clap_drop_Study(&study);
+    study = begin(&settings);
+  }
+
+  bool has_echoes = settings.pitch_hz <= highest.ok;
+  if (!has_echoes) fprintf(stderr, "theater: echoes need %d Hz or less\n", (int)highest.ok);
+
   int64_t voice_tick = has_voice ? first_tick_to_play(&study, &voice) : 0;
   advance_to(&study, PICTURE_AT_MS);
   save_picture(&study, "wave.ppm");
@@ -314,7 +335,9 @@ int main(int count, char **words) {
 
   printf("A clap at %d Hz, on cells of %d mm\n", (int)settings.pitch_hz, (int)settings.cell_mm);
   for (int seat = 0; seat < SEATS; seat++) {
-    print_seat(&study, seat);
+    printf("Row %d\n", seat_rows[seat]);
+    if (has_echoes) print_echoes(&study, seat);
+    print_change(&study, seat);
     save_sound(&study, seat, clap_Staging_without_wall);
     save_sound(&study, seat, clap_Staging_with_wall);
   }
