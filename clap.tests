@@ -620,3 +620,37 @@ test "in any air, the picture shows what a listener hears, however the run is di
   expect samples == run_at(celsius, 85).samples(0, :with_wall)
   expect study.spot(at(4550, 1250), :with_wall) == :air(samples[84])
 }
+
+// ---- Thin stone ----
+
+// Returns a study of level ground with a parapet on it, and a seat behind that.
+fn behind_parapet(left_mm: i32, right_mm: i32, top_mm: i32 = 2500, cell_mm: Int = 100) -> Study {
+  outline: List<(i32, i32)> = [
+    (0, 0),
+    (left_mm, 0),
+    (left_mm, top_mm),
+    (right_mm, top_mm),
+    (right_mm, 0),
+    (20_000, 0),
+  ]
+  scene = Scene {
+    profile: outline.map(((x_mm, y_mm)) => corner(x_mm, y_mm, 0.02)),
+    wall: Wall { left_x_mm: 0, right_x_mm: 500, top_y_mm: 1000, absorption: 0.02 },
+    source: at(6000, 1600),
+    seats: [at(11_000, 800)],
+  }
+
+  Study.new(scene, Settings { ..coarse, cell_mm })
+}
+
+test "a parapet that the cells would lose is refused" {
+  expect behind_parapet(10_060, 10_140) fails
+  expect behind_parapet(9970, 10_050) fails
+  expect behind_parapet(10_060, 10_140, top_mm: 101) fails
+}
+
+test "a parapet is accepted if it has a cell's middle in it, or is only a cell high" {
+  (left_mm, right_mm) = each((10_000, 10_080), (10_060, 10_160), (10_050, 10_130))
+  expect behind_parapet(i32(left_mm), i32(right_mm)) succeeds
+  expect behind_parapet(10_060, 10_140, top_mm: 100) succeeds
+}
