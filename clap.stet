@@ -175,6 +175,9 @@ export fn Study.new_with_temperature(scene: Scene, settings: Settings, celsius: 
   }
 
   claim if succeeds { result.is_of(scene) and result.speed == mm_per_second }
+  claim if succeeds {
+    result.setup(:without_wall).terrain.loses_no_stone(scene.profile, result.grid)
+  }
 
   // Whether it can be compared goes by the seat with the longest way, whatever the pitch.
   claim if succeeds { result.longest_way == blur.longest_way(scene) }

@@ -50,6 +50,19 @@ pub spec fn is_ground(floor: Count, profile: [Corner], grid: Grid, column: Count
   grid.middle_y(floor - 1) < surface_at(profile, grid.middle_x(column)) <= grid.middle_y(floor)
 }
 
+// Says that stone reaches to within a cell and a half of each corner's height, in one of the two
+// columns that the corner is between. Half a cell of that is only the rounding to whole rows.
+pub spec fn Terrain.loses_no_stone(self, profile: [Corner], grid: Grid) -> Bool {
+  @stacks.size == grid.columns and every corner in profile {
+    every x in 1..grid.columns {
+      top = grid.middle_y(max(@stacks[x - 1].floor, @stacks[x].floor))
+      if grid.middle_x(x - 1) < 2 * corner.x_mm <= grid.middle_x(x) {
+        2 * (corner.y_mm - grid.cell_mm) <= top
+      }
+    }
+  }
+}
+
 // A straight piece of the surface.
 type Segment {
   left_x: HalfMm,
