@@ -6,6 +6,9 @@
   right either way, within a twentieth of a period or a decibel of the turn.
 - **What does a refused comparison name, if even 1 Hz would blur?** The widest cell at which 1 Hz
   wouldn't, as in cold air. That takes a way of over 100 km.
+- **Should a sharp spike be told that it needs smaller cells?** It is, as the rule for thin stone
+  says. But a fin with no width is refused on any cells, and so may a point whose sides rise more
+  than 2 in 1. Those need a flat top that's a cell wide.
 
 ## Rules that must always hold
 1. A pitch that's too high for the grid is refused, and I'm told the highest one that will work.
@@ -26,6 +29,7 @@
 13. Over level ground, a comparison that I'm given has no false echo, and its strengths are right to
     2 dB.
 14. A refused comparison names a pitch that works.
+15. Stone that stands more than a cell above the ground on both sides is never lost without a word.
 
 ## Other rules
 - The air's temperature is a whole number of degrees Celsius from -20 to 50, and is 20 if none is
@@ -45,9 +49,11 @@
 - Absorption is the share of energy that a surface takes from sound that hits it head on, at every
   pitch. Published tables average over all angles, which for stone is about twice as much.
 - A profile can have upright risers, but no overhangs. A slope is a staircase of whole cells.
-- A cell is stone if its middle is below the surface, so a feature narrower than a cell may be lost,
-  and the profile isn't refused for that. A wall that's thinner than a cell, or adds no stone, is
-  refused.
+- A cell is stone if its middle is below the surface. A wall that's thinner than a cell, or adds no
+  stone, is refused.
+- A profile is refused if a corner is more than a cell's width above the surface at both of the
+  nearest cell middles, naming the first. A corner exactly at a middle has that as its right-hand
+  one, and a middle exactly at a riser has the level to its right. Every other refusal comes first.
 - The source and each seat are moved to the middle of their cell. One whose cell is in the ground or
   the wall is refused, for both theaters.
 - A distinct arrival is the largest sample within one period of the pitch on each side, and the

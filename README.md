@@ -165,8 +165,10 @@ You hear only the band that `clap_Study_band` gives, from an eighth of the pitch
 - **A slope becomes a staircase of cells,** whose steps scatter sound. At the highest pitch, a smooth
   slope has given echoes as strong as -26 dB, held clarity down to 19 dB, and made sound that ran
   20 m along it 4 dB too loud. Smaller cells help. Give a floor that's nearly level as level.
-- **A feature narrower than a cell may be lost,** with no warning. Choose cells no wider than the
-  thinnest parapet.
+- **Small features may be lost.** The cells only know the surface at their middles. A corner that's
+  more than a cell's width above it at the nearest middles on both sides is refused, and needs
+  smaller cells. A lower bump, or a gutter narrower than a cell however deep, may be lost with no
+  warning. Stone that's at least a cell wide at its top is never too thin.
 - **Sounds less than two periods apart may count as one,** at the stronger one's time. That can hide
   an echo, or make the first arrival later than the direct sound. A higher pitch parts them.
 - **A pitch far below the grid's highest picks up noise,** since pressures are 32-bit floats. Near
@@ -189,8 +191,12 @@ only tested, both in a seat's samples and in what's played.
   the cell is refused instead, naming the widest that has one.
 - **Other refusals.** A valid scene at a usable temperature, cell size and pitch is refused only if
   its grid has more than `max_cells`, its wall is less than a cell thick or somewhere less than a
-  cell high, or the middle of the source's cell or a seat's is in stone. Nothing proves that the grid
-  is no larger than it needs to be.
+  cell high, the middle of the source's cell or a seat's is in stone, or it has thin stone. Nothing
+  proves that the grid is no larger than it needs to be.
+- **Thin stone.** No study is made with a corner that's more than a cell's width above the surface at
+  both of the nearest middles, and that refusal names the first that is, both to within half a
+  millimeter. So without the wall, the stone in one of the two columns beside each corner comes to
+  within a cell and a half of its height, or higher.
 - **Samples.** Each seat has exactly one for each tick that has passed, in both theaters. It's the
   pressure in the cell that holds that seat, and the picture shows the same pressures. How you divide
   a run into calls doesn't change a bit of it. Nor do the other seats, so long as the grid stays the
@@ -251,6 +257,7 @@ only tested, both in a seat's samples and in what's played.
 - That a recording's pieces add up to the whole, and that the last fade has no click or boom.
 - Which of the profile's absorptions each face of stone gets, and how a slope's is shared out.
 - The clap's shape, pitch and loudness, and `clap_Study_clap_tick`.
-- Which reason is given for a scene that isn't valid, and which criteria are refused.
+- Which reason is given for a scene that isn't valid or has several faults, and which criteria are
+  refused.
 - The C programs. The scripts in test/ run each one in hosts/c against the built library, and need
   Python 3 to give the example its recordings.

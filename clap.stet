@@ -22,6 +22,7 @@ import ./src/scene { Point, Scene }
 import ./src/speed { Celsius, Speed, meters_per_second, speed_at, usual_celsius, usual_speed }
 import ./src/spreading { Spreading, is_on_site, on_site }
 import ./src/terrain { Terrain, clears, is_ground, surface_at }
+import ./src/thin_stone { stands_out_by }
 
 // How finely to work.
 pub data Settings {
@@ -155,7 +156,8 @@ export fn Study.new_with_temperature(scene: Scene, settings: Settings, celsius: 
         | :wall_too_thin
         | :wall_buried
         | :source_in_stone
-        | :seat_in_stone(_))
+        | :seat_in_stone(_)
+        | :corner_too_thin(_))
 
   // Those refusals are true of the scene.
   claim if fails :too_many_cells(size) { size.columns * size.rows > settings.max_cells }
@@ -164,6 +166,21 @@ export fn Study.new_with_temperature(scene: Scene, settings: Settings, celsius: 
   claim if fails :source_in_stone { is_in_stone(scene.source, scene, cell) }
   claim if fails :seat_in_stone(index) {
     scene.seats.get(index) is some(seat) and is_in_stone(seat, scene, cell)
+  }
+
+  claim if fails :corner_too_thin(index) {
+    CellSize.of(cell) is some(size)
+      and scene.profile.get(index) is some(corner)
+      and stands_out_by(corner, scene.profile, size) >= 2 * cell
+      and every before in scene.profile[..index] {
+        stands_out_by(before, scene.profile, size) <= 2 * cell
+      }
+  }
+
+  claim if succeeds {
+    every corner in scene.profile {
+      stands_out_by(corner, scene.profile, result.grid.cell_mm) <= 2 * cell
+    }
   }
 
   claim if succeeds {
@@ -214,6 +231,11 @@ export fn Study.new_with_temperature(scene: Scene, settings: Settings, celsius: 
     seats.push(air_cell(grid, walled, seat) else fail :seat_in_stone(index))
   }
 
+  if thin_stone.first_lost_corner(scene.profile, cell_mm) is some(index) {
+    fail :corner_too_thin(index)
+  }
+
+  proof thin_stone.no_stone_is_lost(bare, scene.profile, grid)
   pulse = Pulse.new(settings.pitch_hz, cell_mm, speed)
   rate = resolution.ticks_per_second(cell_mm)
   Study {

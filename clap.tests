@@ -414,6 +414,13 @@ test "a deep clap over bare, level ground has no echo" {
 // A piece of a jagged profile. Many are narrower than a cell, and some make deep slots.
 data Jag { run: u8, level: i8, percent: u8 }
 
+// Returns a drawn profile without the corners that would have it refused.
+fn without_thin_stone(take profile: List<Corner>, cell_mm: CellSize) -> List<Corner> {
+  var kept = profile
+  while thin_stone.first_lost_corner(kept, cell_mm) is some(index) { _ = kept.remove(index) }
+  kept
+}
+
 test "no profile makes sound grow" (jags: List<Jag>, pitch: u8) {
   var profile: List<Corner> = [corner(-600, 0)], x_mm: i32 = 0
   for jag in jags.first_items(10) {
@@ -421,7 +428,7 @@ test "no profile makes sound grow" (jags: List<Jag>, pitch: u8) {
     profile.push(corner(x_mm, i32(jag.level) * 8, F64(jag.percent % 101) / 100.0))
   }
 
-  profile.push(corner(x_mm, 0))
+  profile = without_thin_stone(profile + [corner(x_mm, 0)], 100)
   wall = Wall { left_x_mm: -600, right_x_mm: -500, top_y_mm: 1200, absorption: 0.0 }
   scene = Scene { profile, wall, source: at(x_mm / 2, 1150), seats: [at(0, 1150), at(x_mm, 1150)] }
   var study = Study.new(scene, Settings { ..coarse, pitch_hz: 171 - pitch % 100 })
@@ -493,7 +500,7 @@ fn jagged_hearing(
     )
   }
 
-  profile.push(corner(right + i32(cell), level))
+  profile = without_thin_stone(profile + [corner(right + i32(cell), level)], cell)
   wall_left = left - i32(cell + Int(wall.run) * cell / 64)
   scene = Scene {
     profile,
@@ -522,8 +529,9 @@ test "any scene is either refused or can be run" (
 ) {
   // Most wholly random scenes would be refused, so these are sorted and given room.
   middle = corners.sorted_by(one => one.0).map(((x, y)) => corner(x, y))
+  profile = [corner(-40_000, -9000)] + middle + [corner(40_000, -9000)]
   scene = Scene {
-    profile: [corner(-40_000, -9000)] + middle + [corner(40_000, -9000)],
+    profile: without_thin_stone(profile, 500 + Int(cell)),
     wall: Wall {
       left_x_mm: wall.0,
       right_x_mm: i32(wall.0) + i32(wall.1.abs()),
@@ -644,9 +652,17 @@ fn behind_parapet(left_mm: i32, right_mm: i32, top_mm: i32 = 2500, cell_mm: Int 
 }
 
 test "a parapet that the cells would lose is refused" {
-  expect behind_parapet(10_060, 10_140) fails
-  expect behind_parapet(9970, 10_050) fails
-  expect behind_parapet(10_060, 10_140, top_mm: 101) fails
+  expect behind_parapet(10_060, 10_140) fails :corner_too_thin(2)
+  expect behind_parapet(9970, 10_050) fails :corner_too_thin(2)
+  expect behind_parapet(10_060, 10_140, top_mm: 101) fails :corner_too_thin(2)
+}
+
+test "any other refusal comes before that of thin stone" {
+  fin = [corner(0, 0), corner(4000, 0), corner(4000, 900), corner(4000, 0), corner(6000, 0)]
+  scene = Scene { ..small_theater(), profile: fin }
+  expect Study.new(scene, coarse) fails :corner_too_thin(2)
+  expect Study.new(Scene { ..scene, seats: [at(5000, -1)] }, coarse) fails :seat_in_stone(0)
+  expect Study.new(scene, Settings { ..coarse, max_cells: 1000 }) fails :too_many_cells(_)
 }
 
 test "a parapet is accepted if it has a cell's middle in it, or is only a cell high" {

@@ -56,6 +56,9 @@ pub type Problem =
   | pitch_too_high_to_compare(Int)
   // They would blur even 1 Hz. This is the widest cell that wouldn't, in mm.
   | cell_too_wide_to_compare(Int)
+  // This is the first corner that's more than a cell's width above the surface at the nearest cell
+  // middles on both sides. The cells would lose its stone, so it needs smaller ones.
+  | corner_too_thin(Size)
 
 pub Problem is Shown {
   fn text(self) -> Text {
@@ -93,6 +96,8 @@ pub Problem is Shown {
         "these cells would blur the echoes, and can compare this scene at up to {highest} Hz"
       :cell_too_wide_to_compare(widest) =>
         "to compare this scene, even at 1 Hz, a cell can be at most {widest} mm wide"
+      :corner_too_thin(corner) =>
+        "the stone at corner {corner} is too thin for the grid, and needs smaller cells"
     }
   }
 }

@@ -71,6 +71,37 @@ static void test_refusals(void) {
   EXPECT(made.failed.kind == clap_Problem_profile_has_no_width);
 }
 
+static clap_StudyOrProblem make_parapet(int cell_mm) {
+  clap_Corner profile[] = {
+    {0, 0, 0.02},        {10060, 0, 0.02}, {10060, 2500, 0.02},
+    {10140, 2500, 0.02}, {10140, 0, 0.02}, {20000, 0, 0.02},
+  };
+  clap_Scene scene = {
+    .profile = {profile, 6},
+    .wall = {.left_x_mm = 0, .right_x_mm = 500, .top_y_mm = 1000, .absorption = 0.02},
+    .source = {.x_mm = 6000, .y_mm = 1600},
+    .seats = {&(clap_Point){.x_mm = 11000, .y_mm = 800}, 1},
+  };
+  return clap_Study_new(&scene, &(clap_Settings){cell_mm, 171, 1000000});
+}
+
+static void test_thin_parapet(void) {
+  clap_StudyOrProblem made = make_parapet(100);
+  EXPECT(made.kind == clap_StudyOrProblem_failed);
+  EXPECT(made.failed.kind == clap_Problem_corner_too_thin && made.failed.corner_too_thin == 2);
+  EXPECT(is_explained_as(
+    &made.failed, "the stone at corner 2 is too thin for the grid, and needs smaller cells"));
+
+  made = make_parapet(20);
+  EXPECT(made.kind == clap_StudyOrProblem_ok);
+  advance(&made.ok, clap_Study_ticks_per_second(&made.ok) * 150 / 1000);
+  clap_ComparisonOrProblem compared = clap_Study_compare(&made.ok, 0, &(clap_Criteria){0, 0, 50});
+  EXPECT(compared.kind == clap_ComparisonOrProblem_ok);
+  EXPECT(fabs(20 * log10(compared.ok.without_wall.first_arrival.value.peak / 0.133)) < 1);
+  clap_drop_Comparison(&compared.ok);
+  clap_drop_Study(&made.ok);
+}
+
 static void test_one_sample_per_tick(void) {
   clap_Study whole = begin(&yard), stepped = begin(&yard);
   advance(&whole, 600);
@@ -132,6 +163,7 @@ static void test_long_silence(void) {
 int main(void) {
   test_highest_pitch();
   test_refusals();
+  test_thin_parapet();
   test_one_sample_per_tick();
   test_echo();
   test_long_silence();
