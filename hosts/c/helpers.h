@@ -27,7 +27,7 @@ static inline bool is_near(double found, double expected, double tolerance) {
 static inline int mm_per_second(int celsius) { return 331000 + 600 * celsius; }
 
 static inline clap_Study begin(const clap_Scene *scene, int cell_mm, int pitch_hz, int celsius) {
-  clap_Settings settings = {.cell_mm = cell_mm, .pitch_hz = pitch_hz, .max_cells = 10000000};
+  clap_Settings settings = {.cell_mm = cell_mm, .pitch_hz = pitch_hz, .max_cells = 20000000};
   clap_StudyOrProblem made = celsius == NO_TEMPERATURE
                                ? clap_Study_new(scene, &settings)
                                : clap_Study_new_with_temperature(scene, &settings, celsius);
