@@ -168,9 +168,10 @@ You hear only the band that `clap_Study_band` gives, from an eighth of the pitch
 - **Small features may be lost.** The cells only know the surface at their middles. A corner that's
   more than a cell's width above it at the nearest middles on both sides is refused, and needs
   smaller cells. A lower bump, or a gutter narrower than a cell however deep, may be lost with no
-  warning. Stone that's at least a cell wide at its top is never too thin.
+  warning. Stone with a level top that's at least a cell wide is never too thin.
 - **Sounds less than two periods apart may count as one,** at the stronger one's time. That can hide
-  an echo, or make the first arrival later than the direct sound. A higher pitch parts them.
+  an echo, or make the first arrival later than the direct sound. A higher pitch parts them. Where
+  they nearly cancel, the time can be that of either of two swings, which are under a period apart.
 - **A pitch far below the grid's highest picks up noise,** since pressures are 32-bit floats. Near
   the source it's about 0.01% of the peak at 3,400 cells to a wavelength, and 0.4% at 1 Hz on cells
   of 1 mm, where it could pass for a faint echo. Larger cells cure it, and are faster.

@@ -99,29 +99,38 @@ static bool must_be_distinct(Exact exact, int tick) {
   return true;
 }
 
+// Returns the exact peak that a listed sound stands for. Where the ground's reflection nearly
+// cancels a clap, its two swings are almost as large, so either may be the one that's listed.
+static int peak_for(Exact exact, int tick) {
+  int swing = largest_near(exact, tick, exact.period / 4);
+  return may_be_distinct(exact, swing) ? swing : largest_near(exact, tick, exact.period);
+}
+
 // Returns what's wrong with the sounds that are listed before `until`, or NULL.
 static const char *fault_in(clap_Hearing heard, Exact exact, int until) {
   if (!heard.first_arrival.is_some) return "nothing is heard";
+  if (heard.first_arrival.value.tick >= until) return NULL;
 
-  int first = largest_near(exact, heard.first_arrival.value.tick, exact.period / 4);
+  int first = peak_for(exact, heard.first_arrival.value.tick), previous = first;
   double peak = exact.sizes[first];
-  if (first >= until) return NULL;
   if (!may_be_distinct(exact, first)) return "the first arrival is at the wrong time";
   if (!is_near(decibels(heard.first_arrival.value.peak / peak), 0, 2)) return "the peak is wrong";
 
   for (size_t i = 0; i < heard.echoes.size && heard.echoes.data[i].tick < until; i++) {
-    int tick = largest_near(exact, heard.echoes.data[i].tick, exact.period / 4);
-    if (!may_be_distinct(exact, tick)) return "an echo is false";
+    int tick = peak_for(exact, heard.echoes.data[i].tick);
+    if (tick <= previous || !may_be_distinct(exact, tick)) return "an echo is false";
     if (!is_near(heard.echoes.data[i].strength_db, decibels(exact.sizes[tick] / peak), 2)) {
       return "an echo's strength is wrong";
     }
+    previous = tick;
   }
 
   for (int tick = 0; tick < until; tick++) {
     if (exact.sizes[tick] < peak / 100 || !must_be_distinct(exact, tick)) continue;
     bool is_listed = tick == first;
     for (size_t i = 0; i < heard.echoes.size; i++) {
-      is_listed |= is_near(heard.echoes.data[i].tick, tick, exact.period / 4);
+      int listed = heard.echoes.data[i].tick;
+      is_listed |= is_near(listed, tick, exact.period) && peak_for(exact, listed) == tick;
     }
     if (!is_listed) return "a sound is left out";
   }
