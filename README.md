@@ -162,9 +162,14 @@ You hear only the band that `clap_Study_band` gives, from an eighth of the pitch
 - **The grid blurs a clap as it travels.** In a comparison that you're given, a peak that has come
   directly or from the wall is within about 1 dB. Sound that has gone back and forth many times can
   be blurred more. To check a result, run the same pitch on smaller cells.
-- **A slope becomes a staircase of cells,** whose steps scatter sound. At the highest pitch, a smooth
-  slope has given echoes as strong as -26 dB, held clarity down to 19 dB, and made sound that ran
-  20 m along it 4 dB too loud. Smaller cells help. Give a floor that's nearly level as level.
+- **A slope becomes a staircase of cells,** whose steps scatter sound and hold it to the surface. No
+  comparison is refused for that. At the highest pitch, over 800 cells (20 m on cells of 25 mm), smooth
+  slopes have given false echoes as strong as -9 dB, held clarity down to 6 dB, and made a seat 14 dB
+  too loud or 5 dB too weak. Longer ones can be worse. Give a floor that's nearly level as level.
+- **To keep a slope's levels within 2 dB, use a fifth of the highest pitch,** if sound goes up to 1,000
+  cells along it. On 25 mm cells that's 137 Hz, for 25 m. Halve the pitch for eight times the
+  distance. In general, the cells to a wavelength, cubed, should be 1,000 times the cells along the
+  slope, or more. The level here is the energy of the clap at a seat.
 - **Small features may be lost.** The cells only know the surface at their middles. A corner that's
   more than a cell's width above it at the nearest middles on both sides is refused, and needs
   smaller cells. A lower bump, or a gutter narrower than a cell however deep, may be lost with no
@@ -241,6 +246,7 @@ only tested, both in a seat's samples and in what's played.
 - That over level ground no echo is false or left out, and each strength is right to 2 dB. That's
   tried against the exact solution at hundreds of seats, over rigid and soft ground, at the highest
   pitch that can be compared. The longest of those, 10,000 cells, are in slow/all.sh.
+- The rule for a slope, at its limit, on gradients from 1 in 50 to 2 in 1 and up to 3,375 cells long.
 - That sound arrives at the speed that you're told, to a tick over 10 m at each degree. The exact
   solutions for open air, ground and a cliff are also tried in cold and warm air, and the sky, the
   played levels and the 60 dB rule at -20 and 50 °C.

@@ -11,6 +11,9 @@ $out/far_seat_tests slow
 compile level_tests
 $out/level_tests slow
 
+compile slope_tests
+$out/slope_tests slow
+
 compile theater
 rm -rf $out/run
 mkdir $out/run

@@ -2,9 +2,7 @@
 // images in the ground and the wall. The seats are drawn, and the pitch is as high as it may be.
 //
 // Usage: level_tests [slow]
-#include <complex.h>
-
-#include "helpers.h"
+#include "exact.h"
 
 enum { CELL_MM = 10, SEATS = 60 };
 
@@ -16,43 +14,12 @@ typedef struct {
 
 // ---- The exact solution ----
 
-typedef struct {
-  double speed, rate, frequency, admittance;
-} Air;
-
-// Adds the clap from a source that's `across` and `up` meters away, by summing its past over the
-// Green's function. An image in the ground is weakened as Cagniard and de Hoop's method gives.
-static void add_clap(double *samples, int size, Air air, double across, double up, bool is_image) {
-  enum { STEPS = 60 };
-  double meters = hypot(across, up), travel = meters / air.speed, length = 3 / air.frequency;
-  double scale = sqrt(air.frequency / air.speed) / 0.4978;
-  for (int tick = travel * air.rate; tick < fmin(size, (travel + 4 * length) * air.rate); tick++) {
-    double since = (tick + 1) / air.rate - travel;
-    double from = sqrt(fmax(since - length, 0)), step = (sqrt(since) - from) / STEPS;
-    for (int i = 0; i < STEPS; i++) {
-      double lag = pow(from + (i + 0.5) * step, 2), spread = sqrt(lag + 2 * travel);
-      double complex sine = up * (lag + travel) + I * across * sqrt(lag) * spread;
-      sine /= travel * meters;
-      double share = is_image ? creal((sine - air.admittance) / (sine + air.admittance)) : 1;
-      double phase = M_PI * ((since - lag) * air.frequency - 1.5);
-      double push = (4 * pow(phase, 3) - 6 * phase) * exp(-phase * phase);
-      samples[tick] += scale * share * push * step / spread;
-    }
-  }
-}
-
 static double meters_of(double cells) { return cells * CELL_MM / 1000; }
 
 // Returns the size of each sample that a seat should have. The caller frees them.
 static double *exact_sizes(Ear ear, Field field, int pitch_hz, clap_Point seat) {
   const clap_Study *study = ear.study;
-  double reflection = sqrt(1 - field.absorption);
-  Air air = {
-    .speed = mm_per_second(field.celsius) / 1000.0,
-    .rate = clap_Study_ticks_per_second(study),
-    .frequency = pitch_hz / sqrt(1.25),
-    .admittance = (1 - reflection) / (1 + reflection),
-  };
+  Air air = air_of(study, pitch_hz, field.celsius, field.absorption);
   int size = clap_Study_ticks(study), x = seat.x_mm / CELL_MM, y = seat.y_mm / CELL_MM;
   double *samples = calloc(size, sizeof(double));
   EXPECT(samples != NULL);
