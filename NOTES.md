@@ -1,8 +1,8 @@
 # Notes
 
 ## Open questions
-- **Is the ground's own reflection a false echo, when it's almost exactly a period behind?** There the
-  exact answer turns from one sound into two, so no grid can always agree with it. It's taken as
+- **Is the ground's own reflection a false echo, when it's almost exactly a period behind?** There
+  the exact answer turns from one sound into two, so no grid can always agree with it. It's taken as
   right either way, within a twentieth of a period or a decibel of the turn.
 - **What does a refused comparison name, if even 1 Hz would blur?** The widest cell at which 1 Hz
   wouldn't, as in cold air. That takes a way of over 100 km.

@@ -22,9 +22,9 @@ Row 12
     echo 106 ms later, at -11.5 dB
   the wall changes loudness by +2.8 dB and clarity by -30.9 dB
 ```
-It takes about 8 s, on cells of 25 mm at 686 Hz. `./theater 10` reaches 1,715 Hz, and takes about two
-minutes and 200 MB. On cells under 8 mm, it lowers the pitch to the highest that can be compared. If
-you give a higher one, as in `./theater 5 3430`, it does all but report the arrivals.
+It takes about 8 s, on cells of 25 mm at 686 Hz. `./theater 10` reaches 1,715 Hz, and takes about
+two minutes and 200 MB. On cells under 8 mm, it lowers the pitch to the highest that can be
+compared. If you give a higher one, as in `./theater 5 3430`, it does all but report the arrivals.
 
 To hear an actor, give it a 16-bit mono WAV file, as in `./theater 10 actor.wav`. It then also
 writes voice-row-12-with-wall.wav and the like, for each seat in both theaters. They're on site, and
@@ -94,10 +94,10 @@ air. You can ask as soon as the study is made, before it's run.
 
   printf("Echoes can be listed up to %d Hz\n", (int)highest.ok);  // 686
 ```
-The cells' highest pitch will do if the longest way to a seat is up to 6,400 cells, which is 160 m on
-25 mm cells and 64 m on 10 mm. Twice as far takes a pitch 13% lower. The way may be direct or over
-the wall's top, with a bounce off the lowest ground, and where it climbs more than it goes across,
-the excess counts three times.
+The cells' highest pitch will do if the longest way to a seat is up to 6,400 cells, which is 160 m
+on 25 mm cells and 64 m on 10 mm. Twice as far takes a pitch 13% lower. The way may be direct or
+over the wall's top, with a bounce off the lowest ground, and where it climbs more than it goes
+across, the excess counts three times.
 
 At any pitch, you still have the samples, the picture and playing. `clap_Study_balances` gives the
 clarity in each theater, and the change that the wall makes.
@@ -140,8 +140,15 @@ to wait for. This goes in the program above, before the study is dropped.
 ```
 The recording is the voice at a meter in open air, and starts at the clap's tick. The result starts
 at tick 0, has the same rate, and is longer by the time listened so far. It isn't normalized or
-clipped, and it outlives the study. A minute at 48,000 samples a second takes about 0.1 s. The rate
-can be from six times the pitch to 192,000.
+clipped, and it outlives the study. The rate can be from six times the pitch to 192,000.
+
+**Each call takes about 20 ms, however short the piece,** in the example's theater after 400 ms and
+at 48,000 samples a second. A whole minute in one call takes about 0.2 s. To play as you go, give
+pieces of **a tenth of a second or more** (4,800 samples), and add up the results at their places.
+Pieces under about 1,000 samples fall behind the sound, and a minute in pieces of 256 takes over
+three minutes. A call's cost grows with the rate and the time listened: it's about 55 ms after a
+second, and 75 ms at 192,000 after 400 ms. So time one call, and make each piece last several times
+as long.
 
 You hear only the band that `clap_Study_band` gives, from an eighth of the pitch to twice the pitch.
 **Speech needs cells of 10 mm,** at their highest pitch, which gives about a telephone's band.
@@ -163,11 +170,12 @@ You hear only the band that `clap_Study_band` gives, from an eighth of the pitch
   directly or from the wall is within about 1 dB. Sound that has gone back and forth many times can
   be blurred more. To check a result, run the same pitch on smaller cells.
 - **A slope becomes a staircase of cells,** whose steps scatter sound and hold it to the surface. No
-  comparison is refused for that. At the highest pitch, over 800 cells (20 m on cells of 25 mm), smooth
-  slopes have given false echoes as strong as -9 dB, held clarity down to 6 dB, and made a seat 14 dB
-  too loud or 5 dB too weak. Longer ones can be worse. Give a floor that's nearly level as level.
-- **To keep a slope's levels within 2 dB, use a fifth of the highest pitch,** if sound goes up to 1,000
-  cells along it. On 25 mm cells that's 137 Hz, for 25 m. Halve the pitch for eight times the
+  comparison is refused for that. At the highest pitch, over 800 cells (20 m on cells of 25 mm),
+  smooth slopes have given false echoes as strong as -9 dB, held clarity down to 6 dB, and made a
+  seat 14 dB too loud or 5 dB too weak. Longer ones can be worse. Give a floor that's nearly level
+  as level.
+- **To keep a slope's levels within 2 dB, use a fifth of the highest pitch,** if sound goes up to
+  1,000 cells along it. On 25 mm cells that's 137 Hz, for 25 m. Halve the pitch for eight times the
   distance. In general, the cells to a wavelength, cubed, should be 1,000 times the cells along the
   slope, or more. The level here is the energy of the clap at a seat.
 - **Small features may be lost.** The cells only know the surface at their middles. A corner that's
@@ -199,8 +207,8 @@ only tested, both in a seat's samples and in what's played.
   its grid has more than `max_cells`, its wall is less than a cell thick or somewhere less than a
   cell high, the middle of the source's cell or a seat's is in stone, or it has thin stone. Nothing
   proves that the grid is no larger than it needs to be.
-- **Thin stone.** No study is made with a corner that's more than a cell's width above the surface at
-  both of the nearest middles, and that refusal names the first that is, both to within half a
+- **Thin stone.** No study is made with a corner that's more than a cell's width above the surface
+  at both of the nearest middles, and that refusal names the first that is, both to within half a
   millimeter. So without the wall, the stone in one of the two columns beside each corner comes to
   within a cell and a half of its height, or higher.
 - **Samples.** Each seat has exactly one for each tick that has passed, in both theaters. It's the
@@ -212,15 +220,15 @@ only tested, both in a seat's samples and in what's played.
   first arrival is the earliest one. The echoes are exactly the later ones that exceed both the
   chosen strength and the chosen separation, once each and in order, with the delay and strength
   that the samples show.
-- **When a comparison is refused.** For a seat and criteria that make sense, it's refused exactly when
-  the fifth power of the cells to a wavelength is less than 500 times the cells on the longest way.
-  It names the highest pitch for which that isn't so, and a study of that scene at that pitch or
-  lower isn't refused a comparison. If there's no such pitch, it names a cell that has one. The
+- **When a comparison is refused.** For a seat and criteria that make sense, it's refused exactly
+  when the fifth power of the cells to a wavelength is less than 500 times the cells on the longest
+  way. It names the highest pitch for which that isn't so, and a study of that scene at that pitch
+  or lower isn't refused a comparison. If there's no such pitch, it names a cell that has one. The
   balances are never refused for their pitch. Measuring the way is only tested, and so is that this
   rule keeps the echoes right.
 - **Balance.** Each sample counts once: as late if it's `early_ms` or more after the first arrival,
-  and otherwise as early. There's a balance as soon as there's a first arrival and a late sample. The
-  clarity, and the change that the wall makes, are worked out from those energies.
+  and otherwise as early. There's a balance as soon as there's a first arrival and a late sample.
+  The clarity, and the change that the wall makes, are worked out from those energies.
   `clap_Study_balances` gives these by the same rules, without the echoes.
 - **Spreading.** To compare on site, each sample is divided by the square root of the meters that
   sound has traveled since the clap's tick, if that's over 1. All that's said above of echoes and
@@ -232,10 +240,10 @@ only tested, both in a seat's samples and in what's played.
   time listened, rounded up. Playing can't change the study, which it only reads.
 - **The wall.** Without it, a cell is stone exactly when its middle is below the profile. The other
   theater differs only in the wall's cells and their faces, which have the wall's absorption.
-- **The conditions for stability.** At every temperature, the numbers that move the air and the faces
-  of stone on by a tick are within limits meant to keep waves from growing, to a millionth. Those
-  limits were worked out by hand, and leave out the sky and the rounding in each tick. So it isn't
-  proved that sound never grows.
+- **The conditions for stability.** At every temperature, the numbers that move the air and the
+  faces of stone on by a tick are within limits meant to keep waves from growing, to a millionth.
+  Those limits were worked out by hand, and leave out the sky and the rounding in each tick. So it
+  isn't proved that sound never grows.
 - **No call panics.** No index, sum or conversion can fail. The process can still end if memory runs
   out, or if C passes what the header rules out, such as a staging that isn't one of the two.
 
@@ -246,7 +254,8 @@ only tested, both in a seat's samples and in what's played.
 - That over level ground no echo is false or left out, and each strength is right to 2 dB. That's
   tried against the exact solution at hundreds of seats, over rigid and soft ground, at the highest
   pitch that can be compared. The longest of those, 10,000 cells, are in slow/all.sh.
-- The rule for a slope, at its limit, on gradients from 1 in 50 to 2 in 1 and up to 3,375 cells long.
+- The rule for a slope, at its limit, on gradients from 1 in 50 to 2 in 1 and up to 3,375 cells
+  long.
 - That sound arrives at the speed that you're told, to a tick over 10 m at each degree. The exact
   solutions for open air, ground and a cliff are also tried in cold and warm air, and the sky, the
   played levels and the 60 dB rule at -20 and 50 °C.
@@ -262,6 +271,7 @@ only tested, both in a seat's samples and in what's played.
   as silence, which has only been seen far down a shaft with soft walls, 100 dB or more below the
   voice.
 - That a recording's pieces add up to the whole, and that the last fade has no click or boom.
+  Pieces of a tenth of a second are also timed, to see that they keep ahead of the sound.
 - Which of the profile's absorptions each face of stone gets, and how a slope's is shared out.
 - The clap's shape, pitch and loudness, and `clap_Study_clap_tick`.
 - Which reason is given for a scene that isn't valid or has several faults, and which criteria are

@@ -160,6 +160,18 @@ static void test_yard(void) {
 
 // ---- The example's theater ----
 
+// README.md advises pieces of this length, for playing as you go.
+static void test_tenths_keep_ahead(Ear ear) {
+  float *noise = make_noise(48000, 1);
+  clock_t start = clock();
+  for (int at = 0; at < 48000; at += 4800) {
+    clap_F32List piece = play(ear, noise + at, 4800, 48000);
+    clap_drop_F32List(&piece);
+  }
+  EXPECT(clock() - start < CLOCKS_PER_SEC);
+  free(noise);
+}
+
 static void test_theater(void) {
   clap_Study theater = begin_theater(NO_TEMPERATURE);
   clap_F32ListOrProblem refused = try_to_play(&theater, 0, NULL, 0, 48000);
@@ -171,6 +183,7 @@ static void test_theater(void) {
   clap_F32List soonest = play_click(ear, 48000);
   advance_to(&theater, 7840);
   test_theater_comparison(&theater);
+  test_tenths_keep_ahead(ear);
   advance_to(&theater, 19600);
   clap_F32List later = play_click(ear, 48000);
   clap_drop_Study(&theater);  // What was played outlives it.
