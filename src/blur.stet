@@ -13,18 +13,15 @@ pub type Way = Int where 0 <= it <= 1 << 37
 
 // Returns a way that's no shorter than any between two places, even by a bounce off the lowest
 // ground. Sound that goes straight up is blurred three times as fast.
-fn way_between(a: Point, b: Point, ground_y_mm: i32) -> Int {
+fn way_between(a: Point, b: Point, ground: i32) -> Int {
   across = (Int(a.x_mm) - b.x_mm).abs()
-  up = (Int(a.y_mm) - ground_y_mm) + (Int(b.y_mm) - ground_y_mm)
+  up = (Int(a.y_mm) - ground) + (Int(b.y_mm) - ground)
   across + 3 * max(up - across, 0)
 }
 
 // Returns the longest way to a seat: direct, or by either corner of the wall's top. The wall's face
 // reflects sound by a shorter one.
-pub fn way_to(seat: Point, scene: Scene) -> Way {
-  proved require scene.is_valid()
-
-  ground = scene.bottom_mm()
+fn way_to(seat: Point, scene: Scene, ground: i32) -> Way {
   var longest = way_between(scene.source, seat, ground)
   for x_mm in [scene.wall.left_x_mm, scene.wall.right_x_mm] {
     top = Point { x_mm, y_mm: scene.wall.top_y_mm }
@@ -36,11 +33,12 @@ pub fn way_to(seat: Point, scene: Scene) -> Way {
 
 pub fn longest_way(scene: Scene) -> Way {
   proved require scene.is_valid()
-  claim every seat in scene.seats { way_to(seat, scene) <= result }
-  claim result == 0 or any seat in scene.seats { way_to(seat, scene) == result }
+  claim every seat in scene.seats { way_to(seat, scene, scene.bottom_mm()) <= result }
+  claim result == 0 or any seat in scene.seats { way_to(seat, scene, scene.bottom_mm()) == result }
 
+  ground = scene.bottom_mm()
   var longest: Way = 0
-  for seat in scene.seats { longest = max(longest, way_to(seat, scene)) }
+  for seat in scene.seats { longest = max(longest, way_to(seat, scene, ground)) }
   longest
 }
 

@@ -10,9 +10,9 @@ test "a way is the longest by the ground and the wall, and counts a steep climb 
   }
 
   expect longest_way(scene) == 11_000 + 41_000
-  expect way_to(at(2000, 1300), scene) == 10_000 + (1000 + 3 * 6200)
-  expect way_to(at(11_000, 50_100), scene) == 10_000 + (10_000 + 3 * 46_000)
-  expect way_to(at(11_000, 50_100), Scene { ..scene, source: at(11_000, 50_100) }) == 300_000
+  expect way_to(at(2000, 1300), scene, 100) == 10_000 + (1000 + 3 * 6200)
+  expect way_to(at(11_000, 50_100), scene, 100) == 10_000 + (10_000 + 3 * 46_000)
+  expect way_to(at(11_000, 50_100), Scene { ..scene, source: at(11_000, 50_100) }, 100) == 300_000
   expect longest_way(Scene { ..scene, seats: [] }) == 0
 }
 
