@@ -186,7 +186,7 @@ You hear only the band that `clap_Study_band` gives, from an eighth of the pitch
   an echo, or make the first arrival later than the direct sound. A higher pitch parts them. Where
   they nearly cancel, the time can be that of either of two swings, which are under a period apart.
 - **A pitch far below the grid's highest picks up noise,** since pressures are 32-bit floats. Near
-  the source it's about 0.01% of the peak at 3,400 cells to a wavelength, and 0.4% at 1 Hz on cells
+  the source it's about 0.01% of the peak at 3,400 cells to a wavelength, and 0.7% at 1 Hz on cells
   of 1 mm, where it could pass for a faint echo. Larger cells cure it, and are faster.
 - **Late sound only counts once it's recorded,** so advance until the seats are quiet. Playing
   fades out whatever is still ringing, over about the last 19 periods of the pitch.
@@ -265,7 +265,7 @@ only tested, both in a seat's samples and in what's played.
 - That sound dies away, in warm air too, and in the narrow slots where it would first grow.
 - That what's played is from the right seat and theater, on time, and within 1 dB of its level
   across the band, with either spreading. Over rigid ground, on cells from 10 mm to 17 m, the worst
-  that was found is 0.7 dB. The band's two edges are only tested too.
+  that was found is 0.6 dB. The band's two edges are only tested too.
 - That a tone at three times the pitch or above is 60 dB below the band's loudest. The filters are
   made for that, and each call also checks it on closely spaced tones. A seat that fails is played
   as silence, which has only been seen far down a shaft with soft walls, 100 dB or more below the
