@@ -68,6 +68,7 @@ proof fn a_lower_pitch_is_sharper(way: Way, cell_mm: CellSize, low: Int, high: I
   require 1 <= low <= high, carries(cell_mm, high, speed), is_sharp(way, cell_mm, high, speed)
   claim carries(cell_mm, low, speed) and is_sharp(way, cell_mm, low, speed)
 
+  // The left side is built up a factor at a time, and each is no larger for the lower pitch.
   (short, long) = (low * cell_mm, high * cell_mm)
   products_keep_order(low, high, cell_mm, cell_mm)
   products_keep_order(short, long, short, long)

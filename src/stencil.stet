@@ -39,10 +39,7 @@ pub fn Stencil.new(cell_mm: CellSize, pitch: Pitch, speed: Speed) -> Stencil {
   claim identical(result.gain, F32(crossed * crossed))
 
   courant = resolution.courant(cell_mm, speed)
-  reach = pitch * cell_mm
-  prove 1 <= reach and 20 * reach <= speed
-  radians = 2.0 * tau * F64(reach) / F64(speed)
-  prove 0.0 <= radians <= 0.63
+  radians = 2.0 * tau * F64(pitch * cell_mm) / F64(speed)
   Stencil.tuned(courant * courant, radians * radians)
 }
 

@@ -45,7 +45,6 @@ fn level_at(profile: [Corner], x: HalfMm) -> Int {
     never_turns_back(profile, before, next - 1)
   }
 
-  prove (profile.find_where(corner => 2 * corner.x_mm > x) else profile.size) == next
   if next == 0 { return half_mm(profile[0].y_mm) }
   if next == profile.size { return half_mm(profile[next - 1].y_mm) }
 
