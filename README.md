@@ -223,7 +223,7 @@ only tested, both in a seat's samples and in what's played.
 - **When a comparison is refused.** For a seat and criteria that make sense, it's refused exactly
   when the fifth power of the cells to a wavelength is less than 500 times the cells on the longest
   way. It names the highest pitch for which that isn't so, and a study of that scene at that pitch
-  or lower isn't refused a comparison. If there's no such pitch, it names a cell that has one. The
+  or lower isn't refused a comparison. If there's no such pitch, its cells are refused instead. The
   balances are never refused for their pitch. Measuring the way is only tested, and so is that this
   rule keeps the echoes right.
 - **Balance.** Each sample counts once: as late if it's `early_ms` or more after the first arrival,
