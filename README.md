@@ -180,8 +180,9 @@ You hear only the band that `clap_Study_band` gives, from an eighth of the pitch
   slope, or more. The level here is the energy of the clap at a seat.
 - **Small features may be lost.** The cells only know the surface at their middles. A corner that's
   more than a cell's width above it at the nearest middles on both sides is refused, and needs
-  smaller cells. A lower bump, or a gutter narrower than a cell however deep, may be lost with no
-  warning. Stone with a level top that's at least a cell wide is never too thin.
+  smaller cells. A fin or a steep point may be refused on any cells, and need a flat top instead.
+  Stone with a level top that's at least a cell wide is never too thin. A lower bump, or a gutter
+  narrower than a cell however deep, may be lost with no warning.
 - **Sounds less than two periods apart may count as one,** at the stronger one's time. That can hide
   an echo, or make the first arrival later than the direct sound. A higher pitch parts them. Where
   they nearly cancel, the time can be that of either of two swings, which are under a period apart.
