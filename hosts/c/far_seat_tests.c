@@ -19,18 +19,12 @@ static clap_Study run(Field field, clap_PointSlice seats, int cell_mm, int pitch
   clap_Corner ground[] = {{.x_mm = 0}, {.x_mm = field.width_mm}};
   clap_Scene scene = {{ground, 2}, field.wall, field.source, seats};
   clap_Study study = begin(&scene, cell_mm, pitch_hz, celsius);
-  advance_to(&study, clap_Study_ticks_per_second(&study) / 5);
+  advance_to_ms(&study, 200);
   return study;
 }
 
-static clap_Comparison compare_at(const clap_Study *study, int seat, clap_Criteria criteria) {
-  clap_ComparisonOrProblem made = clap_Study_compare(study, seat, &criteria);
-  EXPECT(made.kind == clap_ComparisonOrProblem_ok);
-  return made.ok;
-}
-
 static void expect_lone_peak(const clap_Study *study, int seat, double peak) {
-  clap_Comparison compared = compare_at(study, seat, any_echo);
+  clap_Comparison compared = compare(study, seat, SLICE, any_echo);
   clap_Hearing bare = compared.without_wall;
   EXPECT(bare.first_arrival.is_some && bare.echoes.size == 0);
   EXPECT(is_near(decibels(bare.first_arrival.value.peak / peak), 0, 2));
@@ -48,7 +42,7 @@ static void test_wall(int top_mm, clap_Point seat, int cell_mm, int pitch_hz, Ex
   clap_Study study = run(field, (clap_PointSlice){&seat, 1}, cell_mm, pitch_hz, 20);
   expect_lone_peak(&study, 0, exact.peak);
 
-  clap_Comparison compared = compare_at(&study, 0, speech);
+  clap_Comparison compared = compare(&study, 0, SLICE, speech);
   clap_EchoList echoes = compared.with_wall.echoes;
   EXPECT(echoes.size == 1 && is_near(echoes.data[0].strength_db, exact.strength_db, 2));
   EXPECT(is_near(echoes.data[0].delay_ms, exact.delay_ms, 1000.0 / pitch_hz));
@@ -76,7 +70,7 @@ static void test_84_seats(void) {
 
   clap_Study study = run(long_field, (clap_PointSlice){seats, SEATS}, 25, 343, 20);
   for (int seat = 0; seat < SEATS; seat++) {
-    clap_Comparison compared = compare_at(&study, seat, any_echo);
+    clap_Comparison compared = compare(&study, seat, SLICE, any_echo);
     clap_EchoList echoes = compared.without_wall.echoes;
     EXPECT(echoes.size == (seats[seat].x_mm == 6000 && seats[seat].y_mm >= 2000));
     if (echoes.size == 1) {
@@ -111,7 +105,7 @@ static void test_refused_comparison(void) {
   clap_BalancesOrProblem weighed = clap_Study_balances(&study, 0, SLICE, 1);
   EXPECT(weighed.kind == clap_BalancesOrProblem_ok && weighed.ok.change.is_some);
   EXPECT(weighed.ok.without_wall.value.clarity_db > 10);
-  EXPECT(clap_Study_samples(&study, 0, WITH_WALL).ok.size == 250);
+  EXPECT(samples_at(&study, 0, WITH_WALL).size == 250);
   EXPECT(clap_Study_spot(&study, &seats[0], WITH_WALL).kind == clap_Spot_air);
   clap_drop_Study(&study);
 }

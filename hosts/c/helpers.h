@@ -26,11 +26,20 @@ static inline bool is_near(double found, double expected, double tolerance) {
 
 static inline int mm_per_second(int celsius) { return 331000 + 600 * celsius; }
 
-static inline clap_Study begin(const clap_Scene *scene, int cell_mm, int pitch_hz, int celsius) {
+// Returns the highest pitch whose wavelength covers 20 cells. It doesn't ask the library.
+static inline int highest_carried_hz(int cell_mm, int celsius) {
+  return mm_per_second(celsius) / (20 * cell_mm);
+}
+
+static inline clap_StudyOrProblem try_to_begin(const clap_Scene *scene, int cell_mm, int pitch_hz,
+                                               int celsius) {
   clap_Settings settings = {.cell_mm = cell_mm, .pitch_hz = pitch_hz, .max_cells = 20000000};
-  clap_StudyOrProblem made = celsius == NO_TEMPERATURE
-                               ? clap_Study_new(scene, &settings)
-                               : clap_Study_new_with_temperature(scene, &settings, celsius);
+  if (celsius == NO_TEMPERATURE) return clap_Study_new(scene, &settings);
+  return clap_Study_new_with_temperature(scene, &settings, celsius);
+}
+
+static inline clap_Study begin(const clap_Scene *scene, int cell_mm, int pitch_hz, int celsius) {
+  clap_StudyOrProblem made = try_to_begin(scene, cell_mm, pitch_hz, celsius);
   EXPECT(made.kind == clap_StudyOrProblem_ok);
   return made.ok;
 }
@@ -39,9 +48,28 @@ static inline void advance_to(clap_Study *study, int64_t tick) {
   EXPECT(clap_Study_advance(study, tick - clap_Study_ticks(study)).kind == clap_IntOrProblem_ok);
 }
 
-static inline clap_Comparison compare(const clap_Study *study, clap_Spreading spreading,
+static inline void advance_to_ms(clap_Study *study, int64_t ms) {
+  advance_to(study, clap_Study_ticks_per_second(study) * ms / 1000);
+}
+
+static inline clap_F32Slice samples_at(const clap_Study *study, int seat, clap_Staging staging) {
+  clap_F32SliceOrProblem samples = clap_Study_samples(study, seat, staging);
+  EXPECT(samples.kind == clap_F32SliceOrProblem_ok);
+  return samples.ok;
+}
+
+static inline clap_F32Slice slice_of(clap_F32List sound) {
+  return (clap_F32Slice){sound.data, sound.size};
+}
+
+static inline bool is_same_sound(clap_F32Slice a, clap_F32Slice b) {
+  return a.size == b.size && memcmp(a.data, b.data, a.size * sizeof(float)) == 0;
+}
+
+static inline clap_Comparison compare(const clap_Study *study, int seat, clap_Spreading spreading,
                                       clap_Criteria criteria) {
-  clap_ComparisonOrProblem made = clap_Study_compare_with_spreading(study, 0, spreading, &criteria);
+  clap_ComparisonOrProblem made =
+    clap_Study_compare_with_spreading(study, seat, spreading, &criteria);
   EXPECT(made.kind == clap_ComparisonOrProblem_ok);
   return made.ok;
 }
@@ -151,14 +179,14 @@ static inline bool is_echo(clap_Echo echo, double delay_ms, double strength_db) 
 // Row 12 has to read as README.md says, after 400 ms.
 static inline void test_theater_comparison(const clap_Study *theater) {
   clap_Criteria speech = {.echo_strength_db = -12, .echo_separation_ms = 30, .early_ms = 50};
-  clap_Comparison site = compare(theater, ON_SITE, speech);
+  clap_Comparison site = compare(theater, 0, ON_SITE, speech);
   EXPECT(is_near(site.without_wall.balance.value.clarity_db, 34.4, 0.1));
   EXPECT(is_near(site.with_wall.balance.value.clarity_db, 4.6, 0.1));
   clap_EchoList echoes = site.with_wall.echoes;
   EXPECT(echoes.size == 1 && is_echo(echoes.data[0], 58, -6.8));
   clap_drop_Comparison(&site);
 
-  clap_Comparison slice = compare(theater, SLICE, speech);
+  clap_Comparison slice = compare(theater, 0, SLICE, speech);
   EXPECT(is_near(slice.without_wall.balance.value.clarity_db, 31.4, 0.05));
   EXPECT(is_near(slice.with_wall.balance.value.clarity_db, 0.45, 0.05));
   echoes = slice.with_wall.echoes;

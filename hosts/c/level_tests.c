@@ -122,8 +122,8 @@ static clap_Study begin_field(Field field, const clap_Point *seats, int pitch_hz
 }
 
 // Returns the highest pitch that the cells carry, or else the one that its refusal names.
-static int highest_pitch_for(Field field, const clap_Point *seats) {
-  int pitch_hz = mm_per_second(field.celsius) / (20 * CELL_MM);
+static int highest_pitch_to_compare(Field field, const clap_Point *seats) {
+  int pitch_hz = highest_carried_hz(CELL_MM, field.celsius);
   clap_Study study = begin_field(field, seats, pitch_hz);
   clap_ComparisonOrProblem made = clap_Study_compare(&study, 0, &faint);
   if (made.kind == clap_ComparisonOrProblem_ok) {
@@ -147,7 +147,7 @@ static int test_field(Field field) {
     seats[seat].y_mm = CELL_MM * (int)(field.height * drand48());
   }
 
-  int pitch_hz = highest_pitch_for(field, seats);
+  int pitch_hz = highest_pitch_to_compare(field, seats);
   clap_Study study = begin_field(field, seats, pitch_hz);
   double rate = clap_Study_ticks_per_second(&study);
   double ticks_per_cell = rate * CELL_MM / mm_per_second(field.celsius);
@@ -167,18 +167,16 @@ static int test_field(Field field) {
       until = fmin(until, over * ticks_per_cell - period);
     }
 
-    clap_ComparisonOrProblem made =
-      clap_Study_compare_with_spreading(&study, ear.seat, ear.spreading, &faint);
-    EXPECT(made.kind == clap_ComparisonOrProblem_ok);
+    clap_Comparison compared = compare(&study, ear.seat, ear.spreading, faint);
     double *sizes = exact_sizes(ear, field, pitch_hz, seat);
-    clap_Hearing heard = ear.staging == WITH_WALL ? made.ok.with_wall : made.ok.without_wall;
+    clap_Hearing heard = ear.staging == WITH_WALL ? compared.with_wall : compared.without_wall;
     const char *fault = fault_in(heard, (Exact){sizes, period}, until);
     if (fault && faults++ == 0) {
       fprintf(stderr, "%d by %d cells, %d °C, %d Hz: at (%d, %d) mm, %s\n", field.width,
               field.height, field.celsius, pitch_hz, seat.x_mm, seat.y_mm, fault);
     }
     free(sizes);
-    clap_drop_Comparison(&made.ok);
+    clap_drop_Comparison(&compared);
   }
 
   clap_drop_Study(&study);

@@ -34,15 +34,12 @@ static clap_Study run(Yard yard, int room_mm) {
     .source = {.x_mm = yard.source_x_mm, .y_mm = height},
     .seats = {seats, SEATS + 1},
   };
-  clap_Settings settings = {.cell_mm = CELL_MM, .pitch_hz = yard.pitch_hz, .max_cells = 1000000};
-  clap_StudyOrProblem made = clap_Study_new_with_temperature(&scene, &settings, celsius);
-  if (made.kind != clap_StudyOrProblem_ok) abort();
+  clap_Study study = begin(&scene, CELL_MM, yard.pitch_hz, celsius);
 
   // There's time for the clap to cross the scene and return, and to ring for a while.
   double seconds = 2.0 * (width + height) / mm_per_second(celsius) + 6.0 / yard.pitch_hz;
-  int64_t ticks = seconds * clap_Study_ticks_per_second(&made.ok);
-  if (clap_Study_advance(&made.ok, ticks).kind != clap_IntOrProblem_ok) abort();
-  return made.ok;
+  advance_to(&study, seconds * clap_Study_ticks_per_second(&study));
+  return study;
 }
 
 // Says whether each seat's samples are the same on both grids, to within this share of their peak.
@@ -50,8 +47,8 @@ static bool has_open_sky(Yard yard, double share) {
   clap_Study tight = run(yard, 0), roomy = run(yard, MORE_ROOM_MM);
   bool is_open = true;
   for (int seat = 0; seat < SEATS && is_open; seat++) {
-    clap_F32Slice heard = clap_Study_samples(&tight, seat, clap_Staging_with_wall).ok;
-    clap_F32Slice expected = clap_Study_samples(&roomy, seat, clap_Staging_with_wall).ok;
+    clap_F32Slice heard = samples_at(&tight, seat, WITH_WALL);
+    clap_F32Slice expected = samples_at(&roomy, seat, WITH_WALL);
     double peak = 0, error = 0;
     for (size_t tick = 0; tick < heard.size; tick++) {
       double difference = fabs(heard.data[tick] - expected.data[tick]);
@@ -91,7 +88,7 @@ static Yard draw_yard(int pitch_hz) {
 
 int main(int argc, char **argv) {
   if (argc > 1) celsius = atoi(argv[1]);
-  int highest_hz = mm_per_second(celsius) / (20 * CELL_MM);
+  int highest_hz = highest_carried_hz(CELL_MM, celsius);
   int failures = 0;
 
   // These go from 20 to 2,600 cells to a wavelength. Past that, rounding alone nears the limit.

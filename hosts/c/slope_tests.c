@@ -36,7 +36,7 @@ static double excess_db(Ear ear, Slope slope, clap_Point source, clap_Point seat
   add_clap(exact, ticks, air, creal(to - from), cimag(to - from), false);
   add_clap(exact, ticks, air, creal(to - from), cimag(to + from), true);
 
-  clap_F32Slice heard = clap_Study_samples(ear.study, ear.seat, WITHOUT_WALL).ok;
+  clap_F32Slice heard = samples_at(ear.study, ear.seat, WITHOUT_WALL);
   double energy = 0, expected = 0;
   for (int tick = 0; tick < ticks; tick++) {
     energy += pow(heard.data[tick], 2);
@@ -57,13 +57,12 @@ static void test_hillside(int top_mm, clap_Point source, clap_Point seat, int pi
   Slope slope = {{30000, top_mm}, 0, pitch_hz, 20};
   clap_Wall wall = {.right_x_mm = 500, .top_y_mm = 1000};
   clap_Study study = begin_slope(slope, wall, source, (clap_PointSlice){&seat, 1});
-  int ticks = clap_Study_ticks_per_second(&study) * 150 / 1000;
-  advance_to(&study, ticks);
+  advance_to_ms(&study, 150);
 
-  double excess = excess_db((Ear){.study = &study}, slope, source, seat, ticks);
+  double excess = excess_db((Ear){.study = &study}, slope, source, seat, clap_Study_ticks(&study));
   EXPECT(limits.weakest_db <= excess && excess <= limits.loudest_db);
   clap_Comparison compared =
-    compare(&study, SLICE, (clap_Criteria){limits.echo_db, limits.separation_ms, 50});
+    compare(&study, 0, SLICE, (clap_Criteria){limits.echo_db, limits.separation_ms, 50});
   EXPECT(compared.without_wall.first_arrival.is_some && compared.without_wall.echoes.size == 0);
   clap_drop_Comparison(&compared);
   clap_drop_Study(&study);

@@ -14,7 +14,7 @@ typedef struct {
 } Heard;
 
 static Heard hear(const clap_Study *yard, clap_Spreading spreading) {
-  clap_Comparison compared = compare(yard, spreading, usual);
+  clap_Comparison compared = compare(yard, 0, spreading, usual);
   clap_Hearing bare = compared.without_wall, walled = compared.with_wall;
   EXPECT(walled.first_arrival.is_some && walled.echoes.size == 1);
   EXPECT(bare.first_arrival.is_some && bare.echoes.size == 0);
@@ -42,7 +42,7 @@ static void expect_levels(Heard heard, double peak, double echo_db) {
 static size_t count_echoes_after_36_ms(const clap_Study *yard) {
   clap_Criteria criteria = usual;
   criteria.echo_separation_ms = 36;
-  clap_Comparison compared = compare(yard, SLICE, criteria);
+  clap_Comparison compared = compare(yard, 0, SLICE, criteria);
   size_t count = compared.with_wall.echoes.size;
   clap_drop_Comparison(&compared);
   return count;
@@ -144,7 +144,7 @@ static void test_each_degree(void) {
 
     // A peak that has spread is 5.8 ticks ahead of the wavelet's middle.
     double tick = clap_Study_clap_tick(&study) + 19600 * 10000.0 / mm_per_second(celsius) - 5.8;
-    clap_Comparison compared = compare(&study, SLICE, usual);
+    clap_Comparison compared = compare(&study, 0, SLICE, usual);
     clap_Hearing both[] = {compared.without_wall, compared.with_wall};
     for (int i = 0; i < 2; i++) {
       EXPECT(both[i].first_arrival.is_some && both[i].echoes.size == 0);
@@ -179,7 +179,7 @@ static void test_sound_never_grows(int celsius) {
   clap_Study study = begin(&scene, CELL_MM, 159 >> rand() % 3, celsius);
   advance_to(&study, TICKS);
   for (int choice = 0; choice < 2 * TREADS; choice++) {
-    clap_F32Slice samples = clap_Study_samples(&study, choice / 2, choice % 2).ok;
+    clap_F32Slice samples = samples_at(&study, choice / 2, choice % 2);
     double loudest = 0;
     for (int i = 0; i < TICKS / 10; i++) loudest = fmax(loudest, fabsf(samples.data[i]));
     EXPECT(0 < loudest && loudest < 100);
@@ -189,10 +189,6 @@ static void test_sound_never_grows(int celsius) {
 }
 
 // ---- The example's theater ----
-
-static bool is_same_sound(const float *a, size_t a_size, const float *b, size_t b_size) {
-  return a_size == b_size && memcmp(a, b, a_size * sizeof(float)) == 0;
-}
 
 static void expect_same_hearing(clap_Hearing a, clap_Hearing b) {
   EXPECT(a.first_arrival.is_some && b.first_arrival.is_some);
@@ -209,8 +205,8 @@ static void expect_same_hearing(clap_Hearing a, clap_Hearing b) {
 
 static void expect_same_at_seat(const clap_Study *a, const clap_Study *b, int seat) {
   for (clap_Spreading spreading = 0; spreading < 2; spreading++) {
-    clap_Comparison first = clap_Study_compare_with_spreading(a, seat, spreading, &usual).ok;
-    clap_Comparison second = clap_Study_compare_with_spreading(b, seat, spreading, &usual).ok;
+    clap_Comparison first = compare(a, seat, spreading, usual);
+    clap_Comparison second = compare(b, seat, spreading, usual);
     expect_same_hearing(first.without_wall, second.without_wall);
     expect_same_hearing(first.with_wall, second.with_wall);
     clap_drop_Comparison(&first);
@@ -218,13 +214,12 @@ static void expect_same_at_seat(const clap_Study *a, const clap_Study *b, int se
   }
 
   for (clap_Staging staging = 0; staging < 2; staging++) {
-    clap_F32Slice first = clap_Study_samples(a, seat, staging).ok;
-    clap_F32Slice second = clap_Study_samples(b, seat, staging).ok;
-    EXPECT(first.size == 7840 && is_same_sound(first.data, first.size, second.data, second.size));
+    clap_F32Slice first = samples_at(a, seat, staging), second = samples_at(b, seat, staging);
+    EXPECT(first.size == 7840 && is_same_sound(first, second));
     for (clap_Spreading spreading = 0; spreading < 2; spreading++) {
       clap_F32List one = play_click((Ear){a, seat, staging, spreading}, 48000);
       clap_F32List other = play_click((Ear){b, seat, staging, spreading}, 48000);
-      EXPECT(is_same_sound(one.data, one.size, other.data, other.size));
+      EXPECT(is_same_sound(slice_of(one), slice_of(other)));
       clap_drop_F32List(&one);
       clap_drop_F32List(&other);
     }

@@ -1,25 +1,5 @@
 // Tests the built library through its C header.
-#include <math.h>
-#include <stdio.h>
-#include <stdlib.h>
-#include <string.h>
-
-#include "clap.h"
-
-#define EXPECT(condition)                                              \
-  do {                                                                 \
-    if (!(condition)) {                                                \
-      fprintf(stderr, "%s:%d: %s\n", __FILE__, __LINE__, #condition);  \
-      exit(1);                                                         \
-    }                                                                  \
-  } while (0)
-
-static bool is_explained_as(const clap_Problem *problem, const char *expected) {
-  clap_Text text = clap_explain(problem);
-  bool is_same = text.size == strlen(expected) && memcmp(text.data, expected, text.size) == 0;
-  clap_drop_Text(&text);
-  return is_same;
-}
+#include "helpers.h"
 
 static void test_highest_pitch(void) {
   clap_IntOrProblem pitch = clap_highest_pitch(25);
@@ -27,7 +7,7 @@ static void test_highest_pitch(void) {
 
   pitch = clap_highest_pitch(0);
   EXPECT(pitch.kind == clap_IntOrProblem_failed);
-  EXPECT(is_explained_as(&pitch.failed, "a cell must be from 1 to 17150 mm wide"));
+  expect_reason(pitch.failed, clap_Problem_bad_cell_size, "a cell must be from 1 to 17150 mm wide");
 }
 
 // Level, rigid ground with a wall whose face is at x = 0. The source is 5 m from it.
@@ -39,34 +19,19 @@ static const clap_Scene yard = {
   .source = {.x_mm = 5025, .y_mm = 25},
   .seats = {seats, 2},
 };
-static const clap_Settings settings = {.cell_mm = 50, .pitch_hz = 343, .max_cells = 1000000};
 
-static clap_Study begin(const clap_Scene *scene) {
-  clap_StudyOrProblem made = clap_Study_new(scene, &settings);
-  EXPECT(made.kind == clap_StudyOrProblem_ok);
-  return made.ok;
-}
-
-static void advance(clap_Study *study, int64_t ticks) {
-  EXPECT(clap_Study_advance(study, ticks).kind == clap_IntOrProblem_ok);
-}
-
-static clap_F32Slice samples_at(const clap_Study *study, int64_t seat, clap_Staging staging) {
-  clap_F32SliceOrProblem samples = clap_Study_samples(study, seat, staging);
-  EXPECT(samples.kind == clap_F32SliceOrProblem_ok);
-  return samples.ok;
+static clap_Study begin_on_50_mm(const clap_Scene *scene) {
+  return begin(scene, 50, 343, NO_TEMPERATURE);
 }
 
 static void test_refusals(void) {
-  clap_Settings shrill = settings;
-  shrill.pitch_hz = 344;
-  clap_StudyOrProblem made = clap_Study_new(&yard, &shrill);
+  clap_StudyOrProblem made = try_to_begin(&yard, 50, 344, NO_TEMPERATURE);
   EXPECT(made.kind == clap_StudyOrProblem_failed);
-  EXPECT(made.failed.kind == clap_Problem_pitch_too_high && made.failed.pitch_too_high == 343);
-  EXPECT(is_explained_as(&made.failed,
-                         "the pitch is too high for the grid, which carries up to 343 Hz"));
+  expect_reason(made.failed, clap_Problem_pitch_too_high,
+                "the pitch is too high for the grid, which carries up to 343 Hz");
+  EXPECT(made.failed.pitch_too_high == 343);
 
-  made = clap_Study_new(&(clap_Scene){0}, &settings);
+  made = try_to_begin(&(clap_Scene){0}, 50, 343, NO_TEMPERATURE);
   EXPECT(made.kind == clap_StudyOrProblem_failed);
   EXPECT(made.failed.kind == clap_Problem_profile_has_no_width);
 }
@@ -82,48 +47,46 @@ static clap_StudyOrProblem make_parapet(int cell_mm) {
     .source = {.x_mm = 6000, .y_mm = 1600},
     .seats = {&(clap_Point){.x_mm = 11000, .y_mm = 800}, 1},
   };
-  return clap_Study_new(&scene, &(clap_Settings){cell_mm, 171, 1000000});
+  return try_to_begin(&scene, cell_mm, 171, NO_TEMPERATURE);
 }
 
 static void test_thin_parapet(void) {
   clap_StudyOrProblem made = make_parapet(100);
   EXPECT(made.kind == clap_StudyOrProblem_failed);
-  EXPECT(made.failed.kind == clap_Problem_corner_too_thin && made.failed.corner_too_thin == 2);
-  EXPECT(is_explained_as(
-    &made.failed, "the stone at corner 2 is too thin for the grid, and needs smaller cells"));
+  expect_reason(made.failed, clap_Problem_corner_too_thin,
+                "the stone at corner 2 is too thin for the grid, and needs smaller cells");
+  EXPECT(made.failed.corner_too_thin == 2);
 
   made = make_parapet(20);
   EXPECT(made.kind == clap_StudyOrProblem_ok);
-  advance(&made.ok, clap_Study_ticks_per_second(&made.ok) * 150 / 1000);
-  clap_ComparisonOrProblem compared = clap_Study_compare(&made.ok, 0, &(clap_Criteria){0, 0, 50});
-  EXPECT(compared.kind == clap_ComparisonOrProblem_ok);
-  EXPECT(fabs(20 * log10(compared.ok.without_wall.first_arrival.value.peak / 0.133)) < 1);
-  clap_drop_Comparison(&compared.ok);
+  advance_to_ms(&made.ok, 150);
+  clap_Comparison compared = compare(&made.ok, 0, SLICE, (clap_Criteria){0, 0, 50});
+  EXPECT(fabs(decibels(compared.without_wall.first_arrival.value.peak / 0.133)) < 1);
+  clap_drop_Comparison(&compared);
   clap_drop_Study(&made.ok);
 }
 
 static void test_one_sample_per_tick(void) {
-  clap_Study whole = begin(&yard), stepped = begin(&yard);
-  advance(&whole, 600);
+  clap_Study whole = begin_on_50_mm(&yard), stepped = begin_on_50_mm(&yard);
+  advance_to(&whole, 600);
   for (size_t tick = 1; tick <= 600; tick++) {
-    advance(&stepped, 1);
-    EXPECT(samples_at(&stepped, 1, clap_Staging_with_wall).size == tick);
+    advance_to(&stepped, tick);
+    EXPECT(samples_at(&stepped, 1, WITH_WALL).size == tick);
   }
 
   for (clap_Staging staging = 0; staging < 2; staging++) {
     clap_F32Slice a = samples_at(&whole, 1, staging), b = samples_at(&stepped, 1, staging);
-    EXPECT(a.size == 600 && memcmp(a.data, b.data, 600 * sizeof(float)) == 0);
+    EXPECT(a.size == 600 && is_same_sound(a, b));
   }
 
-  EXPECT(clap_Study_samples(&whole, 2, clap_Staging_with_wall).kind ==
-         clap_F32SliceOrProblem_failed);
+  EXPECT(clap_Study_samples(&whole, 2, WITH_WALL).kind == clap_F32SliceOrProblem_failed);
   clap_drop_Study(&whole);
   clap_drop_Study(&stepped);
 }
 
 static void test_echo(void) {
-  clap_Study study = begin(&yard);
-  advance(&study, clap_Study_ticks_per_second(&study) / 10);
+  clap_Study study = begin_on_50_mm(&yard);
+  advance_to_ms(&study, 100);
 
   clap_Criteria criteria = {.echo_strength_db = -10, .echo_separation_ms = 10, .early_ms = 20};
   clap_ComparisonOrProblem compared = clap_Study_compare(&study, 0, &criteria);
@@ -149,8 +112,8 @@ static void test_long_silence(void) {
     .source = {.x_mm = 200, .y_mm = 100},
     .seats = {&seat, 1},
   };
-  clap_Study study = begin(&scene);
-  advance(&study, 30 * clap_Study_ticks_per_second(&study));
+  clap_Study study = begin_on_50_mm(&scene);
+  advance_to_ms(&study, 30000);
   for (clap_Staging staging = 0; staging < 2; staging++) {
     clap_F32Slice samples = samples_at(&study, 0, staging);
     for (size_t tick = samples.size / 30; tick < samples.size; tick++) {

@@ -2,10 +2,6 @@
 //
 // Usage: voice_tests [CELSIUS]
 #include <complex.h>
-#include <math.h>
-#include <stdio.h>
-#include <stdlib.h>
-#include <string.h>
 #include <time.h>
 
 #include "helpers.h"
@@ -15,7 +11,7 @@
 static void test_yard_comparison(const clap_Study *yard, clap_Spreading spreading) {
   bool is_slice = spreading == SLICE;
   clap_Criteria criteria = {.echo_strength_db = -15, .echo_separation_ms = 30, .early_ms = 30};
-  clap_Comparison compared = compare(yard, spreading, criteria);
+  clap_Comparison compared = compare(yard, 0, spreading, criteria);
   clap_Hearing heard = compared.with_wall;
   EXPECT(heard.first_arrival.is_some && heard.first_arrival.value.tick == 533);
   EXPECT(heard.echoes.size == 1 && heard.echoes.data[0].tick == 1221);
@@ -26,7 +22,7 @@ static void test_yard_comparison(const clap_Study *yard, clap_Spreading spreadin
   clap_drop_Comparison(&compared);
 
   criteria.echo_strength_db = -6;
-  compared = compare(yard, spreading, criteria);
+  compared = compare(yard, 0, spreading, criteria);
   EXPECT(compared.with_wall.echoes.size == (is_slice ? 1 : 0));
   clap_drop_Comparison(&compared);
 }
@@ -130,9 +126,8 @@ static void test_playing_changed_nothing(clap_Study *yard) {
   advance_to(yard, 6880);
   for (int seat = 0; seat < 2; seat++) {
     for (clap_Staging staging = 0; staging < 2; staging++) {
-      clap_F32Slice a = clap_Study_samples(yard, seat, staging).ok;
-      clap_F32Slice b = clap_Study_samples(&unplayed, seat, staging).ok;
-      EXPECT(a.size == 6880 && memcmp(a.data, b.data, 6880 * sizeof(float)) == 0);
+      clap_F32Slice a = samples_at(yard, seat, staging), b = samples_at(&unplayed, seat, staging);
+      EXPECT(a.size == 6880 && is_same_sound(a, b));
     }
   }
   clap_drop_Study(&unplayed);
@@ -200,8 +195,6 @@ static void test_theater(void) {
 enum { SAMPLES_PER_PERIOD = 10 };
 
 static int celsius = 20;
-
-static int highest_hz(int cell_mm) { return mm_per_second(celsius) / (20 * cell_mm); }
 
 static int widest_cell_mm(void) { return fmin(mm_per_second(celsius) / 20, 17150); }
 
@@ -314,7 +307,7 @@ static void test_soft_shaft(void) {
     .source = {800, 0},
     .seats = {seats, 5},
   };
-  int pitch_hz = highest_hz(100);
+  int pitch_hz = highest_carried_hz(100, celsius);
   clap_Study study = begin(&scene, 100, pitch_hz, celsius);
   listen(&study, pitch_hz, 0);
   expect_nothing_shrill(&study, pitch_hz, 3);
@@ -326,7 +319,7 @@ static void test_soft_shaft(void) {
 static void test_drawn_scene(void) {
   enum { TREADS = 8 };
   int cell_mm = (int[]){1, 10, 100, 1000, widest_cell_mm()}[rand() % 5];
-  int pitch_hz = ceil(highest_hz(cell_mm) * exp2(-(rand() % 12) / 4.0));
+  int pitch_hz = ceil(highest_carried_hz(cell_mm, celsius) * exp2(-(rand() % 12) / 4.0));
   clap_Corner profile[2 * TREADS];
   clap_Point seats[TREADS];
   for (int tread = 0, x = 0; tread < TREADS; tread++) {
@@ -359,9 +352,9 @@ int main(int argc, char **argv) {
     test_theater();
   }
 
-  test_open_air(10, highest_hz(10), 3, 0);
-  test_open_air(100, highest_hz(100), 20, 0);
-  test_open_air(200, highest_hz(200), 8, 3000);
+  test_open_air(10, highest_carried_hz(10, celsius), 3, 0);
+  test_open_air(100, highest_carried_hz(100, celsius), 20, 0);
+  test_open_air(200, highest_carried_hz(200, celsius), 8, 3000);
   test_open_air(200, 20, 30, 0);
   test_open_air(widest_cell_mm(), 1, 3500, 0);
   test_pit();
