@@ -1,23 +1,21 @@
 // Tests far seats over level, rigid ground, against figures from the exact solution.
 //
 // Usage: far_seat_tests [slow]
-#include "helpers.h"
+#include "scenes.h"
 
 static const clap_Criteria any_echo = {.echo_strength_db = -30, .early_ms = 50};
-static const clap_Criteria speech = {
-  .echo_strength_db = -12, .echo_separation_ms = 30, .early_ms = 50,
-};
 
+// Level ground from x = 0, with all of a scene but its seats.
 typedef struct {
   int width_mm;
   clap_Wall wall;
   clap_Point source;
-} Field;
+} Stage;
 
-// Returns a study that has run for 200 ms.
-static clap_Study run(Field field, clap_PointSlice seats, int cell_mm, int pitch_hz, int celsius) {
-  clap_Corner ground[] = {{.x_mm = 0}, {.x_mm = field.width_mm}};
-  clap_Scene scene = {{ground, 2}, field.wall, field.source, seats};
+static clap_Study run_for_200_ms(Stage stage, clap_PointSlice seats, int cell_mm, int pitch_hz,
+                                 int celsius) {
+  clap_Corner ground[] = {{.x_mm = 0}, {.x_mm = stage.width_mm}};
+  clap_Scene scene = {{ground, 2}, stage.wall, stage.source, seats};
   clap_Study study = begin(&scene, cell_mm, pitch_hz, celsius);
   advance_to_ms(&study, 200);
   return study;
@@ -33,13 +31,14 @@ static void expect_lone_peak(const clap_Study *study, int seat, double peak) {
 
 // ---- A wall 10 m behind the source ----
 
+// The exact solution's first peak, and its echo from the wall.
 typedef struct {
   double peak, delay_ms, strength_db;
-} Exact;
+} Figures;
 
-static void test_wall(int top_mm, clap_Point seat, int cell_mm, int pitch_hz, Exact exact) {
-  Field field = {42000, {.right_x_mm = 1000, .top_y_mm = top_mm}, {11000, 1600}};
-  clap_Study study = run(field, (clap_PointSlice){&seat, 1}, cell_mm, pitch_hz, 20);
+static void test_wall(int top_mm, clap_Point seat, int cell_mm, int pitch_hz, Figures exact) {
+  Stage stage = {42000, {.right_x_mm = 1000, .top_y_mm = top_mm}, {11000, 1600}};
+  clap_Study study = run_for_200_ms(stage, (clap_PointSlice){&seat, 1}, cell_mm, pitch_hz, 20);
   expect_lone_peak(&study, 0, exact.peak);
 
   clap_Comparison compared = compare(&study, 0, SLICE, speech);
@@ -52,10 +51,10 @@ static void test_wall(int top_mm, clap_Point seat, int cell_mm, int pitch_hz, Ex
 
 // ---- Bare ground ----
 
-static const Field long_field = {61000, {.right_x_mm = 500, .top_y_mm = 1000}, {1000, 1600}};
+static const Stage long_stage = {61000, {.right_x_mm = 500, .top_y_mm = 1000}, {1000, 1600}};
 
 static void test_bare_ground(clap_Point seat, int pitch_hz, int celsius, double peak) {
-  clap_Study study = run(long_field, (clap_PointSlice){&seat, 1}, 25, pitch_hz, celsius);
+  clap_Study study = run_for_200_ms(long_stage, (clap_PointSlice){&seat, 1}, 25, pitch_hz, celsius);
   expect_lone_peak(&study, 0, peak);
   clap_drop_Study(&study);
 }
@@ -68,7 +67,7 @@ static void test_84_seats(void) {
     seats[seat] = (clap_Point){6000 + seat / HEIGHTS * 5000, 800 + seat % HEIGHTS * 400};
   }
 
-  clap_Study study = run(long_field, (clap_PointSlice){seats, SEATS}, 25, 343, 20);
+  clap_Study study = run_for_200_ms(long_stage, (clap_PointSlice){seats, SEATS}, 25, 343, 20);
   for (int seat = 0; seat < SEATS; seat++) {
     clap_Comparison compared = compare(&study, seat, SLICE, any_echo);
     clap_EchoList echoes = compared.without_wall.echoes;
@@ -112,14 +111,14 @@ static void test_refused_comparison(void) {
 
 int main(int count, char **words) {
   if (count > 1 && strcmp(words[1], "slow") == 0) {
-    test_wall(6000, (clap_Point){41000, 1200}, 10, 1715, (Exact){0.164, 58, -4.7});
-    test_wall(6000, (clap_Point){41000, 1200}, 10, 686, (Exact){0.219, 58, 0.7});
+    test_wall(6000, (clap_Point){41000, 1200}, 10, 1715, (Figures){0.164, 58, -4.7});
+    test_wall(6000, (clap_Point){41000, 1200}, 10, 686, (Figures){0.219, 58, 0.7});
   } else {
     test_bare_ground((clap_Point){41000, 3200}, 686, 20, 0.117);
     test_bare_ground((clap_Point){41000, 3200}, 638, -20, 0.117);
     test_bare_ground((clap_Point){36000, 2400}, 722, 50, 0.113);
-    test_wall(14000, (clap_Point){36000, 3200}, 25, 686, (Exact){0.214, 57, -6.5});
-    test_wall(14000, (clap_Point){36000, 3200}, 25, 343, (Exact){0.132, 59, 3.6});
+    test_wall(14000, (clap_Point){36000, 3200}, 25, 686, (Figures){0.214, 57, -6.5});
+    test_wall(14000, (clap_Point){36000, 3200}, 25, 343, (Figures){0.132, 59, 3.6});
     test_84_seats();
     test_refused_comparison();
   }

@@ -1,4 +1,4 @@
-// Calls, measures and scenes that several of the C tests share.
+// Calls and measures that the C tests share.
 #pragma once
 
 #include <math.h>
@@ -115,10 +115,16 @@ static inline double decibels(double ratio) { return 20 * log10(ratio); }
 
 // Plays a second of a tone of height 1, and returns its height from 400 to 900 ms.
 static inline double height_of_tone(Ear ear, double hz, int rate) {
-  static float tone[48000];
+  // A tone is only steady once it has played for as long as the study has listened.
+  int64_t ticks = clap_Study_ticks(ear.study), tick_rate = clap_Study_ticks_per_second(ear.study);
+  EXPECT(1000 * ticks <= 400 * tick_rate);
+
+  float *tone = malloc(rate * sizeof(float));
+  EXPECT(tone != NULL);
   for (int i = 0; i < rate; i++) tone[i] = sin(2 * M_PI * hz * i / rate);
   clap_F32List heard = play(ear, tone, rate, rate);
-  EXPECT(heard.size == (size_t)rate * 13 / 10);
+  free(tone);
+  EXPECT(heard.size == rate + ceil((double)ticks * rate / tick_rate));
 
   // No sample need fall on a crest, so this goes by the energy.
   double energy = 0;
@@ -137,60 +143,4 @@ static inline void expect_reason(clap_Problem problem, int kind, const char *rea
 static inline void expect_refusal(clap_F32ListOrProblem played, int kind, const char *reason) {
   EXPECT(played.kind == clap_F32ListOrProblem_failed);
   expect_reason(played.failed, kind, reason);
-}
-
-// ---- Scenes ----
-
-// Level, rigid ground, with a wall 6 m behind the source and seat 0 8 m in front of it. There are
-// 19,600 ticks in a second. Seat 1 is at the source.
-static inline clap_Study begin_yard(int celsius, double wall_absorption) {
-  clap_Corner ground[] = {{.x_mm = 0}, {.x_mm = 20000}};
-  clap_Point seats[] = {{.x_mm = 15000, .y_mm = 10}, {.x_mm = 7000, .y_mm = 10}};
-  clap_Scene scene = {
-    .profile = {ground, 2},
-    .wall = {.left_x_mm = 0, .right_x_mm = 1000, .top_y_mm = 12000, .absorption = wall_absorption},
-    .source = seats[1],
-    .seats = {seats, 2},
-  };
-  return begin(&scene, 25, 400, celsius);
-}
-
-// The example's theater. The seats are in rows 12, 23 and 1, and the second is the highest thing.
-static inline clap_Study begin_theater(int celsius) {
-  clap_Corner profile[50] = {{.absorption = 0.1}};
-  for (int i = 1; i < 50; i++) {
-    profile[i] = (clap_Corner){20000 + (i - 1) / 2 * 800, i / 2 * 400, 0.02};
-  }
-
-  clap_Point seats[] = {{29100, 5600}, {37900, 10000}, {20300, 1200}};
-  clap_Scene scene = {
-    .profile = {profile, 50},
-    .wall = {.left_x_mm = 1000, .right_x_mm = 2000, .top_y_mm = 8000, .absorption = 0.02},
-    .source = {.x_mm = 12000, .y_mm = 1600},
-    .seats = {seats, 3},
-  };
-  return begin(&scene, 25, 686, celsius);
-}
-
-static inline bool is_echo(clap_Echo echo, double delay_ms, double strength_db) {
-  return is_near(echo.delay_ms, delay_ms, 0.5) && is_near(echo.strength_db, strength_db, 0.1);
-}
-
-// Row 12 has to read as README.md says, after 400 ms.
-static inline void test_theater_comparison(const clap_Study *theater) {
-  clap_Criteria speech = {.echo_strength_db = -12, .echo_separation_ms = 30, .early_ms = 50};
-  clap_Comparison site = compare(theater, 0, ON_SITE, speech);
-  EXPECT(is_near(site.without_wall.balance.value.clarity_db, 34.4, 0.1));
-  EXPECT(is_near(site.with_wall.balance.value.clarity_db, 4.6, 0.1));
-  clap_EchoList echoes = site.with_wall.echoes;
-  EXPECT(echoes.size == 1 && is_echo(echoes.data[0], 58, -6.8));
-  clap_drop_Comparison(&site);
-
-  clap_Comparison slice = compare(theater, 0, SLICE, speech);
-  EXPECT(is_near(slice.without_wall.balance.value.clarity_db, 31.4, 0.05));
-  EXPECT(is_near(slice.with_wall.balance.value.clarity_db, 0.45, 0.05));
-  echoes = slice.with_wall.echoes;
-  EXPECT(echoes.size == 3 && is_echo(echoes.data[0], 58, -3.5));
-  EXPECT(is_echo(echoes.data[1], 66, -8.4) && is_echo(echoes.data[2], 105.5, -11.5));
-  clap_drop_Comparison(&slice);
 }

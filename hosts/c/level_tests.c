@@ -38,12 +38,13 @@ static double *exact_sizes(Ear ear, Field field, int pitch_hz, clap_Point seat) 
 
 // ---- Judging a hearing ----
 
+// The size of each of a seat's exact samples, and the ticks in a period of the pitch.
 typedef struct {
   const double *sizes;
   int period;
-} Exact;
+} Solution;
 
-static int largest_near(Exact exact, int tick, int reach) {
+static int largest_near(Solution exact, int tick, int reach) {
   int place = tick;
   for (int i = fmax(tick - reach, 0); i <= tick + reach; i++) {
     if (exact.sizes[i] > exact.sizes[place]) place = i;
@@ -53,12 +54,12 @@ static int largest_near(Exact exact, int tick, int reach) {
 
 // Two sounds about a period apart count as one or as two by a hair, so either is allowed if a
 // twentieth of a period, or a decibel, would decide it. These two say what's left.
-static bool may_be_distinct(Exact exact, int tick) {
+static bool may_be_distinct(Solution exact, int tick) {
   double rival = exact.sizes[largest_near(exact, tick, exact.period * 19 / 20)];
   return exact.sizes[tick] > 0 && decibels(rival / exact.sizes[tick]) < 1;
 }
 
-static bool must_be_distinct(Exact exact, int tick) {
+static bool must_be_distinct(Solution exact, int tick) {
   for (int gap = -exact.period * 21 / 20; gap <= exact.period * 21 / 20; gap++) {
     double lead = abs(gap) < exact.period / 4 ? 1 : pow(10, 1 / 20.0);
     if (tick + gap >= 0 && exact.sizes[tick + gap] * lead > exact.sizes[tick]) return false;
@@ -68,13 +69,13 @@ static bool must_be_distinct(Exact exact, int tick) {
 
 // Returns the exact peak that a listed sound stands for. Where the ground's reflection nearly
 // cancels a clap, its two swings are almost as large, so either may be the one that's listed.
-static int peak_for(Exact exact, int tick) {
+static int peak_for(Solution exact, int tick) {
   int swing = largest_near(exact, tick, exact.period / 4);
   return may_be_distinct(exact, swing) ? swing : largest_near(exact, tick, exact.period);
 }
 
 // Returns what's wrong with the sounds that are listed before `until`, or NULL.
-static const char *fault_in(clap_Hearing heard, Exact exact, int until) {
+static const char *fault_in(clap_Hearing heard, Solution exact, int until) {
   if (!heard.first_arrival.is_some) return "nothing is heard";
   if (heard.first_arrival.value.tick >= until) return NULL;
 
@@ -170,7 +171,7 @@ static int test_field(Field field) {
     clap_Comparison compared = compare(&study, ear.seat, ear.spreading, faint);
     double *sizes = exact_sizes(ear, field, pitch_hz, seat);
     clap_Hearing heard = ear.staging == WITH_WALL ? compared.with_wall : compared.without_wall;
-    const char *fault = fault_in(heard, (Exact){sizes, period}, until);
+    const char *fault = fault_in(heard, (Solution){sizes, period}, until);
     if (fault && faults++ == 0) {
       fprintf(stderr, "%d by %d cells, %d °C, %d Hz: at (%d, %d) mm, %s\n", field.width,
               field.height, field.celsius, pitch_hz, seat.x_mm, seat.y_mm, fault);

@@ -13,38 +13,38 @@ static int celsius = 20;
 typedef struct {
   int pitch_hz, width_mm, height_mm, step_mm, source_x_mm;
   double absorption;
-} Yard;
+} Terrace;
 
-static clap_Study run(Yard yard, int room_mm) {
-  int width = yard.width_mm, height = yard.height_mm, middle = width / 2;
+static clap_Study run_with_room(Terrace terrace, int room_mm) {
+  int width = terrace.width_mm, height = terrace.height_mm, middle = width / 2;
   clap_Corner profile[] = {
-    {-room_mm, 0, yard.absorption},
-    {middle, 0, yard.absorption},
-    {middle, yard.step_mm, yard.absorption},
-    {width + room_mm, yard.step_mm, yard.absorption},
+    {-room_mm, 0, terrace.absorption},
+    {middle, 0, terrace.absorption},
+    {middle, terrace.step_mm, terrace.absorption},
+    {width + room_mm, terrace.step_mm, terrace.absorption},
   };
 
   // The last one only raises the sky.
   clap_Point seats[SEATS + 1] = {
-    {0, 0}, {width, yard.step_mm}, {0, height}, {width, height}, {0, height + room_mm},
+    {0, 0}, {width, terrace.step_mm}, {0, height}, {width, height}, {0, height + room_mm},
   };
   clap_Scene scene = {
     .profile = {profile, 4},
     .wall = {.left_x_mm = middle - CELL_MM, .right_x_mm = middle, .top_y_mm = CELL_MM},
-    .source = {.x_mm = yard.source_x_mm, .y_mm = height},
+    .source = {.x_mm = terrace.source_x_mm, .y_mm = height},
     .seats = {seats, SEATS + 1},
   };
-  clap_Study study = begin(&scene, CELL_MM, yard.pitch_hz, celsius);
+  clap_Study study = begin(&scene, CELL_MM, terrace.pitch_hz, celsius);
 
   // There's time for the clap to cross the scene and return, and to ring for a while.
-  double seconds = 2.0 * (width + height) / mm_per_second(celsius) + 6.0 / yard.pitch_hz;
+  double seconds = 2.0 * (width + height) / mm_per_second(celsius) + 6.0 / terrace.pitch_hz;
   advance_to(&study, seconds * clap_Study_ticks_per_second(&study));
   return study;
 }
 
 // Says whether each seat's samples are the same on both grids, to within this share of their peak.
-static bool has_open_sky(Yard yard, double share) {
-  clap_Study tight = run(yard, 0), roomy = run(yard, MORE_ROOM_MM);
+static bool has_open_sky(Terrace terrace, double share) {
+  clap_Study tight = run_with_room(terrace, 0), roomy = run_with_room(terrace, MORE_ROOM_MM);
   bool is_open = true;
   for (int seat = 0; seat < SEATS && is_open; seat++) {
     clap_F32Slice heard = samples_at(&tight, seat, WITH_WALL);
@@ -58,8 +58,9 @@ static bool has_open_sky(Yard yard, double share) {
 
     is_open = error < share * peak;
     if (!is_open) {
-      fprintf(stderr, "%d Hz, %d by %d mm, step %d, source at %d, absorption %.2f: ", yard.pitch_hz,
-              yard.width_mm, yard.height_mm, yard.step_mm, yard.source_x_mm, yard.absorption);
+      fprintf(stderr, "%d Hz, %d by %d mm, step %d, source at %d, absorption %.2f: ",
+              terrace.pitch_hz, terrace.width_mm, terrace.height_mm, terrace.step_mm,
+              terrace.source_x_mm, terrace.absorption);
       fprintf(stderr, "seat %d is off by %.4f%%\n", seat, 100 * error / peak);
     }
   }
@@ -76,14 +77,16 @@ static int draw_below(int limit) {
   return (state >> 33) % limit;
 }
 
-static Yard draw_yard(int pitch_hz) {
+static Terrace draw_terrace(int pitch_hz) {
   int columns = 4 + draw_below(150);
   int rows = 2 + draw_below(150);
-  Yard yard = {.pitch_hz = pitch_hz, .width_mm = columns * CELL_MM, .height_mm = rows * CELL_MM};
-  yard.step_mm = (draw_below(rows) - rows / 2) * CELL_MM;
-  yard.source_x_mm = yard.width_mm * draw_below(3) / 2;
-  yard.absorption = draw_below(5) / 4.0;
-  return yard;
+  Terrace terrace = {
+    .pitch_hz = pitch_hz, .width_mm = columns * CELL_MM, .height_mm = rows * CELL_MM,
+  };
+  terrace.step_mm = (draw_below(rows) - rows / 2) * CELL_MM;
+  terrace.source_x_mm = terrace.width_mm * draw_below(3) / 2;
+  terrace.absorption = draw_below(5) / 4.0;
+  return terrace;
 }
 
 int main(int argc, char **argv) {
@@ -93,12 +96,12 @@ int main(int argc, char **argv) {
 
   // These go from 20 to 2,600 cells to a wavelength. Past that, rounding alone nears the limit.
   for (int octave = 0; octave < 8; octave++) {
-    for (int i = 0; i < 5; i++) failures += !has_open_sky(draw_yard(highest_hz >> octave), 1e-4);
+    for (int i = 0; i < 5; i++) failures += !has_open_sky(draw_terrace(highest_hz >> octave), 1e-4);
   }
 
   // What helps the border with deep sound can weaken it for sound that has grazed it a long way.
-  Yard wide = {.pitch_hz = highest_hz, .width_mm = 16000, .height_mm = 640};
-  Yard tall = {.pitch_hz = highest_hz, .width_mm = 200, .height_mm = 12000};
+  Terrace wide = {.pitch_hz = highest_hz, .width_mm = 16000, .height_mm = 640};
+  Terrace tall = {.pitch_hz = highest_hz, .width_mm = 200, .height_mm = 12000};
   failures += !has_open_sky(wide, 1e-5) + !has_open_sky(tall, 1e-5);
 
   if (failures > 0) return 1;

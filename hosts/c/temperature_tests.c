@@ -1,9 +1,5 @@
 // Tests cold and warm air on scenes of real size. It's in C so that it runs on optimized code.
-#include "helpers.h"
-
-static const clap_Criteria usual = {
-  .echo_strength_db = -15, .echo_separation_ms = 30, .early_ms = 30,
-};
+#include "scenes.h"
 
 // ---- The yard ----
 
@@ -14,7 +10,7 @@ typedef struct {
 } Heard;
 
 static Heard hear(const clap_Study *yard, clap_Spreading spreading) {
-  clap_Comparison compared = compare(yard, 0, spreading, usual);
+  clap_Comparison compared = compare(yard, 0, spreading, yard_criteria);
   clap_Hearing bare = compared.without_wall, walled = compared.with_wall;
   EXPECT(walled.first_arrival.is_some && walled.echoes.size == 1);
   EXPECT(bare.first_arrival.is_some && bare.echoes.size == 0);
@@ -40,7 +36,7 @@ static void expect_levels(Heard heard, double peak, double echo_db) {
 }
 
 static size_t count_echoes_after_36_ms(const clap_Study *yard) {
-  clap_Criteria criteria = usual;
+  clap_Criteria criteria = yard_criteria;
   criteria.echo_separation_ms = 36;
   clap_Comparison compared = compare(yard, 0, SLICE, criteria);
   size_t count = compared.with_wall.echoes.size;
@@ -144,7 +140,7 @@ static void test_each_degree(void) {
 
     // A peak that has spread is 5.8 ticks ahead of the wavelet's middle.
     double tick = clap_Study_clap_tick(&study) + 19600 * 10000.0 / mm_per_second(celsius) - 5.8;
-    clap_Comparison compared = compare(&study, 0, SLICE, usual);
+    clap_Comparison compared = compare(&study, 0, SLICE, yard_criteria);
     clap_Hearing both[] = {compared.without_wall, compared.with_wall};
     for (int i = 0; i < 2; i++) {
       EXPECT(both[i].first_arrival.is_some && both[i].echoes.size == 0);
@@ -199,20 +195,26 @@ static void expect_same_hearing(clap_Hearing a, clap_Hearing b) {
   EXPECT(a.echoes.size == b.echoes.size);
   for (size_t i = 0; i < a.echoes.size; i++) {
     EXPECT(a.echoes.data[i].tick == b.echoes.data[i].tick);
+    EXPECT(a.echoes.data[i].delay_ms == b.echoes.data[i].delay_ms);
     EXPECT(a.echoes.data[i].strength_db == b.echoes.data[i].strength_db);
   }
 }
 
-static void expect_same_at_seat(const clap_Study *a, const clap_Study *b, int seat) {
+static void expect_same_comparisons(const clap_Study *a, const clap_Study *b, int seat,
+                                    clap_Criteria criteria) {
   for (clap_Spreading spreading = 0; spreading < 2; spreading++) {
-    clap_Comparison first = compare(a, seat, spreading, usual);
-    clap_Comparison second = compare(b, seat, spreading, usual);
+    clap_Comparison first = compare(a, seat, spreading, criteria);
+    clap_Comparison second = compare(b, seat, spreading, criteria);
     expect_same_hearing(first.without_wall, second.without_wall);
     expect_same_hearing(first.with_wall, second.with_wall);
     clap_drop_Comparison(&first);
     clap_drop_Comparison(&second);
   }
+}
 
+static void expect_same_at_seat(const clap_Study *a, const clap_Study *b, int seat) {
+  expect_same_comparisons(a, b, seat, speech);
+  expect_same_comparisons(a, b, seat, yard_criteria);
   for (clap_Staging staging = 0; staging < 2; staging++) {
     clap_F32Slice first = samples_at(a, seat, staging), second = samples_at(b, seat, staging);
     EXPECT(first.size == 7840 && is_same_sound(first, second));
@@ -231,7 +233,6 @@ static void test_20_given_or_not(void) {
   advance_to(&given, 7840);
   advance_to(&not_given, 7840);
   for (int seat = 0; seat < 3; seat++) expect_same_at_seat(&given, &not_given, seat);
-  test_theater_comparison(&given);
   clap_drop_Study(&given);
   clap_drop_Study(&not_given);
 }

@@ -13,7 +13,7 @@ static void test_highest_pitch(void) {
 // Level, rigid ground with a wall whose face is at x = 0. The source is 5 m from it.
 static const clap_Corner ground[] = {{.x_mm = -1000}, {.x_mm = 12000}};
 static const clap_Point seats[] = {{.x_mm = 9025, .y_mm = 25}, {.x_mm = 11025, .y_mm = 25}};
-static const clap_Scene yard = {
+static const clap_Scene before_wall = {
   .profile = {ground, 2},
   .wall = {.left_x_mm = -500, .right_x_mm = 0, .top_y_mm = 6000},
   .source = {.x_mm = 5025, .y_mm = 25},
@@ -25,7 +25,7 @@ static clap_Study begin_on_50_mm(const clap_Scene *scene) {
 }
 
 static void test_refusals(void) {
-  clap_StudyOrProblem made = try_to_begin(&yard, 50, 344, NO_TEMPERATURE);
+  clap_StudyOrProblem made = try_to_begin(&before_wall, 50, 344, NO_TEMPERATURE);
   EXPECT(made.kind == clap_StudyOrProblem_failed);
   expect_reason(made.failed, clap_Problem_pitch_too_high,
                 "the pitch is too high for the grid, which carries up to 343 Hz");
@@ -67,7 +67,7 @@ static void test_thin_parapet(void) {
 }
 
 static void test_one_sample_per_tick(void) {
-  clap_Study whole = begin_on_50_mm(&yard), stepped = begin_on_50_mm(&yard);
+  clap_Study whole = begin_on_50_mm(&before_wall), stepped = begin_on_50_mm(&before_wall);
   advance_to(&whole, 600);
   for (size_t tick = 1; tick <= 600; tick++) {
     advance_to(&stepped, tick);
@@ -85,7 +85,7 @@ static void test_one_sample_per_tick(void) {
 }
 
 static void test_echo(void) {
-  clap_Study study = begin_on_50_mm(&yard);
+  clap_Study study = begin_on_50_mm(&before_wall);
   advance_to_ms(&study, 100);
 
   clap_Criteria criteria = {.echo_strength_db = -10, .echo_separation_ms = 10, .early_ms = 20};

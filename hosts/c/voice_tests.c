@@ -4,13 +4,13 @@
 #include <complex.h>
 #include <time.h>
 
-#include "helpers.h"
+#include "scenes.h"
 
 // ---- The yard ----
 
 static void test_yard_comparison(const clap_Study *yard, clap_Spreading spreading) {
   bool is_slice = spreading == SLICE;
-  clap_Criteria criteria = {.echo_strength_db = -15, .echo_separation_ms = 30, .early_ms = 30};
+  clap_Criteria criteria = yard_criteria;
   clap_Comparison compared = compare(yard, 0, spreading, criteria);
   clap_Hearing heard = compared.with_wall;
   EXPECT(heard.first_arrival.is_some && heard.first_arrival.value.tick == 533);
@@ -155,6 +155,28 @@ static void test_yard(void) {
 
 // ---- The example's theater ----
 
+static bool is_echo(clap_Echo echo, double delay_ms, double strength_db) {
+  return is_near(echo.delay_ms, delay_ms, 0.5) && is_near(echo.strength_db, strength_db, 0.1);
+}
+
+// Row 12 has to read as README.md says, after 400 ms.
+static void test_theater_comparison(const clap_Study *theater) {
+  clap_Comparison site = compare(theater, 0, ON_SITE, speech);
+  EXPECT(is_near(site.without_wall.balance.value.clarity_db, 34.4, 0.1));
+  EXPECT(is_near(site.with_wall.balance.value.clarity_db, 4.6, 0.1));
+  clap_EchoList echoes = site.with_wall.echoes;
+  EXPECT(echoes.size == 1 && is_echo(echoes.data[0], 58, -6.8));
+  clap_drop_Comparison(&site);
+
+  clap_Comparison slice = compare(theater, 0, SLICE, speech);
+  EXPECT(is_near(slice.without_wall.balance.value.clarity_db, 31.4, 0.05));
+  EXPECT(is_near(slice.with_wall.balance.value.clarity_db, 0.45, 0.05));
+  echoes = slice.with_wall.echoes;
+  EXPECT(echoes.size == 3 && is_echo(echoes.data[0], 58, -3.5));
+  EXPECT(is_echo(echoes.data[1], 66, -8.4) && is_echo(echoes.data[2], 105.5, -11.5));
+  clap_drop_Comparison(&slice);
+}
+
 // README.md advises pieces of this length, for playing as you go.
 static void test_tenths_keep_ahead(Ear ear) {
   float *noise = make_noise(48000, 1);
@@ -196,7 +218,7 @@ enum { SAMPLES_PER_PERIOD = 10 };
 
 static int celsius = 20;
 
-static int widest_cell_mm(void) { return fmin(mm_per_second(celsius) / 20, 17150); }
+static int widest_usable_cell_mm(void) { return fmin(mm_per_second(celsius) / 20, 17150); }
 
 // Runs a study until it can be played, and then for this many more periods.
 static void listen(clap_Study *study, int pitch_hz, int periods) {
@@ -318,7 +340,7 @@ static void test_soft_shaft(void) {
 // on the ground, often in deep shadow.
 static void test_drawn_scene(void) {
   enum { TREADS = 8 };
-  int cell_mm = (int[]){1, 10, 100, 1000, widest_cell_mm()}[rand() % 5];
+  int cell_mm = (int[]){1, 10, 100, 1000, widest_usable_cell_mm()}[rand() % 5];
   int pitch_hz = ceil(highest_carried_hz(cell_mm, celsius) * exp2(-(rand() % 12) / 4.0));
   clap_Corner profile[2 * TREADS];
   clap_Point seats[TREADS];
@@ -356,7 +378,7 @@ int main(int argc, char **argv) {
   test_open_air(100, highest_carried_hz(100, celsius), 20, 0);
   test_open_air(200, highest_carried_hz(200, celsius), 8, 3000);
   test_open_air(200, 20, 30, 0);
-  test_open_air(widest_cell_mm(), 1, 3500, 0);
+  test_open_air(widest_usable_cell_mm(), 1, 3500, 0);
   test_pit();
   test_soft_shaft();
   for (int scene = 0; scene < 30; scene++) test_drawn_scene();
