@@ -1,0 +1,9 @@
+#!/bin/sh
+# Runs the C tests of the header.
+set -eu
+
+out=dist/header
+. hosts/c/build.sh
+
+compile tests
+$out/tests

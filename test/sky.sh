@@ -1,0 +1,9 @@
+#!/bin/sh
+# Runs the C tests of the sky.
+set -eu
+
+out=dist/sky
+. hosts/c/build.sh
+
+compile sky_tests
+$out/sky_tests
