@@ -2,9 +2,10 @@
 // cells are 100 mm, so there are 4,900 ticks in a second, and the pitch is the highest they allow.
 
 import math { pi }
+import ./exact_solution { exact_at }
 import ./resolution { CellSize, Pitch }
-import ./samples { at, corner, exact_at }
 import ./scene { Corner, Point, Scene, Wall }
+import ./shared_scenes { at, corner }
 import ./speed { usual_speed }
 
 const usual_pitch = 171

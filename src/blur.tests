@@ -1,5 +1,5 @@
-import ./samples { at, corner }
 import ./scene { Wall }
+import ./shared_scenes { at, corner }
 
 test "a way is the longest by the ground and the wall, and counts a steep climb three times" {
   scene = Scene {

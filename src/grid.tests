@@ -1,4 +1,4 @@
-import ./samples { at, corner, small_theater }
+import ./shared_scenes { at, corner, small_theater }
 
 test "a point is in the cell whose middle is nearest" (x: u16, y: u16) {
   shift: i32 = each(0, -3000)

@@ -1,5 +1,5 @@
-import ./samples { at, corner, small_theater }
 import ./scene { Wall }
+import ./shared_scenes { at, corner, small_theater }
 
 test "a rate is from six times the pitch to 192,000" {
   expect Recording { samples: [], rate: each(2400, 192_000) }.validate(400) succeeds

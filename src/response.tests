@@ -1,8 +1,8 @@
 // Gives the filters exact sound, which has none of a grid's errors. Frequencies are in multiples of
 // the pitch, and a response has 20 samples to a period.
 
+import ./exact_solution { exact_at }
 import ./resolution { Pitch }
-import ./samples { exact_at }
 import ./speed { usual_speed }
 
 const periods = 45

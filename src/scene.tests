@@ -1,4 +1,4 @@
-import ./samples { at, corner, small_theater }
+import ./shared_scenes { at, corner, small_theater }
 
 fn validate_profile(profile: [Corner]) { Scene { ..small_theater(), profile }.validate() }
 

@@ -1,5 +1,5 @@
-import ./samples { at, corner, small_theater }
 import ./scene { Scene }
+import ./shared_scenes { at, corner, small_theater }
 
 // Each of these reflects a simple share of the pressure, and has a simple admittance.
 const absorbs_for_third = 0.75

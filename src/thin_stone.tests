@@ -1,4 +1,4 @@
-import ./samples { corner }
+import ./shared_scenes { corner }
 
 test "a corner is measured against the higher middle, and the first is named" {
   // The middles are at 50 and 150, and the ground steps up to 300 between them.
