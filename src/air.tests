@@ -10,6 +10,11 @@ import ./speed { usual_speed }
 
 const usual_pitch = 171
 
+// Returns the highest pitch and the speed, in air from the coldest to the warmest.
+fn each_air() -> (Pitch, Speed) {
+  each((159, 319_000), (165, 331_000), (usual_pitch, usual_speed), (173, 346_600), (180, 361_000))
+}
+
 fn still_air(
   profile: [Corner],
   source: Point,
@@ -48,10 +53,6 @@ fn listen(
 
 fn distance(a: Point, b: Point) -> F64 { F64(a.x_mm - b.x_mm).hypot(F64(a.y_mm - b.y_mm)) / 1000.0 }
 
-fn exact(source: Point, seat: Point, ticks: Size) -> List<F64> {
-  exact_at(distance(source, seat), ticks)
-}
-
 // Returns the exact pressure in the shadow of a rigid step, by Macdonald's integral for a wedge.
 // The step's edge is at the origin, with its tread to the right and its riser below.
 fn exact_in_shadow(source: Point, seat: Point, ticks: Size) -> List<F64> {
@@ -74,18 +75,6 @@ fn exact_in_shadow(source: Point, seat: Point, ticks: Size) -> List<F64> {
 
 fn bearing(point: Point) -> F64 { F64(point.y_mm).atan2(F64(point.x_mm)).floor_mod(2.0 * pi) }
 
-// Returns the exact pressure beside a reflecting plane, which acts as a second source.
-fn exact_with_image(
-  source: Point,
-  image: Point,
-  share: F64,
-  seat: Point,
-  ticks: Size,
-) -> List<F64> {
-  (direct, reflected) = (exact(source, seat, ticks), exact(image, seat, ticks))
-  List.filled_by(ticks, tick => direct[tick] + share * reflected[tick])
-}
-
 fn peak(samples: [F64]) -> F64 { samples.map(sample => sample.abs()).max() else 0.0 }
 
 fn widened(samples: [F32]) -> List<F64> { samples.map(sample => F64(sample)) }
@@ -100,11 +89,16 @@ fn error(samples: [F32], expected: [F64]) -> F64 {
   peak(List.filled_by(expected.size, tick => F64(samples[tick]) - expected[tick])) / peak(expected)
 }
 
-test "a clap spreads as the wave equation says, and is about 1 at a meter" {
+// ---- Open air ----
+
+test "in any air, a clap spreads as the wave equation says, and is about 1 at a meter" {
+  (pitch, speed) = each_air()
   source = at(2050, 5050)
   seats = [at(3050, 5050), at(2050, 6050), at(3550, 6550)]
-  heard = listen([corner(0, 0), corner(4000, 0)], source, seats, 110)
-  for index, seat in seats { expect error(heard[index], exact(source, seat, 110)) < 0.03 }
+  heard = listen([corner(0, 0), corner(4000, 0)], source, seats, 115, 100, pitch, speed)
+  for index, seat in seats {
+    expect error(heard[index], exact_at(distance(source, seat), 115, pitch, speed: speed)) < 0.03
+  }
 
   expect peak(widened(heard[0])).is_near(1.0, 0.05)
 }
@@ -131,20 +125,37 @@ test "a clap is as prompt and as loud on the smallest and largest cells, and at 
 test "cells a fifth as wide leave about a twenty-fifth of the error" {
   profile = [corner(0, 0), corner(3100, 0)]
   (source, seat) = (at(50, 3050), at(3050, 3050))
-  expected = exact(source, seat, 110)
+  expected = exact_at(distance(source, seat), 110)
   coarse = listen(profile, source, [seat], 110)[0]
   fine = listen(profile, source, [seat], 550, cell_mm: 20)[0]
   expect error(every_fifth(fine), expected) < error(coarse, expected) / 20.0
 }
 
-test "the ground reflects what it doesn't absorb" {
-  (absorption, share) = each((0.0, 1.0), (0.75, 0.5), (1.0, 0.0))
-  (source, seat) = (at(3050, 2550), at(3050, 1050))
-  heard = listen([corner(0, 0, absorption), corner(6000, 0, absorption)], source, [seat], 125)
-  expect error(heard[0], exact_with_image(source, at(3050, -2550), share, seat, 125)) < 0.05
+// ---- Stone ----
+
+// Returns the error in what a seat hears in each air, beside a plane that reflects this share. The
+// plane acts as a second source, at `image`.
+fn error_beside_plane(
+  profile: [Corner],
+  source: Point,
+  image: Point,
+  share: F64,
+  seat: Point,
+) -> F64 {
+  (pitch, speed) = each_air()
+  direct = exact_at(distance(source, seat), 135, pitch, speed: speed)
+  reflected = exact_at(distance(image, seat), 135, pitch, speed: speed)
+  heard = listen(profile, source, [seat], 135, 100, pitch, speed)
+  error(heard[0], List.filled_by(135, tick => direct[tick] + share * reflected[tick]))
 }
 
-test "a cliff on either side reflects what it doesn't absorb" {
+test "in any air, the ground reflects what it doesn't absorb" {
+  (absorption, share) = each((0.0, 1.0), (0.75, 0.5), (1.0, 0.0))
+  ground = [corner(0, 0, absorption), corner(6000, 0, absorption)]
+  expect error_beside_plane(ground, at(3050, 2550), at(3050, -2550), share, at(3050, 1050)) < 0.05
+}
+
+test "in any air, a cliff on either side reflects what it doesn't absorb" {
   (absorption, share) = each((0.0, 1.0), (0.75, 0.5), (1.0, 0.0))
   side: i32 = each(-1, 1)
   (low, high) = (i32(-6000), i32(6000))
@@ -154,9 +165,8 @@ test "a cliff on either side reflects what it doesn't absorb" {
     [corner(0, high, absorption), corner(0, low), corner(4000, low)]
   }
 
-  (source, seat) = (at(side * -2550, 50), at(side * -1050, 50))
-  heard = listen(profile, source, [seat], 125)
-  expect error(heard[0], exact_with_image(source, at(side * 2550, 50), share, seat, 125)) < 0.05
+  (source, image, seat) = (at(side * -2550, 50), at(side * 2550, 50), at(side * -1050, 50))
+  expect error_beside_plane(profile, source, image, share, seat) < 0.05
 }
 
 test "sound bends around a step, to a seat that can't see the source" {
@@ -178,6 +188,8 @@ test "a source and a listener can change places" {
   back = listen(profile, there, [here], 150)
   expect error(listen(profile, here, [there], 150)[0], widened(back[0])) < 1e-4
 }
+
+// ---- The sky ----
 
 test "the sky gives no echo" {
   // There's time to reach the back of each border and return, but not to reach the roomy grid's.
@@ -206,6 +218,8 @@ test "sound that grazes the sky is heard as it would be under a much higher one"
   expect error(listen(profile, source, [seat], 450)[0], widened(roomy[0])) < 1e-4
 }
 
+// ---- Dying away ----
+
 test "sound dies away and stays away, whatever the stone" {
   absorption = each(0.0, 0.02, 1.0)
   profile = [
@@ -218,53 +232,7 @@ test "sound dies away and stays away, whatever the stone" {
   expect peak(heard) > 1.0 and peak(heard[4000..]) < 1e-6
 }
 
-// ---- Other air ----
-
-// Returns a speed, and the highest pitch at it.
-fn each_other_air() -> (Speed, Pitch) {
-  each((319_000, 159), (331_000, 165), (346_600, 173), (361_000, 180))
-}
-
-// Returns the error in what a seat hears, beside a plane that reflects this share.
-fn error_beside_plane(
-  profile: [Corner],
-  source: Point,
-  image: Point,
-  share: F64,
-  seat: Point,
-) -> F64 {
-  (speed, pitch) = each_other_air()
-  direct = exact_at(distance(source, seat), 135, pitch, speed: speed)
-  reflected = exact_at(distance(image, seat), 135, pitch, speed: speed)
-  heard = listen(profile, source, [seat], 135, 100, pitch, speed)
-  error(heard[0], List.filled_by(135, tick => direct[tick] + share * reflected[tick]))
-}
-
-test "in other air, a clap spreads at that air's speed, and is still about 1 at a meter" {
-  (speed, pitch) = each_other_air()
-  source = at(2050, 5050)
-  seats = [at(3050, 5050), at(2050, 6050), at(3550, 6550)]
-  heard = listen([corner(0, 0), corner(4000, 0)], source, seats, 115, 100, pitch, speed)
-  for index, seat in seats {
-    expect error(heard[index], exact_at(distance(source, seat), 115, pitch, speed: speed)) < 0.03
-  }
-
-  expect peak(widened(heard[0])).is_near(1.0, 0.05)
-}
-
-test "in other air, the ground absorbs the same share" {
-  (absorption, share) = each((0.0, 1.0), (0.75, 0.5), (1.0, 0.0))
-  ground = [corner(0, 0, absorption), corner(6000, 0, absorption)]
-  expect error_beside_plane(ground, at(3050, 2550), at(3050, -2550), share, at(3050, 1050)) < 0.05
-}
-
-test "in other air, a cliff absorbs the same share" {
-  (absorption, share) = each((0.0, 1.0), (0.75, 0.5), (1.0, 0.0))
-  cliff = [corner(-4000, -6000), corner(0, -6000, absorption), corner(0, 6000)]
-  expect error_beside_plane(cliff, at(-2550, 50), at(2550, 50), share, at(-1050, 50)) < 0.05
-}
-
-// From 26 °C up, sound crosses more than 1/√2 of a cell in a tick. The slot is one cell wide.
+// Warm air is the nearest to letting waves grow, and they'd start in a slot that's one cell wide.
 test "in warm air, sound dies away and stays away, whatever the stone" {
   (speed, absorption) = (each(346_600, 361_000), each(0.0, 0.02, 1.0))
   outline: List<(i32, i32)> = [(0, 0), (400, 0), (400, -300), (500, -300), (500, 500), (900, 700)]
