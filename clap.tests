@@ -5,10 +5,48 @@ import ./src/shared_scenes { at, corner, small_theater }
 // There are 4,900 ticks in a second, so sound goes 70 mm in each.
 const coarse = Settings { cell_mm: 100, pitch_hz: 171, max_cells: 1_000_000 }
 
-fn run(scene: Scene, ticks: Int) -> Study {
-  var study = Study.new(scene, coarse)
+const speech = Criteria { echo_strength_db: -30.0, echo_separation_ms: 10.0, early_ms: 20.0 }
+
+fn run(scene: Scene, ticks: Int, settings: Settings = coarse, celsius: Int = 20) -> Study {
+  var study = Study.new_with_temperature(scene, settings, celsius)
   _ = study.advance(ticks)
   study
+}
+
+// ---- Making a study, with its refusals in the order that they come ----
+
+test "a temperature that's out of range is refused with the range, before any other fault" {
+  celsius = each(-21, 51, Int.min_value(), Int.max_value())
+  settings = Settings { ..coarse, cell_mm: each(100, 0) }
+  expect Study.new_with_temperature(small_theater(), settings, celsius) fails :bad_temperature
+  expect explain(:bad_temperature) == "the temperature must be from -20 to 50 degrees Celsius"
+}
+
+test "settings that make no sense are refused" {
+  scene = small_theater()
+  expect Study.new(scene, Settings { ..coarse, cell_mm: each(-1, 0, 17_151) }) fails :bad_cell_size
+  expect Study.new(scene, Settings { ..coarse, pitch_hz: each(-1, 0) }) fails :pitch_not_positive
+  expect Study.new(scene, Settings { ..coarse, max_cells: 1000 }) fails :too_many_cells(_)
+}
+
+test "a cell that can carry no pitch in cold air is refused with one that can" {
+  scene = Scene {
+    profile: [corner(0, 0), corner(90_000, 0)],
+    wall: Wall { left_x_mm: 0, right_x_mm: 20_000, top_y_mm: 40_000, absorption: 0.0 },
+    source: at(50_000, 0),
+    seats: [],
+  }
+
+  (celsius, widest) = each((-20, 15_950), (19, 17_120))
+  settings = Settings { ..coarse, cell_mm: each(widest + 1, 17_150), pitch_hz: 1 }
+  expect Study.new_with_temperature(scene, settings, celsius) fails :cell_too_wide(widest)
+  expect Study.new_with_temperature(
+    scene,
+    Settings { ..settings, cell_mm: widest },
+    celsius,
+  ) succeeds
+  expect explain(:cell_too_wide(widest))
+    == "in air this cold, a cell can be at most {widest} mm wide"
 }
 
 test "a pitch that's too high is refused with one that works" {
@@ -19,11 +57,13 @@ test "a pitch that's too high is refused with one that works" {
   expect highest_pitch(cell_mm) == highest
 }
 
-test "settings that make no sense are refused" {
-  scene = small_theater()
-  expect Study.new(scene, Settings { ..coarse, cell_mm: each(-1, 0, 17_151) }) fails :bad_cell_size
-  expect Study.new(scene, Settings { ..coarse, pitch_hz: each(-1, 0) }) fails :pitch_not_positive
-  expect Study.new(scene, Settings { ..coarse, max_cells: 1000 }) fails :too_many_cells(_)
+test "the highest pitch goes by the wavelength in the study's air" {
+  (celsius, highest) = each((-20, 159), (0, 165), (19, 171), (50, 180))
+  settings = Settings { ..coarse, pitch_hz: highest + 1 }
+  expect Study.new_with_temperature(small_theater(), settings, celsius) fails :pitch_too_high(
+    highest
+  )
+  expect run(small_theater(), 0, Settings { ..coarse, pitch_hz: highest }, celsius) succeeds
 }
 
 test "nobody claps or listens from inside the ground or the wall" {
@@ -34,6 +74,66 @@ test "nobody claps or listens from inside the ground or the wall" {
     1
   )
 }
+
+// Returns a study of level ground with a parapet on it, and a seat behind that.
+fn behind_parapet(left_mm: i32, right_mm: i32, top_mm: i32 = 2500, cell_mm: Int = 100) -> Study {
+  outline: List<(i32, i32)> = [
+    (0, 0),
+    (left_mm, 0),
+    (left_mm, top_mm),
+    (right_mm, top_mm),
+    (right_mm, 0),
+    (20_000, 0),
+  ]
+  scene = Scene {
+    profile: outline.map(((x_mm, y_mm)) => corner(x_mm, y_mm, 0.02)),
+    wall: Wall { left_x_mm: 0, right_x_mm: 500, top_y_mm: 1000, absorption: 0.02 },
+    source: at(6000, 1600),
+    seats: [at(11_000, 800)],
+  }
+
+  Study.new(scene, Settings { ..coarse, cell_mm })
+}
+
+test "a parapet that the cells would lose is refused" {
+  expect behind_parapet(10_060, 10_140) fails :corner_too_thin(2)
+  expect behind_parapet(9970, 10_050) fails :corner_too_thin(2)
+  expect behind_parapet(10_060, 10_140, top_mm: 101) fails :corner_too_thin(2)
+}
+
+test "a parapet is accepted if it has a cell's middle in it, or is only a cell high" {
+  (left_mm, right_mm) = each((10_000, 10_080), (10_060, 10_160), (10_050, 10_130))
+  expect behind_parapet(i32(left_mm), i32(right_mm)) succeeds
+  expect behind_parapet(10_060, 10_140, top_mm: 100) succeeds
+}
+
+test "any other refusal comes before that of thin stone" {
+  fin = [corner(0, 0), corner(4000, 0), corner(4000, 900), corner(4000, 0), corner(6000, 0)]
+  scene = Scene { ..small_theater(), profile: fin }
+  expect Study.new(scene, coarse) fails :corner_too_thin(2)
+  expect Study.new(Scene { ..scene, seats: [at(5000, -1)] }, coarse) fails :seat_in_stone(0)
+  expect Study.new(scene, Settings { ..coarse, max_cells: 1000 }) fails :too_many_cells(_)
+}
+
+test "the temperature sets the speed, and leaves the ticks and the band alone" {
+  (celsius, speed) = each((20, 343.0), (7, 335.2), (0, 331.0), (-20, 319.0), (50, 361.0))
+  study = run(small_theater(), 0, Settings { ..coarse, cell_mm: 25, pitch_hz: 400 }, celsius)
+  expect study.speed_of_sound() == speed
+  expect study.ticks_per_second() == 19_600 and study.clap_tick() == 82
+  expect study.band() == Band { lowest_hz: 50.0, highest_hz: 800.0 }
+}
+
+test "a study that's given no temperature is one at 20 °C" {
+  given = run(small_theater(), 120, celsius: 20)
+  var usual = Study.new(small_theater(), coarse)
+  _ = usual.advance(120)
+  expect usual.speed_of_sound() == 343.0
+  for staging in Staging.all {
+    expect given.samples(0, staging) == usual.samples(0, staging)
+  }
+}
+
+// ---- Samples and the picture ----
 
 test "every listener has one sample per tick, however the run is divided" (parts: List<u8>) {
   // Two of these share a cell, and one shares the source's.
@@ -103,11 +203,60 @@ test "the theater without the wall doesn't depend on the wall" {
   }
 }
 
-const speech = Criteria { echo_strength_db: -30.0, echo_separation_ms: 10.0, early_ms: 20.0 }
+// Returns how much of one frequency there is in samples from the coarse grid.
+fn strength_at(samples: [F32], hz: F64) -> F64 {
+  var real = 0.0, imaginary = 0.0
+  for tick, sample in samples {
+    phase = tau * hz * F64(tick) / 4900.0
+    real += F64(sample) * phase.cos()
+    imaginary += F64(sample) * phase.sin()
+  }
+
+  real.hypot(imaginary)
+}
+
+test "a clap is strongest at the pitch that was asked for, and is heard once" {
+  pitch_hz = each(30, 100, 171)
+  scene = Scene {
+    ..small_theater(),
+    profile: [corner(0, 0), corner(9000, 0)],
+    source: at(1050, 50),
+    seats: [at(8950, 50)],
+  }
+
+  study = run(scene, 900, Settings { ..coarse, pitch_hz })
+  samples = study.samples(0, :without_wall)
+  off_pitch = F64(pitch_hz) * each(0.95, 1.05)
+  expect strength_at(samples, F64(pitch_hz)) > strength_at(samples, off_pitch)
+
+  faintest = Criteria { echo_strength_db: -200.0, echo_separation_ms: 0.0, early_ms: 50.0 }
+  hearing = study.compare(0, faintest).without_wall
+  expect hearing.first_arrival is not none and hearing.echoes == []
+}
+
+test "a picture shows the stone, and the pressure that a listener hears" {
+  study = run(small_theater(), 85)
+  expect study.spot(at(4550, 1250), :with_wall) == :air(study.samples(0, :with_wall)[84])
+  expect study.spot(at(300, 2000), :with_wall) == :stone
+  expect study.spot(at(300, 2000), :without_wall) is :air(_)
+  expect study.spot(each(at(4500, 499), at(4500, -9000)), :without_wall) == :stone
+  expect study.spot(each(at(3000, 9000), at(i32.max_value(), 2000)), :without_wall) == :outside
+}
+
+test "in any air, the picture shows what a listener hears, however the run is divided" {
+  (settings, celsius) = (Settings { ..coarse, pitch_hz: 150 }, each(-20, 50))
+  var study = run(small_theater(), 37, settings, celsius)
+  _ = study.advance(48)
+  samples = study.samples(0, :with_wall)
+  expect samples == run(small_theater(), 85, settings, celsius).samples(0, :with_wall)
+  expect study.spot(at(4550, 1250), :with_wall) == :air(samples[84])
+}
+
+// ---- Arrivals, echoes and balances ----
 
 // Level ground, with a wall 5 m behind the source and a seat 4 m in front of it. So the wall's echo
 // goes 14.1 m, and is 29.4 ms later, and in two dimensions 5.5 dB weaker.
-fn yard(wall_absorption: F64) -> Study {
+fn run_before_wall(wall_absorption: F64) -> Study {
   scene = Scene {
     profile: [corner(-1000, 0), corner(10_000, 0)],
     wall: Wall { left_x_mm: -500, right_x_mm: 0, top_y_mm: 12_000, absorption: wall_absorption },
@@ -118,8 +267,13 @@ fn yard(wall_absorption: F64) -> Study {
   run(scene, 320)
 }
 
+test "a seat that the clap hasn't reached has heard nothing" {
+  comparison = run(small_theater(), each(0, 50)).compare(1, speech)
+  expect comparison.with_wall == Hearing { first_arrival: none, echoes: [], balance: none }
+}
+
 test "the first arrival comes when the distance says" {
-  study = yard(0.0)
+  study = run_before_wall(0.0)
   first = study.compare(0, speech).without_wall.first_arrival else panic("it has arrived")
 
   // The clap peaks 1.5 cycles in, at 171 / √1.25 Hz.
@@ -131,7 +285,7 @@ test "the first arrival comes when the distance says" {
 
 test "a wall adds one echo, as late and as weak as its path says" {
   (absorption, loss_db) = each((0.0, 0.0), (0.75, 6.0))
-  comparison = yard(absorption).compare(0, speech)
+  comparison = run_before_wall(absorption).compare(0, speech)
   expect comparison.without_wall.echoes == []
   [echo] = comparison.with_wall.echoes else panic("there's one echo")
   expect echo.delay_ms.is_near(29.4, 0.5)
@@ -146,7 +300,7 @@ test "a wall adds one echo, as late and as weak as its path says" {
 }
 
 test "on site, an echo loses twice the decibels to its longer path" {
-  study = yard(0.0)
+  study = run_before_wall(0.0)
   expect study.compare_with_spreading(0, :slice, speech) == study.compare(0, speech)
 
   comparison = study.compare_with_spreading(0, :on_site, speech)
@@ -156,16 +310,83 @@ test "on site, an echo loses twice the decibels to its longer path" {
   expect comparison.with_wall.balance is some(balance) and balance.clarity_db.is_near(11.0, 0.3)
 }
 
-test "a comparison with either spreading is allowed at any time, and refused as any other is" {
-  (study, spreading) = (run(small_theater(), 0), each(Spreading.all))
-  expect study.compare_with_spreading(0, spreading, speech).with_wall.first_arrival is none
-  expect study.compare_with_spreading(each(-1, 2), spreading, speech) fails :no_such_seat
-  never_early = Criteria { ..speech, early_ms: 0.0 }
-  expect study.compare_with_spreading(0, spreading, never_early) fails :bad_criteria
+test "an echo that's too weak or too soon isn't listed" {
+  criteria = each(
+    Criteria { ..speech, echo_strength_db: -4.0 },
+    Criteria { ..speech, echo_separation_ms: 31.0 },
+  )
+  expect run_before_wall(0.0).compare(0, criteria).with_wall.echoes == []
+}
+
+// The wall's echo goes twice the source's distance further, and a period is 2,006 mm. At
+// 1,250 mm the echo is within a period of the direct sound's second swing, which is larger.
+test "an echo is listed if it's between one and two periods from a stronger sound" {
+  hidden = List<F64>()
+  (from_wall_mm, delays_ms) = each((750, hidden), (1250, hidden), (1650, [9.6]), (1850, [10.8]))
+  scene = Scene {
+    profile: [corner(-1000, 0), corner(5000, 0)],
+    wall: Wall { left_x_mm: -500, right_x_mm: 0, top_y_mm: 6000, absorption: 0.5 },
+    source: at(i32(from_wall_mm), 50),
+    seats: [at(4050, 50)],
+  }
+
+  criteria = Criteria { ..speech, echo_separation_ms: 0.0 }
+  echoes = run(scene, 220).compare(0, criteria).with_wall.echoes
+  expect echoes.size == delays_ms.size
+  for index, echo in echoes { expect echo.delay_ms.is_near(delays_ms[index], 0.3) }
+}
+
+// Returns the ticks of the peaks that nothing within one period outdoes, the slow and plain way.
+fn plain_peaks(samples: [F32], period: Int) -> List<Int> {
+  sizes = samples.map(sample => F64(sample).abs())
+  List.filled_by(max(sizes.size - period, 0), tick => tick).filter(tick => {
+    from = max(tick - period, 0)
+    sizes[tick] > 1e-5 and sizes[from..tick + period + 1].find_max_by(size => size) == tick - from
+  })
+}
+
+test "a seat's arrivals are the peaks that a plain search finds, at any pitch" {
+  // There are 4,900 ticks in a second. Sound rings between the wall and a high step.
+  (pitch_hz, period) = each((171, 29), (140, 35), (100, 49))
+  scene = Scene {
+    profile: [corner(-200, 0), corner(4000, 0), corner(4000, 3000), corner(4500, 3000)],
+    wall: Wall { left_x_mm: -200, right_x_mm: 0, top_y_mm: 4000, absorption: 0.0 },
+    source: at(1450, 650),
+    seats: [at(50, 50), at(2250, 1550), at(3350, 450)],
+  }
+
+  study = run(scene, 600, Settings { ..coarse, pitch_hz })
+  faintest = Criteria { ..speech, echo_strength_db: -200.0, echo_separation_ms: 0.0 }
+  for seat in 0..3 {
+    hearing = study.compare(seat, faintest).with_wall
+    first = hearing.first_arrival else panic("it has arrived")
+    ticks = [Int(first.tick)] + hearing.echoes.map(echo => Int(echo.tick))
+    expect ticks.size > 2 and ticks == plain_peaks(study.samples(seat, :with_wall), period)
+  }
+}
+
+// The ground is far less than a wavelength away, so it has no echo of its own. The grid is tall and
+// narrow, or long and low, and the source and the seat are in its upper corners.
+test "a deep clap over bare, level ground has no echo" {
+  set_time_limit(120s)
+  (pitch_hz, width_mm, height_mm) = each((50, 40, 950), (20, 950, 20))
+  scene = Scene {
+    profile: [corner(0, 0), corner(i32(width_mm), 0)],
+    wall: Wall { left_x_mm: 20, right_x_mm: 30, top_y_mm: 10, absorption: 0.0 },
+    source: at(0, i32(height_mm)),
+    seats: [at(i32(width_mm), i32(height_mm))],
+  }
+
+  var study = Study.new(scene, Settings { ..coarse, cell_mm: 10, pitch_hz })
+  _ = study.advance(10 * study.ticks_per_second() / pitch_hz)
+  faintest = Criteria { ..speech, echo_strength_db: -200.0, echo_separation_ms: 0.0 }
+  hearing = study.compare(0, faintest).without_wall
+  expect hearing.first_arrival is not none
+  expect hearing.echoes == []
 }
 
 test "the balances are those of a comparison, and are refused as it is" {
-  (study, spreading) = (yard(0.0), each(Spreading.all))
+  (study, spreading) = (run_before_wall(0.0), each(Spreading.all))
   Comparison { without_wall, with_wall, change } =
     study.compare_with_spreading(0, spreading, speech)
   expect change is not none
@@ -175,6 +396,44 @@ test "the balances are those of a comparison, and are refused as it is" {
   for early_ms in [0.0, F64.nan(), F64.infinity()] {
     expect study.balances(0, spreading, early_ms) fails :bad_criteria
   }
+}
+
+// ---- When a comparison is refused ----
+
+test "criteria that make no sense are refused" {
+  study = run(small_theater(), 0)
+  not_finite = each(F64.nan(), F64.infinity())
+  for criteria in [
+    Criteria { ..speech, echo_strength_db: not_finite },
+    Criteria { ..speech, echo_separation_ms: not_finite },
+    Criteria { ..speech, echo_separation_ms: -0.1 },
+    Criteria { ..speech, early_ms: not_finite },
+    Criteria { ..speech, early_ms: 0.0 },
+  ] {
+    expect study.compare(0, criteria) fails :bad_criteria
+  }
+
+  expect study.compare(2, speech) fails :no_such_seat
+}
+
+test "any finite criteria are accepted, however extreme" {
+  (least, most) = (5e-324, F64.max_value())
+  criteria = Criteria {
+    echo_strength_db: each(-most, 0.0, 6.0, most),
+    echo_separation_ms: each(0.0, most),
+    early_ms: each(least, most),
+  }
+
+  hearing = run(small_theater(), 120).compare(0, criteria).with_wall
+  expect (hearing.balance is none) == (criteria.early_ms == most)
+}
+
+test "a comparison with either spreading is allowed at any time, and refused as any other is" {
+  (study, spreading) = (run(small_theater(), 0), each(Spreading.all))
+  expect study.compare_with_spreading(0, spreading, speech).with_wall.first_arrival is none
+  expect study.compare_with_spreading(each(-1, 2), spreading, speech) fails :no_such_seat
+  never_early = Criteria { ..speech, early_ms: 0.0 }
+  expect study.compare_with_spreading(0, spreading, never_early) fails :bad_criteria
 }
 
 // By way of the wall, the far seat is 7,000 cells from the source.
@@ -222,94 +481,7 @@ test "cells that would blur even 1 Hz are refused with a width that wouldn't" {
     == "to compare this scene, even at 1 Hz, a cell can be at most 16770 mm wide"
 }
 
-// The wall's echo goes twice the source's distance further, and a period is 2,006 mm. At
-// 1,250 mm the echo is within a period of the direct sound's second swing, which is larger.
-test "an echo is listed if it's between one and two periods from a stronger sound" {
-  hidden = List<F64>()
-  (from_wall_mm, delays_ms) = each((750, hidden), (1250, hidden), (1650, [9.6]), (1850, [10.8]))
-  scene = Scene {
-    profile: [corner(-1000, 0), corner(5000, 0)],
-    wall: Wall { left_x_mm: -500, right_x_mm: 0, top_y_mm: 6000, absorption: 0.5 },
-    source: at(i32(from_wall_mm), 50),
-    seats: [at(4050, 50)],
-  }
-
-  criteria = Criteria { ..speech, echo_separation_ms: 0.0 }
-  echoes = run(scene, 220).compare(0, criteria).with_wall.echoes
-  expect echoes.size == delays_ms.size
-  for index, echo in echoes { expect echo.delay_ms.is_near(delays_ms[index], 0.3) }
-}
-
-// Returns the ticks of the peaks that nothing within one period outdoes, the slow and plain way.
-fn plain_peaks(samples: [F32], period: Int) -> List<Int> {
-  sizes = samples.map(sample => F64(sample).abs())
-  List.filled_by(max(sizes.size - period, 0), tick => tick).filter(tick => {
-    from = max(tick - period, 0)
-    sizes[tick] > 1e-5 and sizes[from..tick + period + 1].find_max_by(size => size) == tick - from
-  })
-}
-
-test "a seat's arrivals are the peaks that a plain search finds, at any pitch" {
-  // There are 4,900 ticks in a second. Sound rings between the wall and a high step.
-  (pitch_hz, period) = each((171, 29), (140, 35), (100, 49))
-  scene = Scene {
-    profile: [corner(-200, 0), corner(4000, 0), corner(4000, 3000), corner(4500, 3000)],
-    wall: Wall { left_x_mm: -200, right_x_mm: 0, top_y_mm: 4000, absorption: 0.0 },
-    source: at(1450, 650),
-    seats: [at(50, 50), at(2250, 1550), at(3350, 450)],
-  }
-
-  var study = Study.new(scene, Settings { ..coarse, pitch_hz })
-  _ = study.advance(600)
-  faintest = Criteria { ..speech, echo_strength_db: -200.0, echo_separation_ms: 0.0 }
-  for seat in 0..3 {
-    hearing = study.compare(seat, faintest).with_wall
-    first = hearing.first_arrival else panic("it has arrived")
-    ticks = [Int(first.tick)] + hearing.echoes.map(echo => Int(echo.tick))
-    expect ticks.size > 2 and ticks == plain_peaks(study.samples(seat, :with_wall), period)
-  }
-}
-
-test "an echo that's too weak or too soon isn't listed" {
-  criteria = each(
-    Criteria { ..speech, echo_strength_db: -4.0 },
-    Criteria { ..speech, echo_separation_ms: 31.0 },
-  )
-  expect yard(0.0).compare(0, criteria).with_wall.echoes == []
-}
-
-test "a seat that the clap hasn't reached has heard nothing" {
-  comparison = run(small_theater(), each(0, 50)).compare(1, speech)
-  expect comparison.with_wall == Hearing { first_arrival: none, echoes: [], balance: none }
-}
-
-test "criteria that make no sense are refused" {
-  study = run(small_theater(), 0)
-  not_finite = each(F64.nan(), F64.infinity())
-  for criteria in [
-    Criteria { ..speech, echo_strength_db: not_finite },
-    Criteria { ..speech, echo_separation_ms: not_finite },
-    Criteria { ..speech, echo_separation_ms: -0.1 },
-    Criteria { ..speech, early_ms: not_finite },
-    Criteria { ..speech, early_ms: 0.0 },
-  ] {
-    expect study.compare(0, criteria) fails :bad_criteria
-  }
-
-  expect study.compare(2, speech) fails :no_such_seat
-}
-
-test "any finite criteria are accepted, however extreme" {
-  (least, most) = (5e-324, F64.max_value())
-  criteria = Criteria {
-    echo_strength_db: each(-most, 0.0, 6.0, most),
-    echo_separation_ms: each(0.0, most),
-    early_ms: each(least, most),
-  }
-
-  hearing = run(small_theater(), 120).compare(0, criteria).with_wall
-  expect (hearing.balance is none) == (criteria.early_ms == most)
-}
+// ---- Playing ----
 
 // The small theater is 6 m wide and 3 m high, and 30 periods are 859.6 ticks.
 const first_playable = 1117
@@ -350,66 +522,7 @@ test "a click is played to the seat and the theater that were asked for" {
   expect (click[echo] > click[direct] / 4.0) == (staging == :with_wall)
 }
 
-test "a picture shows the stone, and the pressure that a listener hears" {
-  study = run(small_theater(), 85)
-  expect study.spot(at(4550, 1250), :with_wall) == :air(study.samples(0, :with_wall)[84])
-  expect study.spot(at(300, 2000), :with_wall) == :stone
-  expect study.spot(at(300, 2000), :without_wall) is :air(_)
-  expect study.spot(each(at(4500, 499), at(4500, -9000)), :without_wall) == :stone
-  expect study.spot(each(at(3000, 9000), at(i32.max_value(), 2000)), :without_wall) == :outside
-}
-
-// Returns how much of one frequency there is in samples from the coarse grid.
-fn strength_at(samples: [F32], hz: F64) -> F64 {
-  var real = 0.0, imaginary = 0.0
-  for tick, sample in samples {
-    phase = tau * hz * F64(tick) / 4900.0
-    real += F64(sample) * phase.cos()
-    imaginary += F64(sample) * phase.sin()
-  }
-
-  real.hypot(imaginary)
-}
-
-test "a clap is strongest at the pitch that was asked for, and is heard once" {
-  pitch_hz = each(30, 100, 171)
-  scene = Scene {
-    ..small_theater(),
-    profile: [corner(0, 0), corner(9000, 0)],
-    source: at(1050, 50),
-    seats: [at(8950, 50)],
-  }
-
-  var study = Study.new(scene, Settings { ..coarse, pitch_hz })
-  _ = study.advance(900)
-  samples = study.samples(0, :without_wall)
-  off_pitch = F64(pitch_hz) * each(0.95, 1.05)
-  expect strength_at(samples, F64(pitch_hz)) > strength_at(samples, off_pitch)
-
-  faintest = Criteria { echo_strength_db: -200.0, echo_separation_ms: 0.0, early_ms: 50.0 }
-  hearing = study.compare(0, faintest).without_wall
-  expect hearing.first_arrival is not none and hearing.echoes == []
-}
-
-// The ground is far less than a wavelength away, so it has no echo of its own. The grid is tall and
-// narrow, or long and low, and the source and the seat are in its upper corners.
-test "a deep clap over bare, level ground has no echo" {
-  set_time_limit(120s)
-  (pitch_hz, width_mm, height_mm) = each((50, 40, 950), (20, 950, 20))
-  scene = Scene {
-    profile: [corner(0, 0), corner(i32(width_mm), 0)],
-    wall: Wall { left_x_mm: 20, right_x_mm: 30, top_y_mm: 10, absorption: 0.0 },
-    source: at(0, i32(height_mm)),
-    seats: [at(i32(width_mm), i32(height_mm))],
-  }
-
-  var study = Study.new(scene, Settings { ..coarse, cell_mm: 10, pitch_hz })
-  _ = study.advance(10 * study.ticks_per_second() / pitch_hz)
-  faintest = Criteria { ..speech, echo_strength_db: -200.0, echo_separation_ms: 0.0 }
-  hearing = study.compare(0, faintest).without_wall
-  expect hearing.first_arrival is not none
-  expect hearing.echoes == []
-}
+// ---- Drawn scenes ----
 
 // A piece of a jagged profile. Many are narrower than a cell, and some make deep slots.
 data Jag { run: u8, level: i8, percent: u8 }
@@ -431,8 +544,7 @@ test "no profile makes sound grow" (jags: List<Jag>, pitch: u8) {
   profile = without_thin_stone(profile + [corner(x_mm, 0)], 100)
   wall = Wall { left_x_mm: -600, right_x_mm: -500, top_y_mm: 1200, absorption: 0.0 }
   scene = Scene { profile, wall, source: at(x_mm / 2, 1150), seats: [at(0, 1150), at(x_mm, 1150)] }
-  var study = Study.new(scene, Settings { ..coarse, pitch_hz: 171 - pitch % 100 })
-  _ = study.advance(800)
+  study = run(scene, 800, Settings { ..coarse, pitch_hz: 171 - pitch % 100 })
   for seat in 0..2 {
     for staging in Staging.all {
       sizes = study.samples(seat, staging).map(sample => sample.abs())
@@ -514,8 +626,7 @@ fn jagged_hearing(
     seats: [at(right + i32(cell), level + i32(12 * cell))],
   }
 
-  var study = Study.new(scene, settings)
-  _ = study.advance(300)
+  study = run(scene, 300, settings)
   expect study.compare(0, speech).with_wall.first_arrival is not none
   Staging.all.map(staging => copy study.samples(0, staging))
 }
@@ -554,119 +665,4 @@ test "any scene is either refused or can be run" (
 
   expect study.advance(20) == 20
   expect study.compare(0, speech) succeeds
-}
-
-// ---- The air's temperature ----
-
-fn run_at(
-  celsius: Int,
-  ticks: Int,
-  settings: Settings = Settings { ..coarse, pitch_hz: 150 },
-) -> Study {
-  var study = Study.new_with_temperature(small_theater(), settings, celsius)
-  _ = study.advance(ticks)
-  study
-}
-
-test "the temperature sets the speed, and leaves the ticks and the band alone" {
-  (celsius, speed) = each((20, 343.0), (7, 335.2), (0, 331.0), (-20, 319.0), (50, 361.0))
-  study = run_at(celsius, 0, Settings { ..coarse, cell_mm: 25, pitch_hz: 400 })
-  expect study.speed_of_sound() == speed
-  expect study.ticks_per_second() == 19_600 and study.clap_tick() == 82
-  expect study.band() == Band { lowest_hz: 50.0, highest_hz: 800.0 }
-}
-
-test "a temperature that's out of range is refused with the range, before any other fault" {
-  celsius = each(-21, 51, Int.min_value(), Int.max_value())
-  settings = Settings { ..coarse, cell_mm: each(100, 0) }
-  expect Study.new_with_temperature(small_theater(), settings, celsius) fails :bad_temperature
-  expect explain(:bad_temperature) == "the temperature must be from -20 to 50 degrees Celsius"
-}
-
-test "a study that's given no temperature is one at 20 °C" {
-  (given, usual) = (run_at(20, 120, coarse), run(small_theater(), 120))
-  expect usual.speed_of_sound() == 343.0
-  for staging in Staging.all {
-    expect given.samples(0, staging) == usual.samples(0, staging)
-  }
-}
-
-test "the highest pitch goes by the wavelength in the study's air" {
-  (celsius, highest) = each((-20, 159), (0, 165), (19, 171), (50, 180))
-  settings = Settings { ..coarse, pitch_hz: highest + 1 }
-  expect Study.new_with_temperature(small_theater(), settings, celsius) fails :pitch_too_high(
-    highest
-  )
-  expect run_at(celsius, 0, Settings { ..coarse, pitch_hz: highest }) succeeds
-}
-
-test "a cell that can carry no pitch in cold air is refused with one that can" {
-  scene = Scene {
-    profile: [corner(0, 0), corner(90_000, 0)],
-    wall: Wall { left_x_mm: 0, right_x_mm: 20_000, top_y_mm: 40_000, absorption: 0.0 },
-    source: at(50_000, 0),
-    seats: [],
-  }
-
-  (celsius, widest) = each((-20, 15_950), (19, 17_120))
-  settings = Settings { ..coarse, cell_mm: each(widest + 1, 17_150), pitch_hz: 1 }
-  expect Study.new_with_temperature(scene, settings, celsius) fails :cell_too_wide(widest)
-  expect Study.new_with_temperature(
-    scene,
-    Settings { ..settings, cell_mm: widest },
-    celsius,
-  ) succeeds
-  expect explain(:cell_too_wide(widest))
-    == "in air this cold, a cell can be at most {widest} mm wide"
-}
-
-test "in any air, the picture shows what a listener hears, however the run is divided" {
-  celsius = each(-20, 50)
-  var study = run_at(celsius, 37)
-  _ = study.advance(48)
-  samples = study.samples(0, :with_wall)
-  expect samples == run_at(celsius, 85).samples(0, :with_wall)
-  expect study.spot(at(4550, 1250), :with_wall) == :air(samples[84])
-}
-
-// ---- Thin stone ----
-
-// Returns a study of level ground with a parapet on it, and a seat behind that.
-fn behind_parapet(left_mm: i32, right_mm: i32, top_mm: i32 = 2500, cell_mm: Int = 100) -> Study {
-  outline: List<(i32, i32)> = [
-    (0, 0),
-    (left_mm, 0),
-    (left_mm, top_mm),
-    (right_mm, top_mm),
-    (right_mm, 0),
-    (20_000, 0),
-  ]
-  scene = Scene {
-    profile: outline.map(((x_mm, y_mm)) => corner(x_mm, y_mm, 0.02)),
-    wall: Wall { left_x_mm: 0, right_x_mm: 500, top_y_mm: 1000, absorption: 0.02 },
-    source: at(6000, 1600),
-    seats: [at(11_000, 800)],
-  }
-
-  Study.new(scene, Settings { ..coarse, cell_mm })
-}
-
-test "a parapet that the cells would lose is refused" {
-  expect behind_parapet(10_060, 10_140) fails :corner_too_thin(2)
-  expect behind_parapet(9970, 10_050) fails :corner_too_thin(2)
-  expect behind_parapet(10_060, 10_140, top_mm: 101) fails :corner_too_thin(2)
-}
-
-test "any other refusal comes before that of thin stone" {
-  fin = [corner(0, 0), corner(4000, 0), corner(4000, 900), corner(4000, 0), corner(6000, 0)]
-  scene = Scene { ..small_theater(), profile: fin }
-  expect Study.new(scene, coarse) fails :corner_too_thin(2)
-  expect Study.new(Scene { ..scene, seats: [at(5000, -1)] }, coarse) fails :seat_in_stone(0)
-  expect Study.new(scene, Settings { ..coarse, max_cells: 1000 }) fails :too_many_cells(_)
-}
-
-test "a parapet is accepted if it has a cell's middle in it, or is only a cell high" {
-  (left_mm, right_mm) = each((10_000, 10_080), (10_060, 10_160), (10_050, 10_130))
-  expect behind_parapet(i32(left_mm), i32(right_mm)) succeeds
-  expect behind_parapet(10_060, 10_140, top_mm: 100) succeeds
 }
