@@ -7,6 +7,18 @@ const coarse = Settings { cell_mm: 100, pitch_hz: 171, max_cells: 1_000_000 }
 
 const speech = Criteria { echo_strength_db: -30.0, echo_separation_ms: 10.0, early_ms: 20.0 }
 
+const level_ground: List<Corner> = [corner(0, 0), corner(6000, 0)]
+const one_seat: List<Point> = [at(5050, 50)]
+
+fn level_scene(wall_top_mm: i32 = 3000) -> Scene {
+  Scene {
+    profile: level_ground,
+    wall: Wall { left_x_mm: 0, right_x_mm: 500, top_y_mm: wall_top_mm, absorption: 0.0 },
+    source: at(3050, 50),
+    seats: one_seat,
+  }
+}
+
 fn run(scene: Scene, ticks: Int, settings: Settings = coarse, celsius: Int = 20) -> Study {
   var study = Study.new_with_temperature(scene, settings, celsius)
   _ = study.advance(ticks)
@@ -75,6 +87,29 @@ test "nobody claps or listens from inside the ground or the wall" {
   )
 }
 
+test "a scene that doesn't suit the grid is refused for its size, wall, source and seats in turn" {
+  underground = [at(5000, -1)]
+  var scene = Scene { ..level_scene(), source: at(3000, -1), seats: underground }
+  scene.wall.right_x_mm = 99
+  expect refusal_of(scene, Settings { ..coarse, max_cells: 1000 })
+    == "the scene needs 137 by 73 cells, which is more than max_cells"
+  expect refusal_of(scene) == "the wall is thinner than a cell"
+
+  (scene.wall.right_x_mm, scene.wall.top_y_mm) = (500, 50)
+  expect refusal_of(scene) == "the wall's top isn't above the ground"
+
+  scene.wall.top_y_mm = 3000
+  expect refusal_of(scene) == "the source is inside the ground or the wall"
+
+  scene.source = at(3000, 0)
+  expect refusal_of(scene) == "seat 0 is inside the ground or the wall"
+}
+
+fn refusal_of(scene: Scene, settings: Settings = coarse) -> Text? {
+  _ = Study.new(scene, settings) catch problem { return explain(problem) }
+  none
+}
+
 // Returns a study of level ground with a parapet on it, and a seat behind that.
 fn behind_parapet(left_mm: i32, right_mm: i32, top_mm: i32 = 2500, cell_mm: Int = 100) -> Study {
   outline: List<(i32, i32)> = [
@@ -105,6 +140,22 @@ test "a parapet is accepted if it has a cell's middle in it, or is only a cell h
   (left_mm, right_mm) = each((10_000, 10_080), (10_060, 10_160), (10_050, 10_130))
   expect behind_parapet(i32(left_mm), i32(right_mm)) succeeds
   expect behind_parapet(10_060, 10_140, top_mm: 100) succeeds
+}
+
+test "a steep point is refused on smaller cells too, and accepted with a flat top" {
+  settings = Settings { ..coarse, cell_mm: each(100, 20, 10) }
+  before: List<Corner> = [corner(0, 0), corner(3900, 0)]
+  after: List<Corner> = [corner(4100, 0), corner(6000, 0)]
+  pointed = before + [corner(4000, 1000)] + after
+  flat = before + [corner(3950, 1000), corner(4050, 1000)] + after
+  expect Study.new(Scene { ..level_scene(), profile: pointed }, settings) fails :corner_too_thin(2)
+  expect Study.new(Scene { ..level_scene(), profile: flat }, settings) succeeds
+}
+
+test "thin stone is refused even where the wall would cover it" {
+  parapet: List<Corner> = [corner(260, 0), corner(260, 900), corner(340, 900), corner(340, 0)]
+  profile = [corner(0, 0)] + parapet + [corner(6000, 0)]
+  expect Study.new(Scene { ..level_scene(), profile }, coarse) fails :corner_too_thin(2)
 }
 
 test "any other refusal comes before that of thin stone" {
@@ -250,6 +301,16 @@ test "in any air, the picture shows what a listener hears, however the run is di
   samples = study.samples(0, :with_wall)
   expect samples == run(small_theater(), 85, settings, celsius).samples(0, :with_wall)
   expect study.spot(at(4550, 1250), :with_wall) == :air(samples[84])
+}
+
+test "a study with no seats has the same picture, and nothing to compare" {
+  settings = Settings { ..coarse, pitch_hz: 100 }
+  seated = run(level_scene(), 85, settings)
+  empty = run(Scene { ..level_scene(), seats: [] }, 85, settings)
+  expect empty.spot(at(5050, 50), :with_wall) == :air(seated.samples(0, :with_wall)[84])
+  expect empty.highest_pitch_to_compare() == 171
+  expect empty.compare(0, speech) fails :no_such_seat
+  expect empty.balances(0, :slice, 50.0) fails :no_such_seat
 }
 
 // ---- Arrivals, echoes and balances ----
@@ -467,6 +528,20 @@ test "a comparison that the cells would blur is refused before the run, with a p
 
   expect refused.compare(2, speech) fails :no_such_seat
   expect refused.compare(0, Criteria { ..speech, early_ms: 0.0 }) fails :bad_criteria
+}
+
+test "the criteria are refused first, then the seat, and then a comparison's pitch" {
+  study = run(level_scene(wall_top_mm: 150_000), 0)
+  expect study.compare(1, Criteria { ..speech, early_ms: 0.0 }) fails :bad_criteria
+  expect study.balances(1, :slice, 0.0) fails :bad_criteria
+
+  criteria = Criteria { ..speech, early_ms: 50.0 }
+  expect study.compare(1, criteria) fails :no_such_seat
+  expect study.balances(1, :slice, 50.0) fails :no_such_seat
+
+  expect study.compare(0, criteria) fails :pitch_too_high_to_compare(160)
+  expect study.balances(0, :slice, 50.0)
+    == Balances { without_wall: none, with_wall: none, change: none }
 }
 
 test "a near scene can be compared at the highest pitch that its cells carry" {

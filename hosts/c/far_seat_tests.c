@@ -86,6 +86,21 @@ static void test_84_seats(void) {
 
 // ---- A scene that's too long for its pitch ----
 
+static void expect_blurred(const clap_Study *study, int highest_hz) {
+  char reason[100];
+  sprintf(reason, "these cells would blur the echoes, and can compare this scene at up to %d Hz",
+          highest_hz);
+  clap_ComparisonOrProblem compared = clap_Study_compare(study, 0, &speech);
+  EXPECT(compared.kind == clap_ComparisonOrProblem_failed);
+  expect_reason(compared.failed, clap_Problem_pitch_too_high_to_compare, reason);
+}
+
+static clap_Balances weigh(const clap_Study *study, clap_Spreading spreading, double early_ms) {
+  clap_BalancesOrProblem weighed = clap_Study_balances(study, 0, spreading, early_ms);
+  EXPECT(weighed.kind == clap_BalancesOrProblem_ok && weighed.ok.change.is_some);
+  return weighed.ok;
+}
+
 // The far seat is 7,000 cells away, and isn't waited for. The near one is 2 m away on the ground.
 static void test_refused_comparison(void) {
   clap_Corner ground[] = {{.x_mm = 0}, {.x_mm = 175000}};
@@ -96,16 +111,40 @@ static void test_refused_comparison(void) {
   EXPECT(highest.kind == clap_IntOrProblem_ok && highest.ok == 673);
 
   advance_to(&study, 250);
-  clap_ComparisonOrProblem compared = clap_Study_compare(&study, 0, &speech);
-  EXPECT(compared.kind == clap_ComparisonOrProblem_failed);
-  expect_reason(compared.failed, clap_Problem_pitch_too_high_to_compare,
-                "these cells would blur the echoes, and can compare this scene at up to 673 Hz");
-
-  clap_BalancesOrProblem weighed = clap_Study_balances(&study, 0, SLICE, 1);
-  EXPECT(weighed.kind == clap_BalancesOrProblem_ok && weighed.ok.change.is_some);
-  EXPECT(weighed.ok.without_wall.value.clarity_db > 10);
+  expect_blurred(&study, 673);
+  EXPECT(weigh(&study, SLICE, 1).without_wall.value.clarity_db > 10);
   EXPECT(samples_at(&study, 0, WITH_WALL).size == 250);
   EXPECT(clap_Study_spot(&study, &seats[0], WITH_WALL).kind == clap_Spot_air);
+  clap_drop_Study(&study);
+}
+
+// The seat is 2 m from the source, and it's only the way over the wall's top that's too long.
+static void test_refused_but_played_and_weighed(void) {
+  clap_Corner ground[] = {{.x_mm = 0}, {.x_mm = 6000}};
+  clap_Point seat = {5050, 50};
+  clap_Scene scene = {{ground, 2}, {.right_x_mm = 500, .top_y_mm = 150000}, {3050, 50}, {&seat, 1}};
+  clap_Study study = begin(&scene, 100, 171, NO_TEMPERATURE);
+  expect_blurred(&study, 160);
+
+  advance_to(&study, 5316);
+  expect_refusal(try_to_play(&study, 0, &(float){1}, 1, 4900), clap_Problem_too_early,
+                 "it's too early to play, until the study has reached tick 5317");
+  advance_to(&study, 5317);
+  for (clap_Staging staging = 0; staging < 2; staging++) {
+    clap_F32List click = play_click((Ear){&study, 0, staging, SLICE}, 4900);
+    EXPECT(click.size == 5318 && place_of_largest(click, 0, click.size) == 77);
+    EXPECT(is_near(click.data[77], 0.22, 0.01));
+    size_t echo = place_of_largest(click, 120, click.size);
+    EXPECT(staging == WITH_WALL ? echo == 149 && is_near(click.data[echo], 0.11, 0.01)
+                                : is_near(click.data[echo], 0, 0.02));
+    clap_drop_F32List(&click);
+  }
+  expect_blurred(&study, 160);
+
+  clap_Balances slice = weigh(&study, SLICE, 10), site = weigh(&study, ON_SITE, 10);
+  EXPECT(is_near(slice.with_wall.value.clarity_db, 5.5, 0.1));
+  EXPECT(is_near(site.with_wall.value.clarity_db, 11.3, 0.1));
+  EXPECT(slice.without_wall.value.clarity_db > 40 && site.without_wall.value.clarity_db > 40);
   clap_drop_Study(&study);
 }
 
@@ -121,6 +160,7 @@ int main(int count, char **words) {
     test_wall(14000, (clap_Point){36000, 3200}, 25, 343, (Figures){0.132, 59, 3.6});
     test_84_seats();
     test_refused_comparison();
+    test_refused_but_played_and_weighed();
   }
   puts("The far seats' tests passed.");
 }

@@ -67,8 +67,17 @@ def test_report():
 
 
 def test_refused_settings():
-    ran = run("50", "344")
-    assert ran.returncode == 1 and "up to 343 Hz" in ran.stderr
+    usage = "Usage: theater [CELL_MM [PITCH_HZ]] [VOICE.wav]"
+    for words, status, message in [
+        ("abc", 2, usage),
+        ("25 x", 2, usage),
+        ("0", 1, "theater: a cell must be from 1 to 17150 mm wide"),
+        ("25 0", 1, "theater: the pitch must be at least 1 Hz"),
+        ("50 344", 1, "theater: the pitch is too high for the grid, which carries up to 343 Hz"),
+        ("2000", 1, "theater: the wall is thinner than a cell"),
+    ]:
+        ran = run(*words.split())
+        assert (ran.returncode, ran.stdout, ran.stderr) == (status, "", message + "\n"), words
 
 
 def test_click():
