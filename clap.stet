@@ -8,32 +8,24 @@ import parallel
 import ./src/air { Air }
 import ./src/blur { Way, is_sharp }
 import ./src/convolution { convolve }
-import ./src/grid { Cell, Grid, middle_around }
+import ./src/grid { Cell, Grid }
 import ./src/hearing {
   Balances, Comparison, Criteria, Hearing, is_the_balance_of, is_the_change, is_what_was_heard,
 }
+import ./src/layout { Layout, is_layout_of, is_misfit }
 import ./src/model { Setup }
 import ./src/playing { Band, Recording, is_long_enough }
 import ./src/problem { Problem }
 import ./src/pulse { Pulse }
 import ./src/resolution { CellSize, carries }
 import ./src/response { Heard, impulse_response }
-import ./src/scene { Point, Scene }
-import ./src/speed { Celsius, Speed, meters_per_second, speed_at, usual_celsius, usual_speed }
+import ./src/scene { Point, Scene, is_fault_of_a_scene }
+import ./src/settings { Tuning, mm_per_second }
+import ./src/speed { Speed, meters_per_second, usual_celsius, usual_speed }
 import ./src/spreading { Spreading, is_on_site, on_site }
-import ./src/terrain { Terrain, clears, is_ground, surface_at }
-import ./src/thin_stone { stands_out_by }
 
 // How finely to work.
-pub data Settings {
-  // The width of a cell. Halving it doubles the highest pitch, and takes eight times as long.
-  cell_mm: Int,
-  // The pitch at which the clap is strongest. It covers about an octave on each side.
-  pitch_hz: Int,
-  // The most cells that the grid may have, so that a slip in a length can't fill the memory. Each
-  // takes about 34 bytes.
-  max_cells: Int,
-}
+pub type Settings = settings.Settings
 
 // One of the two theaters that a study compares.
 pub type Staging = without_wall | with_wall
@@ -75,29 +67,10 @@ spec fn Study.setup(self, staging: Staging) -> Setup {
 
 spec fn Study.seats(self) -> [Cell] { @with_wall.seats() }
 
-// Says that one theater has the scene's ground, that the other adds only the wall, and that the
-// source and each seat are in the cells of air that hold them.
+// Says that both theaters, the source and the seats are this scene's.
 spec fn Study.is_of(self, scene: Scene) -> Bool {
   (bare, walled) = (@without_wall.setup.terrain, @with_wall.setup.terrain)
-  (every x in 0..@grid.columns { is_ground(bare.stacks[x].floor, scene.profile, @grid, x) })
-    and walled.only_adds(scene.wall, bare, @grid)
-    and is_air_around(scene.source, @with_wall.setup.source, @grid, walled)
-    and @seats().size == scene.seats.size
-    and every seat, cell in @seats() { is_air_around(scene.seats[seat], cell, @grid, walled) }
-}
-
-spec fn is_air_around(point: Point, cell: Cell, grid: Grid, terrain: Terrain) -> Bool {
-  grid.holds(cell, point)
-    and terrain.stacks.get(cell.column) is some(stack)
-    and stack.floor <= cell.row
-}
-
-// Says that the middle of a point's cell is in the ground or the wall.
-spec fn is_in_stone(point: Point, scene: Scene, cell_mm: Int) -> Bool {
-  size = CellSize.of(cell_mm) else return false
-  (x, y, wall) = (middle_around(point.x_mm, size), middle_around(point.y_mm, size), scene.wall)
-  y < surface_at(scene.profile, x)
-    or (2 * wall.left_x_mm <= x < 2 * wall.right_x_mm and y < 2 * wall.top_y_mm)
+  is_layout_of(scene, @grid, bare, walled, @with_wall.setup.source, @seats())
 }
 
 // Returns the highest pitch, in hertz, that a grid with cells of this size can carry at 20 °C.
@@ -126,74 +99,28 @@ export fn Study.new(scene: Scene, settings: Settings) -> Study fails Problem {
 // highest pitch is lower. The ticks per second and the clap's tick are the same in any air.
 export fn Study.new_with_temperature(scene: Scene, settings: Settings, celsius: Int) -> Study
     fails Problem {
-  spec cell = settings.cell_mm
-  spec mm_per_second = 343_000 + 600 * (celsius - 20)
-
-  claim (fails :bad_temperature) == not -20 <= celsius <= 50
-  spec is_in_range = -20 <= celsius <= 50 and 1 <= cell <= 17_150
-
-  // A cell is refused as too wide exactly when even 1 Hz wouldn't cover 20 of them.
-  claim (fails :cell_too_wide(_)) == (is_in_range and 20 * cell > mm_per_second)
-  claim if fails :cell_too_wide(widest) { 20 * widest <= mm_per_second < 20 * (widest + 1) }
-
-  // Otherwise, a pitch is refused as too high exactly when its wavelength covers fewer than 20.
-  claim (fails :pitch_too_high(_))
-    == (is_in_range and 20 * cell <= mm_per_second < settings.pitch_hz * 20 * cell)
-
-  // The pitch that's offered instead is the highest that wouldn't be.
-  claim if fails :pitch_too_high(highest) {
-    highest >= 1 and highest * 20 * cell <= mm_per_second < (highest + 1) * 20 * cell
-  }
-
-  // Any other pitch from 1 Hz up is accepted, unless the scene doesn't suit the grid.
-  spec makes_sense = is_in_range
-    and 1 <= settings.pitch_hz
-    and settings.pitch_hz * 20 * cell <= mm_per_second
-    and scene.is_valid()
-  claim makes_sense
-    == (succeeds
-      or fails :too_many_cells(_)
-        | :wall_too_thin
-        | :wall_buried
-        | :source_in_stone
-        | :seat_in_stone(_)
-        | :corner_too_thin(_))
-
-  // Those refusals are true of the scene.
-  claim if fails :too_many_cells(size) { size.columns * size.rows > settings.max_cells }
-  claim if fails :wall_too_thin { scene.wall.right_x_mm - scene.wall.left_x_mm < cell }
-  claim if fails :wall_buried { not clears(scene.wall, scene.profile, cell) }
-  claim if fails :source_in_stone { is_in_stone(scene.source, scene, cell) }
-  claim if fails :seat_in_stone(index) {
-    scene.seats.get(index) is some(seat) and is_in_stone(seat, scene, cell)
-  }
-
-  claim if fails :corner_too_thin(index) {
-    CellSize.of(cell) is some(size)
-      and scene.profile.get(index) is some(corner)
-      and stands_out_by(corner, scene.profile, size) >= 2 * cell
-      and every before in scene.profile[..index] {
-        stands_out_by(before, scene.profile, size) <= 2 * cell
-      }
-  }
-
-  claim if succeeds {
-    every corner in scene.profile {
-      stands_out_by(corner, scene.profile, result.grid.cell_mm) <= 2 * cell
+  // A refusal is true. It's for the temperature or the settings if they're at fault, then for the
+  // scene itself, and then for how it lies on the cells.
+  claim if fails problem {
+    if not settings.are_usable(celsius) {
+      settings.have_fault(problem, celsius)
+    } else if not scene.is_valid() {
+      is_fault_of_a_scene(problem)
+    } else {
+      is_misfit(problem, scene, settings.cell_mm, settings.max_cells)
     }
   }
 
+  // A study is only made of what makes sense, and it's the one that was asked for.
   claim if succeeds {
-    result.ticks() == 0 and result.seat_count() == scene.seats.size
-  }
-
-  claim if succeeds {
-    result.grid.cell_mm == cell and result.pulse.pitch == settings.pitch_hz
-  }
-
-  claim if succeeds { result.is_of(scene) and result.speed == mm_per_second }
-  claim if succeeds {
-    result.setup(:without_wall).terrain.loses_no_stone(scene.profile, result.grid)
+    settings.are_usable(celsius)
+      and scene.is_valid()
+      and result.is_of(scene)
+      and result.grid.cell_mm == settings.cell_mm
+      and result.pulse.pitch == settings.pitch_hz
+      and result.speed == mm_per_second(celsius)
+      and result.ticks() == 0
+      and result.seat_count() == scene.seats.size
   }
 
   // Whether it can be compared goes by the seat with the longest way, whatever the pitch.
@@ -202,41 +129,15 @@ export fn Study.new_with_temperature(scene: Scene, settings: Settings, celsius: 
   // It can be played from the first tick by which it has listened for long enough.
   claim if succeeds {
     (first, rate) = (result.first_playable_tick, result.ticks_per_second())
-    is_long_enough(first, scene, settings.pitch_hz, rate, mm_per_second)
-      and not is_long_enough(first - 1, scene, settings.pitch_hz, rate, mm_per_second)
+    is_long_enough(first, scene, settings.pitch_hz, rate, result.speed)
+      and not is_long_enough(first - 1, scene, settings.pitch_hz, rate, result.speed)
   }
 
-  speed = speed_at(Celsius.of(celsius) else fail :bad_temperature)
-  cell_mm = CellSize.of(settings.cell_mm) else fail :bad_cell_size
-  widest_mm = resolution.widest_cell_mm(speed)
-  if cell_mm > widest_mm { fail :cell_too_wide(widest_mm) }
-  highest_hz = resolution.highest_pitch(cell_mm, speed)
-  if settings.pitch_hz > highest_hz { fail :pitch_too_high(highest_hz) }
-  if settings.pitch_hz < 1 { fail :pitch_not_positive }
+  Tuning { cell_mm, pitch, speed } = settings.check(celsius)
   scene.validate()
+  Layout { grid, bare, walled, source, seats } = Layout.new(scene, cell_mm, settings.max_cells)
 
-  grid = Grid.new(scene, cell_mm, settings.max_cells)
-  bare = Terrain.new(scene.profile, grid)
-  proof terrain.a_clear_wall_shows(bare, scene.profile, scene.wall, grid)
-  walled = bare.with_wall(scene.wall, grid)
-
-  // What's in the air with the wall is in the air without it.
-  proof is_air_unless_in_stone(scene.source, scene, grid, bare, walled)
-  source = air_cell(grid, walled, scene.source) else fail :source_in_stone
-  var seats = List<Cell>()
-  for index, seat in scene.seats {
-    invariant every done, held in seats { is_air_around(scene.seats[done], held, grid, walled) }
-
-    proof is_air_unless_in_stone(seat, scene, grid, bare, walled)
-    seats.push(air_cell(grid, walled, seat) else fail :seat_in_stone(index))
-  }
-
-  if thin_stone.first_lost_corner(scene.profile, cell_mm) is some(index) {
-    fail :corner_too_thin(index)
-  }
-
-  proof thin_stone.no_stone_is_lost(bare, scene.profile, grid)
-  pulse = Pulse.new(settings.pitch_hz, cell_mm, speed)
+  pulse = Pulse.new(pitch, cell_mm, speed)
   rate = resolution.ticks_per_second(cell_mm)
   Study {
     grid,
@@ -244,36 +145,9 @@ export fn Study.new_with_temperature(scene: Scene, settings: Settings, celsius: 
     pulse,
     without_wall: Air.new(grid, bare, speed, pulse, source, seats),
     with_wall: Air.new(grid, walled, speed, pulse, source, seats),
-    first_playable_tick: playing.first_playable_tick(scene, pulse.pitch, rate, speed),
+    first_playable_tick: playing.first_playable_tick(scene, pitch, rate, speed),
     longest_way: blur.longest_way(scene),
   }
-}
-
-fn air_cell(grid: Grid, terrain: Terrain, point: Point) -> Cell? {
-  proved require terrain.fits(grid)
-  claim if result is some(cell) { is_air_around(point, cell, grid, terrain) }
-  claim if result is none and grid.cell_at(point) is some(cell) {
-    cell.row < terrain.stacks[cell.column].floor
-  }
-
-  cell = try grid.cell_at(point)
-  if terrain.is_stone(cell) { none } else { cell }
-}
-
-proof fn is_air_unless_in_stone(
-  point: Point,
-  scene: Scene,
-  grid: Grid,
-  bare: Terrain,
-  walled: Terrain,
-) {
-  require scene.is_valid(), grid.surrounds(scene.profile)
-  require grid.cell_at(point) is not none or grid.is_beneath(point)
-  require walled.fits(grid), walled.only_adds(scene.wall, bare, grid)
-  require every x in 0..grid.columns { is_ground(bare.stacks[x].floor, scene.profile, grid, x) }
-  claim if air_cell(grid, walled, point) is none { is_in_stone(point, scene, grid.cell_mm) }
-
-  terrain.stays_above_row_0(scene.profile, grid, middle_around(point.x_mm, grid.cell_mm))
 }
 
 // Returns the samples' rate, which is the same for every study with this size of cell.

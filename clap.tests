@@ -1,6 +1,7 @@
 import math { tau }
 import ./src/scene { Corner, Wall }
 import ./src/shared_scenes { at, corner, small_theater }
+import ./src/thin_stone
 
 // There are 4,900 ticks in a second, so sound goes 70 mm in each.
 const coarse = Settings { cell_mm: 100, pitch_hz: 171, max_cells: 1_000_000 }

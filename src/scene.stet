@@ -58,9 +58,21 @@ pub spec fn Scene.is_valid(self) -> Bool {
     and every seat in @seats { left <= seat.x_mm <= right }
 }
 
+// Says that a problem is of a kind that no other cells would cure.
+pub spec fn is_fault_of_a_scene(problem: Problem) -> Bool {
+  problem is :bad_absorption(_)
+    | :profile_turns_back(_)
+    | :profile_has_no_width
+    | :bad_wall_absorption
+    | :wall_off_profile
+    | :source_off_profile
+    | :seat_off_profile(_)
+}
+
 // Fails if the scene makes no sense on any grid.
 pub fn Scene.validate(self) fails Problem {
   claim succeeds == @is_valid()
+  claim if fails problem { is_fault_of_a_scene(problem) }
 
   for index, corner in @profile {
     if not is_absorption(corner.absorption) { fail :bad_absorption(index) }

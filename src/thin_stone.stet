@@ -8,26 +8,46 @@ import ./terrain { Terrain, is_ground, surface_at }
 
 // Returns how far a corner is above the surface at both of the nearest middles, in half millimeters
 // and rounded down. A corner that's exactly at a middle has that as its right-hand one.
-pub spec fn stands_out_by(corner: Corner, profile: [Corner], cell_mm: CellSize) -> Int {
+spec fn stands_out_by(corner: Corner, profile: [Corner], cell_mm: CellSize) -> Int {
   right = (2 * (2 * corner.x_mm - cell_mm).ceil_div(2 * cell_mm) + 1) * cell_mm
   2 * corner.y_mm - max(surface_at(profile, right - 2 * cell_mm), surface_at(profile, right))
 }
 
+// Says that no corner stands out by more than a cell's width, to within half a millimeter.
+pub spec fn has_no_thin_stone(profile: [Corner], cell_mm: CellSize) -> Bool {
+  every corner in profile {
+    stands_out_by(corner, profile, cell_mm) <= width_in_half_mm(cell_mm)
+  }
+}
+
+// Says that this is the first corner that does, again to within half a millimeter.
+pub spec fn is_first_thin_corner(index: Int, profile: [Corner], cell_mm: CellSize) -> Bool {
+  0 <= index < profile.size
+    and stands_out_by(profile[index], profile, cell_mm) >= width_in_half_mm(cell_mm)
+    and every before in 0..index {
+      stands_out_by(profile[before], profile, cell_mm) <= width_in_half_mm(cell_mm)
+    }
+}
+
+spec fn width_in_half_mm(cell_mm: CellSize) -> Int { 2 * cell_mm }
+
 // Returns the first corner that stands out by more than a cell's width.
 pub fn first_lost_corner(profile: [Corner], cell_mm: CellSize) -> Size? {
   proved require is_profile(profile)
-  claim every before in 0..(result else profile.size) {
-    stands_out_by(profile[before], profile, cell_mm) <= 2 * cell_mm
-  }
-
   claim if result is some(index) {
-    index < profile.size and stands_out_by(profile[index], profile, cell_mm) >= 2 * cell_mm
+    is_first_thin_corner(index, profile, cell_mm)
+  } else {
+    has_no_thin_stone(profile, cell_mm)
   }
 
+  // Lengths from here on are in half millimeters.
+  width = 2 * cell_mm
   for index, corner in profile {
-    right = (2 * (half_mm(corner.x_mm) - cell_mm).ceil_div(2 * cell_mm) + 1) * cell_mm
-    level = half_mm(corner.y_mm) - 2 * cell_mm
-    if level_at(profile, right - 2 * cell_mm) < level and level_at(profile, right) < level {
+    invariant every before in 0..index { stands_out_by(profile[before], profile, cell_mm) <= width }
+
+    right = (2 * (half_mm(corner.x_mm) - cell_mm).ceil_div(width) + 1) * cell_mm
+    level = half_mm(corner.y_mm) - width
+    if level_at(profile, right - width) < level and level_at(profile, right) < level {
       return index
     }
   }
@@ -64,9 +84,6 @@ proof fn never_turns_back(profile: [Corner], from: Int, to: Int) {
 pub proof fn no_stone_is_lost(terrain: Terrain, profile: [Corner], grid: Grid) {
   require terrain.stacks.size == grid.columns
   require every x in 0..grid.columns { is_ground(terrain.stacks[x].floor, profile, grid, x) }
-  require every corner in profile {
-    stands_out_by(corner, profile, grid.cell_mm) <= 2 * grid.cell_mm
-  }
-
+  require has_no_thin_stone(profile, grid.cell_mm)
   claim terrain.loses_no_stone(profile, grid)
 }
