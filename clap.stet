@@ -12,7 +12,8 @@ import ./src/blur { Way, is_sharp }
 import ./src/convolution { convolve }
 import ./src/grid { Cell, Grid }
 import ./src/hearing {
-  Balances, Comparison, Criteria, Hearing, is_the_balance_of, is_the_change, is_what_was_heard,
+  Balances, Comparison, Criteria, Hearing, balance_of, is_early_time, is_the_balance_of,
+  is_the_change, is_what_was_heard,
 }
 import ./src/layout { Layout, is_layout_of, is_misfit }
 import ./src/model { Setup }
@@ -159,6 +160,8 @@ export fn Study.ticks(self) -> Size { @with_wall.ticks }
 // Returns how many seats the scene had.
 export fn Study.seat_count(self) -> Size { @with_wall.listeners.size }
 
+fn Study.has_seat(self, seat: Int) -> Bool { 0 <= seat < @seat_count() }
+
 // No list of samples can be longer.
 const max_ticks = 1 << 56
 
@@ -186,7 +189,7 @@ export fn Study.samples(self, seat: Int, staging: Staging) -> [F32] fails Proble
   // They're the pressures in that seat's own cell, in that theater.
   claim if succeeds { @setup(staging).is_heard_in(@seats()[seat], result) }
 
-  if not 0 <= seat < @seat_count() { fail :no_such_seat }
+  if not @has_seat(seat) { fail :no_such_seat }
   @air(staging).listeners[seat].samples
 }
 
@@ -223,6 +226,7 @@ export fn Study.compare(self, seat: Int, criteria: Criteria) -> Comparison fails
 
 // Compares in the same way, with the spreading that's chosen. On site, each sample is first divided
 // by the square root of the meters that sound has traveled since the clap's tick, if that's over 1.
+// The criteria are checked first, then the seat, and then the pitch.
 export fn Study.compare_with_spreading(
   self,
   seat: Int,
@@ -231,6 +235,9 @@ export fn Study.compare_with_spreading(
 ) -> Comparison fails Problem {
   spec makes_sense = 0 <= seat < @seat_count() and criteria.is_valid()
   claim succeeds == (makes_sense and @can_compare_at(@pulse.pitch))
+  claim if not makes_sense {
+    if criteria.is_valid() { fails :no_such_seat } else { fails :bad_criteria }
+  }
 
   // If it's only the pitch that's refused, the highest that works is named, if there is one.
   claim if makes_sense and fails {
@@ -251,16 +258,25 @@ export fn Study.compare_with_spreading(
       and is_the_change(result.change, result.without_wall.balance, result.with_wall.balance)
   }
 
-  comparison = @hear(seat, spreading, criteria)
+  if not criteria.is_valid() { fail :bad_criteria }
+  if not @has_seat(seat) { fail :no_such_seat }
+
+  // A blurred clap has several peaks, which would be listed as echoes. If no pitch would do, asking
+  // for the highest fails, and names a cell's width instead.
   if not blur.stays_sharp(@longest_way, @grid.cell_mm, @pulse.pitch, @speed) {
     fail :pitch_too_high_to_compare(@highest_pitch_to_compare())
   }
 
-  comparison
+  (rate, reach) = (@ticks_per_second(), @pulse.period_ticks)
+  Comparison.new(
+    Hearing.new(@spread(@samples(seat, :without_wall), spreading), rate, reach, criteria),
+    Hearing.new(@spread(@samples(seat, :with_wall), spreading), rate, reach, criteria),
+  )
 }
 
 // Returns just the balance of early and late sound in each theater, and the change that the wall
-// makes. They're what a comparison with this `early_ms` would have, but no pitch is too high.
+// makes. They're what a comparison with this `early_ms` would have, but no pitch is too high,
+// since a blurred clap keeps its energy. The early time is checked first, and then the seat.
 export fn Study.balances(self, seat: Int, spreading: Spreading, early_ms: F64) -> Balances
     fails Problem {
   claim succeeds == (0 <= seat < @seat_count() and early_ms.is_finite() and early_ms > 0.0)
@@ -274,21 +290,13 @@ export fn Study.balances(self, seat: Int, spreading: Spreading, early_ms: F64) -
       and is_the_change(result.change, result.without_wall, result.with_wall)
   }
 
-  criteria = Criteria { echo_strength_db: 0.0, echo_separation_ms: 0.0, early_ms }
-  Comparison { without_wall, with_wall, change } = @hear(seat, spreading, criteria)
-  Balances { without_wall: without_wall.balance, with_wall: with_wall.balance, change }
-}
-
-fn Study.hear(self, seat: Int, spreading: Spreading, criteria: Criteria) -> Comparison
-    fails Problem {
-  if not criteria.is_valid() { fail :bad_criteria }
+  if not is_early_time(early_ms) { fail :bad_criteria }
+  if not @has_seat(seat) { fail :no_such_seat }
 
   (rate, reach) = (@ticks_per_second(), @pulse.period_ticks)
-  bare = @spread(@samples(seat, :without_wall), spreading)
-  walled = @spread(@samples(seat, :with_wall), spreading)
-  Comparison.new(
-    Hearing.new(bare, rate, reach, criteria),
-    Hearing.new(walled, rate, reach, criteria),
+  Balances.new(
+    balance_of(@spread(@samples(seat, :without_wall), spreading), rate, reach, early_ms),
+    balance_of(@spread(@samples(seat, :with_wall), spreading), rate, reach, early_ms),
   )
 }
 

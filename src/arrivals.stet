@@ -56,6 +56,18 @@ pub fn distinct_arrivals(samples: [F32], reach: Size) -> List<Arrival> {
   arrivals
 }
 
+// Returns the tick of the first of those, without looking for the rest.
+pub fn first_distinct_tick(samples: [F32], reach: Size) -> Size? {
+  claim if result is some(first) { is_distinct(samples, first, reach) }
+  claim every tick in 0..(result else samples.size) { not is_distinct(samples, tick, reach) }
+
+  for tick in 0..samples.size - reach {
+    if stands_out(samples, tick, reach) { return tick }
+  }
+
+  none
+}
+
 // It looks outward on both sides at once, since most samples lose to a neighbor.
 fn stands_out(samples: [F32], tick: Size, reach: Size) -> Bool {
   require tick < samples.size - reach

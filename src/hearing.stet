@@ -19,10 +19,11 @@ pub data Criteria {
 pub fn Criteria.is_valid(self) -> Bool {
   @echo_strength_db.is_finite()
     and @echo_separation_ms.is_finite()
-    and @early_ms.is_finite()
     and @echo_separation_ms >= 0.0
-    and @early_ms > 0.0
+    and is_early_time(@early_ms)
 }
+
+pub fn is_early_time(ms: F64) -> Bool { ms.is_finite() and ms > 0.0 }
 
 // What one seat has heard in one theater.
 pub data Hearing {
@@ -124,6 +125,14 @@ pub fn Hearing.new(samples: [F32], rate: Rate, reach: Size, criteria: Criteria) 
   }
 }
 
+// Returns just the balance that a hearing would have.
+pub fn balance_of(samples: [F32], rate: Rate, reach: Size, early_ms: F64) -> Balance? {
+  proved require is_early_time(early_ms)
+  claim is_the_balance_of(result, samples, rate, reach, early_ms)
+
+  balance.balance(samples, try arrivals.first_distinct_tick(samples, reach), rate, early_ms)
+}
+
 // What one seat has heard in each theater.
 pub data Comparison {
   without_wall: Hearing,
@@ -166,12 +175,19 @@ pub fn Comparison.new(take without_wall: Hearing, take with_wall: Hearing) -> Co
   claim identical(result.without_wall, without_wall) and identical(result.with_wall, with_wall)
   claim is_the_change(result.change, without_wall.balance, with_wall.balance)
 
-  change = change_between(without_wall, with_wall)
+  change = change_between(without_wall.balance, with_wall.balance)
   Comparison { without_wall, with_wall, change }
 }
 
-fn change_between(without_wall: Hearing, with_wall: Hearing) -> Change? {
-  (before, after) = (try without_wall.balance, try with_wall.balance)
+pub fn Balances.new(without_wall: Balance?, with_wall: Balance?) -> Balances {
+  claim identical(result.without_wall, without_wall) and identical(result.with_wall, with_wall)
+  claim is_the_change(result.change, without_wall, with_wall)
+
+  Balances { without_wall, with_wall, change: change_between(without_wall, with_wall) }
+}
+
+fn change_between(without_wall: Balance?, with_wall: Balance?) -> Change? {
+  (before, after) = (try without_wall, try with_wall)
   ratio = (after.early_energy + after.late_energy) / (before.early_energy + before.late_energy)
 
   // If neither has any late sound, both clarities are infinite, and their difference would be NaN.
