@@ -200,6 +200,7 @@ pub fn Column.step(edit self, left: Column, right: Column, beyond: Column) {
   claim @has_flowed_right(old self, left, right, beyond) and @has_flowed_up(old self)
   claim @has_filled(old self, left)
 
+  @step_riser(right)
   @step_rightward(left, right, beyond)
   @step_upward()
   @step_pressure(left)
@@ -225,43 +226,39 @@ pub fn Column.add_pressure(edit self, row: Size, pressure: F32) {
   if row > @floor { @pressure[row - 1] += share }
 }
 
-fn Column.step_rightward(edit self, left: Column, right: Column, beyond: Column) {
+// Steps the faces to the right that have stone on one side.
+fn Column.step_riser(edit self, right: Column) {
   proved require @shape().adjoins(right.shape())
-  proved require left.pressure.size == @pressure.size and beyond.pressure.size == @pressure.size
-  claim @has_flowed_right(old self, left, right, beyond)
 
   foot = min(@floor, right.floor)
   for height, surface in @riser {
     row = foot + height
     @rightward[row] = surface.next_flow(@rightward[row], @pressure[row] - right.pressure[row])
   }
+}
 
-  // Up to `clear`, there's stone beyond the next column, and so no fall into it.
+// Steps the faces to the right that have air on both sides.
+fn Column.step_rightward(edit self, left: Column, right: Column, beyond: Column) {
+  proved require @shape().adjoins(right.shape())
+  proved require left.pressure.size == @pressure.size and beyond.pressure.size == @pressure.size
+
   open = max(@floor, right.floor)
-  clear = max(open, beyond.floor)
-  for row in open..clear {
-    @falls[row] = @pressure[row] - right.pressure[row]
-    @rightward[row] += @stencil.push_right(left.falls[row], @falls[row], 0.0)
+  faces = RightFaces {
+    behind: left.falls[open..],
+    own: @pressure[open..],
+    right: right.pressure[open..],
+    beyond: beyond.pressure[open..],
+    blocked: max(beyond.floor - open, 0),
+    stencil: @stencil,
   }
 
-  accelerate_right(
-    edit @rightward[clear..],
-    edit @falls[clear..],
-    left.falls[clear..],
-    @pressure[clear..],
-    right.pressure[clear..],
-    beyond.pressure[clear..],
-    @stencil,
-  )
-
+  accelerate_right(edit @rightward[open..], edit @falls[open..], faces)
   if edit @side is some(side) {
-    side.faces.correct(edit @rightward[open..], i => {
-      row = open + i
-      @stencil.push_right(left.falls[row], @falls[row], right.pressure[row] - beyond.pressure[row])
-    })
+    side.faces.correct(edit @rightward[open..], i => faces.push(i))
   }
 }
 
+// Steps the tread, and the faces between this column's own cells.
 fn Column.step_upward(edit self) {
   claim @has_flowed_up(old self)
 
@@ -269,11 +266,8 @@ fn Column.step_upward(edit self) {
   @upward[floor] = @tread.next_flow(@upward[floor], -@pressure[floor])
   accelerate_up(edit @upward[floor + 1..rows], @pressure[floor..], @stencil)
 
-  // Speeding up still air gives the pushes themselves. The first is only there as a neighbor.
-  sky = rows - border_cells
-  var pushes = [F32(0); border_cells + 1]
-  accelerate_up(edit pushes[..], @pressure[sky - 2..], @stencil)
-  @top.faces.correct(edit @upward[sky..rows], i => pushes[i + 1])
+  pushes = sky_pushes(@pressure, @stencil)
+  @top.faces.correct(edit @upward[rows - border_cells..rows], i => pushes[i])
 }
 
 fn Column.step_pressure(edit self, left: Column) {
@@ -291,25 +285,50 @@ fn Column.step_pressure(edit self, left: Column) {
   compress(edit @pressure[floor..], inflow, @stencil)
 }
 
-// Speeds up each flow from `own` to `right`, and keeps the fall in pressure across its face.
-simd fn accelerate_right(
-  edit flows: [F32],
-  edit falls: [F32],
+// The faces between a column's air and the next one's, from the lowest up, and what pushes on them.
+type RightFaces {
+  // The fall in pressure into each of this column's cells, from the left.
   behind: [F32],
+  // The pressure in this column, the next and the one after it.
   own: [F32],
   right: [F32],
   beyond: [F32],
+  // How many of the lowest faces have stone beyond the next column, and so no fall ahead.
+  blocked: Size,
   stencil: Stencil,
-) {
-  require falls.size == flows.size, behind.size == flows.size, own.size == flows.size
-  require right.size == flows.size, beyond.size == flows.size
+} where behind.size == own.size and right.size == own.size and beyond.size == own.size
+
+inline fn RightFaces.fall(self, i: Size) -> F32 {
+  require i < @own.size
+
+  @own[i] - @right[i]
+}
+
+// Returns what the flow through a face gains in this tick.
+inline fn RightFaces.push(self, i: Size) -> F32 {
+  require i < @own.size
+
+  ahead = if i >= @blocked { @right[i] - @beyond[i] } else { 0.0 }
+  @stencil.push_right(@behind[i], @fall(i), ahead)
+}
+
+// Speeds up the flow through each face, and keeps the fall across it for the next column.
+simd fn accelerate_right(edit flows: [F32], edit falls: [F32], faces: RightFaces) {
+  require falls.size == flows.size, faces.own.size == flows.size, faces.blocked <= flows.size
 
   simd512.enable()
-  for i in 0..flows.size {
-    fall = own[i] - right[i]
-    flows[i] += stencil.push_right(behind[i], fall, right[i] - beyond[i])
-    falls[i] = fall
-  }
+
+  // There are two loops so that the long one needn't ask whether each face is blocked.
+  for i in 0..faces.blocked { faces.accelerate(i, edit flows, edit falls) }
+  for i in faces.blocked..flows.size { faces.accelerate(i, edit flows, edit falls) }
+}
+
+inline fn RightFaces.accelerate(self, i: Size, edit flows: [F32], edit falls: [F32]) {
+  require i < @own.size, i < flows.size, i < falls.size
+
+  (fall, push) = (@fall(i), @push(i))
+  flows[i] += push
+  falls[i] = fall
 }
 
 // Speeds up the flow between each cell and the next. There's no fall through either end.
@@ -324,6 +343,24 @@ simd fn accelerate_up(edit flows: [F32], pressure: [F32], stencil: Stencil) {
   }
 
   flows[last] += stencil.push_up(fall(pressure, last - 1), fall(pressure, last), 0.0)
+}
+
+// Returns what `accelerate_up` adds to the flow beneath each cell of the top border. A grid leaves
+// open air under its border, so none of these falls meets stone. Working them out again in one loop
+// is faster than having the border ask for each.
+simd fn sky_pushes(pressure: [F32], stencil: Stencil) -> [F32; border_cells] {
+  require pressure.size >= border_cells + 2
+
+  simd512.enable()
+  sky = pressure.size - border_cells
+  var pushes = [F32(0); border_cells]
+  for i in 0..border_cells {
+    row = sky + i
+    above = if i == border_cells - 1 { 0.0 } else { fall(pressure, row) }
+    pushes[i] = stencil.push_up(fall(pressure, row - 2), fall(pressure, row - 1), above)
+  }
+
+  pushes
 }
 
 inline fn fall(pressure: [F32], i: Size) -> F32 {
