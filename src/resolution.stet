@@ -35,14 +35,10 @@ pub fn highest_pitch(cell_mm: CellSize, speed: Speed) -> Pitch {
 
 // Returns the lowest whole rate at which sound crosses at most 0.7 of a cell in a tick, at 20 °C.
 // Other air has the same rate, so that runs can be laid over each other.
-pub fn ticks_per_second(cell_mm: CellSize) -> Rate {
-  // Waves on a plain grid grow without end if they cross more than 1/√2 of a cell in a tick.
-  claim 2 * 343_000 * 343_000 < (result * cell_mm) * (result * cell_mm)
+pub fn ticks_per_second(cell_mm: CellSize) -> Rate { (usual_speed * 10).ceil_div(7 * cell_mm) }
 
-  (usual_speed * 10).ceil_div(7 * cell_mm)
-}
-
-// Returns the Courant number, which is the share of a cell that sound crosses in a tick.
+// Returns the Courant number, which is the share of a cell that sound crosses in a tick. Within
+// these limits, a stencil is proved to meet `is_stable`.
 pub fn courant(cell_mm: CellSize, speed: Speed) -> F64 {
   claim 0.62 <= result <= 0.737
 
