@@ -20,7 +20,7 @@ import ./src/model { Setup }
 import ./src/playing { Band, Recording, is_long_enough }
 import ./src/problem { Problem }
 import ./src/pulse { Pulse }
-import ./src/resolution { CellSize, carries }
+import ./src/resolution { CellSize, carries, max_pitch }
 import ./src/response { Heard, impulse_response }
 import ./src/scene { Point, Scene, is_fault_of_a_scene }
 import ./src/settings { Tuning, mm_per_second }
@@ -71,7 +71,8 @@ export fn highest_pitch(cell_mm: Int) -> Int fails Problem {
     result * 20 * cell_mm <= 343_000 < (result + 1) * 20 * cell_mm
   }
 
-  resolution.highest_pitch(CellSize.of(cell_mm) else fail Problem.bad_cell_size, usual_speed)
+  size = CellSize.of(cell_mm) else fail :bad_cell_size
+  resolution.highest_carried_pitch(size, usual_speed)
 }
 
 // Sets up a study in air at 20 °C, just before the clap. It keeps nothing that the scene points to.
@@ -198,16 +199,18 @@ export fn Study.samples(self, seat: Int, staging: Staging) -> [F32] fails Proble
 export fn Study.highest_pitch_to_compare(self) -> Int fails Problem {
   claim succeeds == @can_compare_at(1)
   claim if succeeds {
-    every pitch in 1..18_051 { @can_compare_at(pitch) == (pitch <= result) }
+    every pitch: Int {
+      if pitch >= 1 { @can_compare_at(pitch) == (pitch <= result) }
+    }
   }
 
-  claim if succeeds { 1 <= result <= 18_050 }
+  claim if succeeds { 1 <= result <= max_pitch }
   claim if fails {
     fails :cell_too_wide_to_compare(widest) and is_sharp(@longest_way, widest, 1, @speed)
   }
 
-  blur.highest_pitch(@longest_way, @grid.cell_mm, @speed)
-    else fail :cell_too_wide_to_compare(blur.widest_cell_mm(@longest_way, @speed))
+  blur.highest_sharp_pitch(@longest_way, @grid.cell_mm, @speed)
+    else fail :cell_too_wide_to_compare(blur.widest_sharp_cell_mm(@longest_way, @speed))
 }
 
 // Returns what a seat has heard so far, with and without the wall, in a slice. It can be asked at

@@ -4,7 +4,7 @@
 // At the limit here, the worst that was found is a peak 0.8 dB off. False echoes begin at about
 // twice the distance, first over soft ground.
 
-import ./resolution { CellSize, Pitch, carries }
+import ./resolution { CellSize, Pitch, carries, max_cell_mm, max_pitch }
 import ./scene { Point, Scene }
 import ./speed { Speed }
 
@@ -50,14 +50,23 @@ pub spec fn is_sharp(way: Int, cell_mm: Int, pitch: Int, speed: Int) -> Bool {
 
 spec fn fourth_power(n: Int) -> Int { (n * n) * (n * n) }
 
+// The most that a pitch times its cell's width can be. Cells of 1 mm carry the highest pitch, and
+// wider ones carry less in proportion.
+const max_reach = max_pitch
+
 pub fn stays_sharp(way: Way, cell_mm: CellSize, pitch: Pitch, speed: Speed) -> Bool {
   proved require carries(cell_mm, pitch, speed)
   claim result == is_sharp(way, cell_mm, pitch, speed)
 
   reach = pitch * cell_mm
-  prove 1 <= reach <= 18_050
-  proof products_keep_order(reach, 18_050, reach, 18_050)
-  proof products_keep_order(reach * reach, 18_050 * 18_050, reach * reach, 18_050 * 18_050)
+  prove 1 <= reach <= max_reach
+  proof products_keep_order(reach, max_reach, reach, max_reach)
+  proof products_keep_order(
+    reach * reach,
+    max_reach * max_reach,
+    reach * reach,
+    max_reach * max_reach,
+  )
   (left, right) = (500 * way * pitch, (reach * reach) * (reach * reach))
   prove 0 <= left < 1 << 61 and 0 <= right < 1 << 57
   square = i128(speed * speed)
@@ -83,14 +92,14 @@ proof fn products_keep_order(a: Int, more_a: Int, b: Int, more_b: Int) {
 }
 
 // Returns the highest pitch that these cells carry and keep sharp, or none if 1 Hz is too high.
-pub fn highest_pitch(way: Way, cell_mm: CellSize, speed: Speed) -> Pitch? {
+pub fn highest_sharp_pitch(way: Way, cell_mm: CellSize, speed: Speed) -> Pitch? {
   proved require carries(cell_mm, 1, speed)
-  claim every pitch in 1..18_051 {
+  claim every pitch in 1..=max_pitch {
     (pitch <= (result else 0))
       == (carries(cell_mm, pitch, speed) and is_sharp(way, cell_mm, pitch, speed))
   }
 
-  for pitch in reverse 1..resolution.highest_pitch(cell_mm, speed) + 1 {
+  for pitch in reverse 1..resolution.highest_carried_pitch(cell_mm, speed) + 1 {
     if stays_sharp(way, cell_mm, pitch, speed) {
       prove every lower in 1..pitch {
         carries(cell_mm, lower, speed) and is_sharp(way, cell_mm, lower, speed)
@@ -106,13 +115,13 @@ pub fn highest_pitch(way: Way, cell_mm: CellSize, speed: Speed) -> Pitch? {
 }
 
 // Returns the width of the widest cell that keeps 1 Hz sharp. Any way has one.
-pub fn widest_cell_mm(way: Way, speed: Speed) -> CellSize {
+pub fn widest_sharp_cell_mm(way: Way, speed: Speed) -> CellSize {
   claim carries(result, 1, speed) and is_sharp(way, result, 1, speed)
-  claim every wider in result + 1..17_151 {
+  claim every wider in result + 1..=max_cell_mm {
     not (carries(wider, 1, speed) and is_sharp(way, wider, 1, speed))
   }
 
-  var cell_mm: CellSize = min(resolution.widest_cell_mm(speed), resolution.max_cell_mm)
+  var cell_mm: CellSize = min(resolution.widest_carrying_cell_mm(speed), max_cell_mm)
   while not stays_sharp(way, cell_mm, 1, speed) { cell_mm -= 1 }
   cell_mm
 }

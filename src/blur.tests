@@ -16,7 +16,7 @@ test "a way is the longest by the ground and the wall, and counts a steep climb 
   expect longest_way(Scene { ..scene, seats: [] }) == 0
 }
 
-test highest_pitch {
+test highest_sharp_pitch {
   0, 10, 343_000               => 1715
   64_000, 10, 343_000          => 1715
   64_001, 10, 343_000          => 1714
@@ -27,7 +27,7 @@ test highest_pitch {
   109_760_001, 17_150, 343_000 => none
 }
 
-test widest_cell_mm {
+test widest_sharp_cell_mm {
   109_760_000, 343_000     => 17_150
   109_760_001, 343_000     => 17_149
   137_438_953_472, 319_000 => 2633

@@ -13,7 +13,7 @@ pub type Pulse {
   // What's added to the source's cell at the wavelet's peak.
   height: F64,
 }
-  claim 1e-6 <= @cycles_per_tick <= 18_050.0
+  claim 1e-6 <= @cycles_per_tick <= F64(resolution.max_pitch)
 
 // The wavelet begins and ends this far from its peak, where it's down to 1e-8.
 const half_length_in_cycles = 1.5

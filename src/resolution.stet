@@ -1,6 +1,6 @@
 // What the size of a grid's cells decides: how short a tick is, and how high a pitch it can carry.
 
-import ./speed { Speed, usual_speed }
+import ./speed { Speed, max_speed, usual_speed }
 
 // A grid slows the waves that are only a few cells long. A clap still has strength an octave above
 // its pitch, and this leaves that octave the usual 10 cells.
@@ -12,7 +12,9 @@ pub const max_cell_mm = usual_speed / cells_per_wavelength
 pub type CellSize = Int where 1 <= it <= max_cell_mm
 
 // The smallest cells carry the highest, in the warmest air.
-pub type Pitch = Int where 1 <= it <= 18_050
+pub const max_pitch = max_speed / cells_per_wavelength
+
+pub type Pitch = Int where 1 <= it <= max_pitch
 
 // Ticks in a second. The smallest cells need the most.
 pub type Rate = Int where 1 <= it <= 490_000
@@ -21,11 +23,11 @@ pub type Rate = Int where 1 <= it <= 490_000
 pub spec fn carries(cell_mm: Int, pitch: Int, speed: Int) -> Bool { pitch * 20 * cell_mm <= speed }
 
 // Returns the width of the widest cell that can carry 1 Hz.
-pub fn widest_cell_mm(speed: Speed) -> Int { speed / cells_per_wavelength }
+pub fn widest_carrying_cell_mm(speed: Speed) -> Int { speed / cells_per_wavelength }
 
 // Returns the highest pitch, in hertz, that cells of this size can carry.
-pub fn highest_pitch(cell_mm: CellSize, speed: Speed) -> Pitch {
-  proved require cell_mm <= widest_cell_mm(speed)
+pub fn highest_carried_pitch(cell_mm: CellSize, speed: Speed) -> Pitch {
+  proved require cell_mm <= widest_carrying_cell_mm(speed)
 
   // Its wavelength covers 20 cells, and that of the next pitch up doesn't.
   claim result * 20 * cell_mm <= speed < (result + 1) * 20 * cell_mm

@@ -1,4 +1,4 @@
-test highest_pitch {
+test highest_carried_pitch {
   1, 343_000      => 17_150
   25, 343_000     => 686
   100, 343_000    => 171

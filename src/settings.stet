@@ -62,10 +62,10 @@ pub fn Settings.check(self, celsius: Int) -> Tuning fails Problem {
 
   speed = speed_at(Celsius.of(celsius) else fail :bad_temperature)
   cell_mm = CellSize.of(@cell_mm) else fail :bad_cell_size
-  widest_mm = resolution.widest_cell_mm(speed)
+  widest_mm = resolution.widest_carrying_cell_mm(speed)
   if cell_mm > widest_mm { fail :cell_too_wide(widest_mm) }
 
-  highest_hz = resolution.highest_pitch(cell_mm, speed)
+  highest_hz = resolution.highest_carried_pitch(cell_mm, speed)
   if @pitch_hz > highest_hz { fail :pitch_too_high(highest_hz) }
   if @pitch_hz < 1 { fail :pitch_not_positive }
   Tuning { cell_mm, pitch: @pitch_hz, speed }

@@ -4,8 +4,10 @@ pub const min_celsius = -20
 pub const max_celsius = 50
 pub type Celsius = Int where min_celsius <= it <= max_celsius
 
-// In millimeters a second.
-pub type Speed = Int where 319_000 <= it <= 361_000
+// In millimeters a second, in the coldest air and the warmest.
+const min_speed = 319_000
+pub const max_speed = 361_000
+pub type Speed = Int where min_speed <= it <= max_speed
 
 // The air of a caller who gives no temperature.
 pub const usual_celsius = 20

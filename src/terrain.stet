@@ -183,7 +183,7 @@ fn riser(
 // It's rounded up, so a cell's middle is below it just when it's below the true surface.
 fn Segment.y_at(self, x: HalfMm) -> HalfMm {
   proved require @spans(x)
-  claim result == @level_at(x)
+  claim result == @level_rounded_up(x)
   claim min(@left_y, @right_y) <= result <= max(@left_y, @right_y)
 
   rise = (@right_y - @left_y).mul_div(x - @left_x, @right_x - @left_x, :ceiling)

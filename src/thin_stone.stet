@@ -47,7 +47,8 @@ pub fn first_lost_corner(profile: [Corner], cell_mm: CellSize) -> Size? {
 
     right = (2 * (half_mm(corner.x_mm) - cell_mm).ceil_div(width) + 1) * cell_mm
     level = half_mm(corner.y_mm) - width
-    if level_at(profile, right - width) < level and level_at(profile, right) < level {
+    if level_rounded_down(profile, right - width) < level
+        and level_rounded_down(profile, right) < level {
       return index
     }
   }
@@ -55,8 +56,8 @@ pub fn first_lost_corner(profile: [Corner], cell_mm: CellSize) -> Size? {
   none
 }
 
-// It's rounded down, so it's below a level just when the true surface is.
-fn level_at(profile: [Corner], x: HalfMm) -> Int {
+// Returns the surface's level at `x`. Rounded down, it's below a level just when the true one is.
+fn level_rounded_down(profile: [Corner], x: HalfMm) -> Int {
   proved require is_profile(profile)
   claim result <= surface_at(profile, x) <= result + 1
 

@@ -4,7 +4,7 @@ part of terrain
 
 spec fn Segment.spans(self, x: Int) -> Bool { @left_x <= x < @right_x }
 
-spec fn Segment.level_at(self, x: Int) -> Int {
+spec fn Segment.level_rounded_up(self, x: Int) -> Int {
   if @right_x <= @left_x { return @left_y }
   @left_y + ((@right_y - @left_y) * (x - @left_x)).ceil_div(@right_x - @left_x)
 }
@@ -30,7 +30,7 @@ spec fn are_segments_of(segments: [Segment], profile: [Corner], grid: Grid) -> B
 proof fn follows_the_profile(segments: [Segment], profile: [Corner], grid: Grid, at: Size, x: Int) {
   require is_profile(profile), are_segments_of(segments, profile, grid)
   require at < segments.size, segments[at].spans(x)
-  claim segments[at].level_at(x) == surface_at(profile, x)
+  claim segments[at].level_rounded_up(x) == surface_at(profile, x)
 
   prove every before in 0..at { 2 * profile[before].x_mm <= x }
 }
@@ -52,8 +52,8 @@ proof fn crosses_each_level(line: [Segment], from: Int, to: Int) {
   require line.size > 0, is_unbroken(line), from <= to
   require line[0].spans(from), line[line.size - 1].spans(to)
 
-  spec start = line[0].level_at(from)
-  spec end = line[line.size - 1].level_at(to)
+  spec start = line[0].level_rounded_up(from)
+  spec end = line[line.size - 1].level_rounded_up(to)
   claim every y in start..end { rises_past(line, y) }
   claim every y in end..start { falls_past(line, y) }
 
@@ -70,9 +70,14 @@ proof fn stays_between(segment: Segment, x: Int, later: Int) {
 
   spec left = segment.left_y
   spec right = segment.right_y
-  claim min(left, right) <= segment.level_at(x) <= max(left, right)
-  claim if segment.spans(later) and left <= right { segment.level_at(x) <= segment.level_at(later) }
-  claim if segment.spans(later) and left >= right { segment.level_at(x) >= segment.level_at(later) }
+  claim min(left, right) <= segment.level_rounded_up(x) <= max(left, right)
+  claim if segment.spans(later) and left <= right {
+    segment.level_rounded_up(x) <= segment.level_rounded_up(later)
+  }
+
+  claim if segment.spans(later) and left >= right {
+    segment.level_rounded_up(x) >= segment.level_rounded_up(later)
+  }
 }
 
 proof fn stays_on_one_side(line: [Segment], y: Int) {
