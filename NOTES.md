@@ -22,8 +22,8 @@
 11. Giving 20 °C is exactly the same as giving no temperature.
 12. Over level ground, a comparison that I'm given has no false echo, and its strengths are right to
     2 dB. That's against the exact answer for the source, seats and stone as they lie on the cells.
-    Where the ground's reflection is almost exactly a period behind, that answer turns from one sound
-    into two. Either is right within a twentieth of a period, or a decibel, of the turn.
+    Where the ground's reflection is almost exactly a period behind, that answer turns from one
+    sound into two. Either is right within a twentieth of a period, or a decibel, of the turn.
 13. Stone that stands more than a cell above the ground on both sides is never lost without a word.
     I'm told that it needs smaller cells, even if it's a fin with no width or a point whose sides
     rise more than 2 in 1. The fin is refused on any cells, and the point may be, so those need a
@@ -32,8 +32,8 @@
 ## Other rules
 ### The scene and its air
 - The air is still, and absorbs nothing.
-- A clap's pitch is the middle of a short, broad pulse, and is the same in any air. No pitch is
-  refused for being too low for the grid.
+- A clap's pitch is the middle of a short, broad pulse, which still has strength an octave higher.
+  It's the same in any air. No pitch is refused for being too low for the grid.
 - Absorption is the share of energy that a surface takes from sound that hits it head on, at every
   pitch and temperature. Published tables average over all angles, which for stone is about twice as
   much.
@@ -62,9 +62,9 @@
 - In the band, those levels hold to 1 dB, at seats at least two meters and one wavelength from the
   source. That's the wavelength of the tone being played, so the band's lowest tone needs eight
   wavelengths of the pitch.
-- Outside the band, sound fades away. Below it that's gentle, so that no tone in the band comes early
-  or late: about 3 dB down an octave below, and 16 dB two octaves below. It fades more slowly at a
-  seat within a few wavelengths of the source.
+- Outside the band, sound fades away. Below it that's gentle, so that no tone in the band comes
+  early or late: about 3 dB down an octave below, and 16 dB two octaves below. It fades more slowly
+  at a seat within a few wavelengths of the source.
 - The time to listen before playing is counted from tick 0. In it, the scene's width is the
   profile's, and its height is from the lowest corner to the highest corner, wall top, source or
   seat.
