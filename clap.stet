@@ -304,6 +304,9 @@ export fn Study.balances(self, seat: Int, spreading: Spreading, early_ms: F64) -
 }
 
 fn Study.spread(self, samples: [F32], spreading: Spreading) -> List<F32> {
+  // Claims call this, and would otherwise have to assume that it returns.
+  claim never panics
+  claim terminates
   claim if spreading == :slice {
     identical(result[..], samples)
   } else {

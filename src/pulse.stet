@@ -53,6 +53,8 @@ pub fn Pulse.at(self, tick: Int) -> F32 {
 }
 
 pub fn Pulse.peak_tick(self) -> Int {
+  // So it fits in an Int, which the prover is slow to see by itself.
+  prove 0.0 <= half_length_in_cycles / @cycles_per_tick <= 2e6
   (half_length_in_cycles / @cycles_per_tick).floor().to_int() else never
 }
 
