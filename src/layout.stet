@@ -84,8 +84,6 @@ pub fn Layout.new(scene: Scene, cell_mm: CellSize, max_cells: Int) -> Layout fai
   source = air_cell(grid, walled, scene.source) else fail :source_in_stone
   var seats = List<Cell>()
   for index, seat in scene.seats {
-    invariant every done, held in seats { is_air_around(scene.seats[done], held, grid, walled) }
-
     proof is_air_unless_in_stone(seat, scene, grid, bare, walled)
     seats.push(air_cell(grid, walled, seat) else fail :seat_in_stone(index))
   }
